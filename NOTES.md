@@ -1,0 +1,19 @@
+# Notes
+
+## Open questions
+SPEC.md leaves these open. Each has the answer that the program gives today.
+
+- **How much loss is unhealthy?** More than 1% of a path's probes, unless `--tolerance` says otherwise.
+- **How many probes does it take to clear a link?** One. A path with few probes can get lucky and clear a lossy link, so agents should send a few hundred in each window.
+- **How long does evidence count?** For 15 minutes, or for up to 60 if the reader asks. A path's probes are added up over that window, so a short burst of loss may only show in a short one.
+- **What if the route changed while a report's probes were being sent?** Nobody can tell which probes took which route, so the report clears nothing and blames nothing. Its losses are shown as unexplained.
+- **Do links and routes have a direction?** A route does: A to B says nothing about B to A. A link is just a name, so a team that wants to tell a cable's two directions apart gives it two names. If probes are echoed, the route should list the links of both legs.
+
+## Rules that must always hold
+1. Links that are used by exactly the same measured paths are always reported together.
+2. A link that no probe crossed is unknown, and never healthy. A link is healthy only if it's on a healthy path.
+3. Each report is judged against the route that was in force when its probes were sent.
+4. No loss is hidden: every lossy path crosses a suspect or is listed as unexplained.
+5. A link on a healthy path is never blamed, and nor is one that's on no lossy path.
+6. A route or a report that was confirmed survives a crash, and a report counts once however often it arrives.
+7. Only the team can change a route, and only an agent can add a report.
