@@ -1,0 +1,89 @@
+// These tests run the real main on a simulated network, disk and clock.
+import tasks
+import time
+import server/scenarios { checkpoint, move_clock, send_sigterm, set_disk_fault, write_bytes }
+
+with scenarios
+
+// Returns a time on the day of the tests, as in `at("11:59")`.
+fn at(clock: Str) -> Text { "2030-01-01T{clock}:00.000Z" }
+
+// Starts the server, sets its clock to noon, and runs `scenario` against it.
+fn with_server(scenario: fn()) {
+  scenarios.run(main, settings: ["--listen", "127.0.0.1:8090"], () => {
+    noon = time.parse(at("12:00")) else panic("that's a time")
+    move_clock(noon - Clock.now())
+    scenario()
+  })
+}
+
+// Sends a command on the named connection, which stays open. Returns the reply, which is empty if
+// there wasn't one.
+fn send(connection: Str, command: Str) -> Text {
+  write_bytes(connection, "{command}\n", 10s).bytes().utf8_lossy().trim_end()
+}
+
+fn listing(lines: [Text]) -> Text { "OK {lines.size}\n{lines.join("\n")}" }
+
+// ## Routes
+
+test "a pair's routes are listed in order of time, however they were given" {
+  with_server(() => {
+    expect send("team", "WITHDRAW nyc lon {at("13:00")}") == "OK"
+    expect send("team", "ROUTE nyc lon {at("11:00")} typo") == "OK"
+    expect send("team", "ROUTE nyc lon {at("11:30")} a c") == "OK"
+    expect send("team", "ROUTE nyc lon 2030-01-01T12:00:00+01:00 a b") == "OK"
+    expect send("team", "ROUTES nyc lon")
+      == listing(["route {at("11:00")} a b", "route {at("11:30")} a c", "withdrawn {at("13:00")}"])
+    expect send("team", "ROUTES lon nyc") == "OK 0"
+  })
+}
+
+test "a line that isn't a command closes the connection, and the lines after it aren't run" {
+  with_server(() => {
+    expect send("team", "ROUTE nyc lon soon a") == "ERR bad_time"
+    reply = write_bytes("team", "HELLO\nROUTE nyc lon now a\n", 1s)
+    expect reply.bytes() == "ERR unknown_command\n"
+    expect reply.is_closed()
+    expect send("other", "ROUTES nyc lon") == "OK 0"
+  })
+}
+
+test "changes that are made to one pair at the same time are all kept" {
+  with_server(() => {
+    replies = simulate(
+      only: [],
+      () => tasks.map_index(3, i => send("team-{i}", "ROUTE nyc lon {at("11:0{i}")} link-{i}")),
+    )
+    expect replies == ["OK", "OK", "OK"]
+    expect send("team", "ROUTES nyc lon")
+      == listing(List.filled_by(3, i => "route {at("11:0{i}")} link-{i}"))
+  })
+}
+
+test "whatever fails, a confirmed route is kept" {
+  with_server(() => {
+    reply = simulate(() => send("team", "ROUTE nyc lon {at("11:00")} a b"))
+    routes = send("later", "ROUTES nyc lon")
+    expect routes == listing(["route {at("11:00")} a b"]) or (routes == "OK 0" and reply != "OK")
+  })
+}
+
+test "a route that can't be saved isn't confirmed" {
+  with_server(() => {
+    set_disk_fault(:full)
+    expect send("team", "ROUTE nyc lon now a") == "ERR try_again"
+    expect send("team", "ROUTES nyc lon") == "OK 0"
+  })
+}
+
+// ## Starting and stopping
+
+test "a shutdown doesn't wait for an idle client" {
+  with_server(() => {
+    expect send("team", "ROUTES nyc lon") == "OK 0"
+    since = checkpoint()
+    send_sigterm()
+    expect since.exit_codes() == [0] and checkpoint().at - since.at < 1000
+  })
+}

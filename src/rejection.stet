@@ -1,0 +1,10 @@
+// Why a request was rejected. The sender gets "ERR" and the case's name.
+pub type Rejection =
+  | unknown_command
+  | bad_arguments  // There are too many, or too few.
+  | bad_name
+  | bad_time
+  | same_site  // A pair needs two different sites.
+  | route_too_long
+  | too_many_pairs
+  | too_many_changes  // One pair's route has changed too often.
