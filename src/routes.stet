@@ -5,6 +5,11 @@ import ./rejection { Rejection }
 
 const max_changes = 256
 
+// A stretch of time, which includes its start but not its end.
+pub data Span { start: Moment, end: Moment } where start < end
+
+pub fn Span.has(self, time: Moment) -> Bool { @start <= time < @end }
+
 // A route is in force from `since` until the next change.
 pub data Change { since: Moment, route: Route }
 
@@ -31,4 +36,40 @@ pub fn History.record(edit self, change: Change) {
     if @changes.size >= max_changes { fail Rejection.too_many_changes }
     @changes.insert(at, change)
   }
+}
+
+// Whether this is the last change to have taken effect by that time.
+spec fn History.is_in_force(self, change: Change, time: Moment) -> Bool {
+  change.since <= time
+    and every other in @changes { other.since <= change.since or other.since > time }
+}
+
+pub fn History.route_at(self, time: Moment) -> Route {
+  claim every change in @changes {
+    if @is_in_force(change, time) { result == change.route }
+  }
+
+  claim if @changes.all(change => change.since > time) { result.is_empty() }
+
+  at = @changes.find_last_where(change => change.since <= time) else return []
+  @changes[at].route
+}
+
+// Returns the route that was in force throughout a span, or none if it changed along the way.
+pub fn History.route_during(self, span: Span) -> Route? {
+  claim if result is some(route) {
+    every time: Moment {
+      if span.has(time) { @route_at(time) == route }
+    }
+  }
+
+  claim if result is none {
+    any change in @changes {
+      span.has(change.since) and @route_at(change.since) != @route_at(span.start)
+    }
+  }
+
+  route = @route_at(span.start)
+  if @changes.any(change => span.has(change.since) and change.route != route) { return none }
+  route
 }
