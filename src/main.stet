@@ -1,4 +1,4 @@
-// lossy-link --listen HOST:PORT [--data DIR]
+// lossy-link --listen HOST:PORT --reports HOST:PORT [--data DIR]
 //
 // Collects probe results, and works out which links could explain their losses.
 import cli
@@ -7,15 +7,19 @@ import system
 import tasks
 import server/listener
 import server/saved_state
+import ./collector
 import ./state { database }
 import ./talk
 
 data Options is cli.Cli {
-  listen: net.Address,  // where to listen
-  data: cli.File?,      // the folder to save in (data by default)
+  listen: net.Address,   // where the team and readers connect, over TCP
+  reports: net.Address,  // where agents send reports, over UDP
+  data: cli.File?,       // the folder to save in (data by default)
 }
 
-fn serve(address: net.Address) {
+fn serve(options: Options) {
+  socket = net.listen_udp(options.reports.host, options.reports.port)
+  address = options.listen
   has_listened = listener.serve(
     address.host,
     address.port,
@@ -23,6 +27,7 @@ fn serve(address: net.Address) {
     port => Console.line("listening on {address.line_with_port(port)}"),
     connection => talk.handle_connection(edit connection),
     talk.send_goodbye,
+    background: () => collector.serve(socket),
   )
   if not has_listened { tasks.quit(1) }
 }
@@ -34,6 +39,6 @@ fn main() {
   options = cli.read<Options>("lossy-link")
   data: Path = options.data?.path() else "data"
   with saved_state.Store = database.open_in(data, saved_state.Options {}) {
-    database.upkeep().run(() => serve(options.listen))
+    database.upkeep().run(() => serve(options))
   }
 }

@@ -1,7 +1,9 @@
 // These tests run the real main on a simulated network, disk and clock.
 import tasks
 import time
-import server/scenarios { checkpoint, move_clock, send_sigterm, set_disk_fault, write_bytes }
+import server/scenarios {
+  checkpoint, move_clock, send_sigterm, set_disk_fault, udp_connect_to, write_bytes,
+}
 
 with scenarios
 
@@ -10,17 +12,32 @@ fn at(clock: Str) -> Text { "2030-01-01T{clock}:00.000Z" }
 
 // Starts the server, sets its clock to noon, and runs `scenario` against it.
 fn with_server(scenario: fn()) {
-  scenarios.run(main, settings: ["--listen", "127.0.0.1:8090"], () => {
-    noon = time.parse(at("12:00")) else panic("that's a time")
-    move_clock(noon - Clock.now())
-    scenario()
-  })
+  scenarios.run(
+    main,
+    settings: ["--listen", "127.0.0.1:8090", "--reports", "127.0.0.1:8091"],
+    () => {
+      noon = time.parse(at("12:00")) else panic("that's a time")
+      move_clock(noon - Clock.now())
+      scenario()
+    },
+  )
 }
 
 // Sends a command on the named connection, which stays open. Returns the reply, which is empty if
 // there wasn't one.
 fn send(connection: Str, command: Str) -> Text {
   write_bytes(connection, "{command}\n", 10s).bytes().utf8_lossy().trim_end()
+}
+
+// Sends a datagram from the named agent. Returns the reply, which is empty if there wasn't one.
+fn send_datagram(agent: Str, message: Str) -> Text {
+  udp_connect_to(agent, 8091)
+  write_bytes(agent, message, 2s).bytes().utf8_lossy().trim_end()
+}
+
+// Reports on 100 probes, as in `report("nyc lon", "11:58", "11:59", 97)`.
+fn report(pair: Str, start: Str, end: Str, received: Int, agent: Str = "agent") -> Text {
+  send_datagram(agent, "REPORT {pair} {at(start)} {at(end)} 100 {received}")
 }
 
 fn listing(lines: [Text]) -> Text { "OK {lines.size}\n{lines.join("\n")}" }
@@ -74,6 +91,38 @@ test "a route that can't be saved isn't confirmed" {
     set_disk_fault(:full)
     expect send("team", "ROUTE nyc lon now a") == "ERR try_again"
     expect send("team", "ROUTES nyc lon") == "OK 0"
+  })
+}
+
+// ## Reports
+
+test "a report that's sent again is confirmed again, and one that contradicts it is refused" {
+  with_server(() => {
+    for _ in 0..2 {
+      expect report("nyc lon", "11:58", "11:59", 90) == "OK nyc lon {at("11:58")}"
+    }
+
+    expect report("nyc lon", "11:58", "11:59", 91) == "ERR overlap nyc lon {at("11:58")}"
+    expect report("nyc lon", "11:59", "12:00", 101) == "ERR bad_counts"
+  })
+}
+
+test "a datagram that isn't a report gets no reply" {
+  with_server(() => {
+    for message in ["ERR bad_counts\n", "ROUTE nyc lon now a", "REPORT {"x".repeat(600)}"] {
+      expect send_datagram("stranger", message) == ""
+    }
+  })
+}
+
+test "of several reports that cover the same time and arrive together, one is accepted" {
+  with_server(() => {
+    replies = simulate(
+      only: [],
+      () => tasks.map_index(3, i => report("nyc lon", "11:5{i}", "11:5{i + 3}", 90, "agent-{i}")),
+    )
+    expect replies.count(reply => reply.starts_with("OK")) == 1
+    expect replies.count(reply => reply.starts_with("ERR overlap")) == 2
   })
 }
 

@@ -1,8 +1,9 @@
-// Parses what clients send. README.md describes the protocol.
+// Parses what clients and agents send. README.md describes the protocol.
 import time
 import ./network { Name, Pair, Route }
 import ./rejection { Rejection }
-import ./routes { Change }
+import ./reports { Probes, Report }
+import ./routes { Change, Span }
 
 pub type Command = change_route(Pair, Change) | list_routes(Pair)
 
@@ -22,6 +23,17 @@ pub fn parse_command(line: [u8], now: Moment) -> Command {
   }
 }
 
+pub fn parse_report(message: [u8]) -> Report {
+  text = message.utf8() else fail Rejection.bad_arguments
+  ["REPORT", from, to, start, end, sent, received] =
+    text.words().list()[..] else fail Rejection.bad_arguments
+  Report {
+    pair: parse_pair(from, to),
+    span: parse_span(start, end),
+    probes: parse_probes(sent, received),
+  }
+}
+
 fn parse_name(word: Str) -> Name { Name.of(word) else fail Rejection.bad_name }
 
 fn parse_pair(from: Str, to: Str) -> Pair {
@@ -37,4 +49,22 @@ fn parse_time(word: Str) -> Moment { time.parse(word) else fail Rejection.bad_ti
 
 fn parse_since(word: Str, now: Moment) -> Moment {
   if word == "now" { now } else { parse_time(word) }
+}
+
+fn parse_span(start_word: Str, end_word: Str) -> Span {
+  (start, end) = (parse_time(start_word), parse_time(end_word))
+  if start >= end { fail Rejection.bad_span }
+  Span { start, end }
+}
+
+// A count has 32 bits, so that any number of reports can be added up.
+fn parse_count(word: Str) -> u32 {
+  number = word.parse_digits(10) else fail Rejection.bad_counts
+  u32.of(number) else fail Rejection.bad_counts
+}
+
+fn parse_probes(sent_word: Str, received_word: Str) -> Probes {
+  (sent, received) = (parse_count(sent_word), parse_count(received_word))
+  if sent == 0 or received > sent { fail Rejection.bad_counts }
+  Probes { sent, received }
 }

@@ -29,6 +29,23 @@ test "a route has at most 32 links, and a name at most 64 bytes" {
   expect parse_command("ROUTE nyc lon now {"a".repeat(65)}", now) fails :bad_name
 }
 
+test "a bad report is told what's wrong" {
+  (early, late) = ("2030-01-01T00:00:00Z", "2030-01-01T00:01:00Z")
+  for (rest, expected) in [
+    ("{early} {late} 5", Rejection.bad_arguments),
+    ("{early} now 5 5", :bad_time),
+    ("{early} {early} 5 5", :bad_span),
+    ("{late} {early} 5 5", :bad_span),
+    ("{early} {late} 0 0", :bad_counts),
+    ("{early} {late} 5 6", :bad_counts),
+    ("{early} {late} 5 -1", :bad_counts),
+    ("{early} {late} 4294967296 5", :bad_counts),
+  ] {
+    expect parse_report("REPORT nyc lon {rest}") fails Rejection(reason) and reason == expected
+  }
+}
+
 test "no line makes the parser panic" (line: List<u8>) {
   _ = parse_command(line, now) catch _ {}
+  _ = parse_report(line) catch _ {}
 }

@@ -8,3 +8,11 @@ pub type Rejection =
   | route_too_long
   | too_many_pairs
   | too_many_changes  // One pair's route has changed too often.
+  | bad_span          // It doesn't end after it starts.
+  | bad_counts
+  | span_too_long
+  | in_future
+  | too_old
+  | overlap  // A different report already covers some of that time, for that pair.
+  | too_many_reports
+  | try_again  // The change may or may not have been saved.

@@ -3,12 +3,21 @@ import server/saved_state
 import server/store
 import ./network { Pair }
 import ./rejection { Rejection }
-import ./routes { Change, History }
+import ./reports { Probes, Report }
+import ./routes { Change, History, Span }
 
 const max_pairs = 20_000
+const max_reports = 1_500_000
+const max_reports_per_pair = 4_000  // This is enough for one a second.
+
+// A report is saved as it came, and only judged when it's read. So a route that's supplied late, or
+// corrected, still applies to it.
+type ReportKey = (Pair, Moment)  // The moment is the end of its span.
+data ReportRow { start: Moment, probes: Probes }
 
 pub type State {
   pub readonly routes: store.Table<Pair, History> = store.Table(max_rows: max_pairs),
+  reports: store.Table<ReportKey, ReportRow> = store.Table(max_rows: max_reports),
 }
 
 pub State is store.Tables
@@ -21,6 +30,8 @@ pub const database = saved_state.Database<State>.new()
 
 pub fn State.new() -> State { State {} }
 
+// ## Routes
+
 pub fn State.history(self, pair: Pair) -> History { @routes.get(pair) else History() }
 
 pub fn State.change_route(edit self, pair: Pair, change: Change) {
@@ -28,4 +39,36 @@ pub fn State.change_route(edit self, pair: Pair, change: Change) {
   var history = @history(pair)
   history.record(change)
   @routes.put(pair, history)
+}
+
+// ## Reports
+
+fn report_from(key: ReportKey, row: ReportRow) -> Report {
+  Report { pair: key.0, span: Span { start: row.start, end: key.1 }, probes: row.probes }
+}
+
+// Adding a report that's already here succeeds, and changes nothing.
+pub fn State.add_report(edit self, report: Report, now: Moment) {
+  report.check_times(now)
+  if @first_overlap(report.pair, report.span) is some(earlier) {
+    if earlier == report { return }
+    fail Rejection.overlap
+  }
+
+  if @reports.size() >= max_reports or @reports.count_under(report.pair) >= max_reports_per_pair {
+    fail Rejection.too_many_reports
+  }
+
+  @reports.insert((report.pair, report.span.end), ReportRow {
+    start: report.span.start,
+    probes: report.probes,
+  })
+}
+
+// A pair's saved spans never overlap, so only the first to end after this one's start can matter.
+fn State.first_overlap(self, pair: Pair, span: Span) -> Report? {
+  var later = @reports.all().under(pair).after((pair, span.start))
+  row = try later.next()
+  report = report_from(row.key(), row.value())
+  if report.span.start < span.end { report } else { none }
 }

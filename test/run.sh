@@ -7,7 +7,7 @@ trap 'kill "$server" 2> /dev/null || true' EXIT
 # Starts the server, and connects to it as file descriptor 3.
 start_server() {
   rm -f output
-  "$PROGRAM" --listen "127.0.0.1:$PORT" > output &
+  "$PROGRAM" --listen "127.0.0.1:$PORT" --reports "127.0.0.1:$PORT" > output &
   server=$!
   for _ in $(seq 300); do
     grep -qs listening output && break

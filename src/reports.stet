@@ -1,0 +1,20 @@
+// What an agent says about the probes that it sent.
+import ./network { Pair }
+import ./rejection { Rejection }
+import ./routes { Span }
+
+pub const max_age = 1h  // A report is kept for this long after its span ends.
+pub const max_duration = 1h
+const max_clock_error = 1m  // How far an agent's clock may be ahead of ours.
+
+// There's always a probe, since a report of none would make a path look healthy.
+pub data Probes { sent: Int, received: Int } where sent >= 1 and 0 <= received <= sent
+
+// All of the probes were sent during the span, though they may have arrived after it.
+pub data Report { pair: Pair, span: Span, probes: Probes }
+
+pub fn Report.check_times(self, now: Moment) {
+  if @span.end - @span.start > max_duration { fail Rejection.span_too_long }
+  if @span.end > now + max_clock_error { fail Rejection.in_future }
+  if @span.end <= now - max_age { fail Rejection.too_old }
+}

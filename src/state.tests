@@ -1,0 +1,62 @@
+const now = Moment.from_seconds(100_000)
+
+fn pair(number: Int) -> Pair {
+  Pair { from: "hub", to: network.Name.of("site-{number}") else panic("that's a name") }
+}
+
+// The span is given in seconds from now.
+fn report(site: Int, start: Int, end: Int) -> Report {
+  Report {
+    pair: pair(site),
+    span: Span { start: now + 1s * start, end: now + 1s * end },
+    probes: Probes { sent: 10, received: 9 },
+  }
+}
+
+test "a report has to be recent, no longer than an hour, and at most a minute ahead" {
+  var state = State()
+  expect state.add_report(report(0, -3_601, -3_600), now) fails :too_old
+  expect state.add_report(report(0, -3_601, 0), now) fails :span_too_long
+  expect state.add_report(report(0, 0, 61), now) fails :in_future
+  state.add_report(report(0, -7_199, -3_599), now)
+  state.add_report(report(0, 0, 60), now)
+}
+
+type Small = Int where 0 <= it <= 7
+
+test "a pair's probes in any one second are counted once" (steps: List<(Bool, Small, Small)>) {
+  var state = State(), accepted = Set<(Int, Int, Int)>(), covered = Set<(Int, Int)>()
+  for (is_first_site, start, extra) in steps {
+    (site, end) = (if is_first_site { 1 } else { 2 }, start + extra / 2 + 1)
+    seconds = List.filled_by(end - start, i => (site, start + i))
+    if accepted.has((site, start, end)) or not seconds.any(second => covered.has(second)) {
+      state.add_report(report(site, start, end), now)
+      accepted.add((site, start, end))
+      covered.extend(seconds)
+    } else {
+      expect state.add_report(report(site, start, end), now) fails :overlap
+    }
+
+    expect state.reports.size() == accepted.size
+  }
+}
+
+test "one pair can't take the room for the others' reports" {
+  var state = State()
+  for i in 0..max_reports_per_pair {
+    span = Span { start: now + 1ms * i, end: now + 1ms * (i + 1) }
+    state.add_report(Report { ..report(0, 0, 1), span }, now)
+  }
+
+  expect state.add_report(report(0, 10, 11), now) fails :too_many_reports
+  state.add_report(report(1, 10, 11), now)
+}
+
+test "once there's no room for another pair, a known pair's route can still change" {
+  var state = State()
+  change = Change { since: now, route: ["a"] }
+  for site in 0..max_pairs { state.change_route(pair(site), change) }
+
+  expect state.change_route(pair(max_pairs), change) fails :too_many_pairs
+  state.change_route(pair(0), Change { since: now + 1s, route: ["b"] })
+}
