@@ -1,24 +1,29 @@
 // Takes reports from agents, one in each datagram. A report is confirmed once it's on disk, and an
 // agent sends it again until then.
 import error
+import keys
 import net
 import tasks
 import server/rules
 import ./protocol
 import ./rejection { Rejection }
 import ./reports { Report }
+import ./signatures { Signed }
 import ./state { database }
 
 const max_datagram_size = 512
 
+// No signed report is this short. A reply to anything shorter could be used to flood a third party.
+const min_datagram_size = 64
+
 data Datagram { sender: net.Peer, bytes: List<u8> }
 
 // Runs until it's canceled. If the socket fails, it ends the program.
-pub fn serve(socket: net.Socket) {
+pub fn serve(socket: net.Socket, key: keys.Key) {
   tasks.workers<Datagram>(
     limits: tasks.request_limits,
     () => next_datagram(socket),
-    datagram => handle_datagram(socket, datagram),
+    datagram => handle_datagram(socket, key, datagram),
   )
 
   if not tasks.is_canceled() {
@@ -36,17 +41,26 @@ fn next_datagram(socket: net.Socket) -> tasks.Next<Datagram> {
   }
 }
 
-fn handle_datagram(socket: net.Socket, datagram: Datagram) {
+fn handle_datagram(socket: net.Socket, key: keys.Key, datagram: Datagram) {
   // Reply only to reports. Two servers that replied to each other's errors would never stop.
-  if not datagram.bytes.starts_with("REPORT ") { return }
+  if datagram.bytes.size < min_datagram_size or not datagram.bytes.starts_with("REPORT ") { return }
 
-  reply = respond(datagram.bytes) catch reason { "ERR {reason.name}" }
+  reply = respond(authenticate(key, datagram.bytes)) catch reason { "ERR {reason.name}" }
   _ = Udp.reply(socket, datagram.sender, "{reply}\n")  // If this is lost, the agent asks again.
 }
 
+fn authenticate(key: keys.Key, datagram: [u8]) -> Signed fails Rejection {
+  signed = signatures.verify(key, datagram) catch failure {
+    Log.line("can't check a signature: {failure}")
+    fail Rejection.try_again
+  }
+
+  signed else fail Rejection.bad_signature
+}
+
 // The reply names the report, since an agent may be waiting to hear about several.
-fn respond(message: [u8]) -> Text fails Rejection {
-  report = protocol.parse_report(message)
+fn respond(signed: Signed) -> Text fails Rejection {
+  report = protocol.parse_report(signed.message)
   subject = "{report.pair.words()} {report.span.start}"
   save(report) catch reason { return "ERR {reason.name} {subject}" }
   "OK {subject}"

@@ -1,13 +1,16 @@
 // lossy-link --listen HOST:PORT --reports HOST:PORT [--data DIR]
 //
 // Collects probe results, and works out which links could explain their losses.
+// REPORT_KEY has the key that agents sign their reports with.
 import cli
+import keys
 import net
 import system
 import tasks
 import server/listener
 import server/saved_state
 import ./collector
+import ./signatures
 import ./state { database }
 import ./talk
 
@@ -17,7 +20,7 @@ data Options is cli.Cli {
   data: cli.File?,       // the folder to save in (data by default)
 }
 
-fn serve(options: Options) {
+fn serve(options: Options, report_key: keys.Key) {
   socket = net.listen_udp(options.reports.host, options.reports.port)
   address = options.listen
   has_listened = listener.serve(
@@ -27,7 +30,7 @@ fn serve(options: Options) {
     port => Console.line("listening on {address.line_with_port(port)}"),
     connection => talk.handle_connection(edit connection),
     talk.send_goodbye,
-    background: () => collector.serve(socket),
+    background: () => collector.serve(socket, report_key),
   )
   if not has_listened { tasks.quit(1) }
 }
@@ -37,8 +40,9 @@ fn serve(options: Options) {
 fn main() {
   system.private_file_modes()  // so that this machine's other users can't read what it saves
   options = cli.read<Options>("lossy-link")
+  report_key = signatures.key_from_env()
   data: Path = options.data?.path() else "data"
   with saved_state.Store = database.open_in(data, saved_state.Options {}) {
-    database.upkeep().run(() => serve(options))
+    database.upkeep().run(() => serve(options, report_key))
   }
 }

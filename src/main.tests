@@ -1,4 +1,6 @@
 // These tests run the real main on a simulated network, disk and clock.
+import codec
+import sha256
 import tasks
 import time
 import server/scenarios {
@@ -7,6 +9,8 @@ import server/scenarios {
 
 with scenarios
 
+const agents_key = "the-key-of-the-agents"
+
 // Returns a time on the day of the tests, as in `at("11:59")`.
 fn at(clock: Str) -> Text { "2030-01-01T{clock}:00.000Z" }
 
@@ -14,7 +18,13 @@ fn at(clock: Str) -> Text { "2030-01-01T{clock}:00.000Z" }
 fn with_server(scenario: fn()) {
   scenarios.run(
     main,
-    settings: ["--listen", "127.0.0.1:8090", "--reports", "127.0.0.1:8091"],
+    settings: [
+      "--listen",
+      "127.0.0.1:8090",
+      "--reports",
+      "127.0.0.1:8091",
+      "REPORT_KEY={agents_key}",
+    ],
     () => {
       noon = time.parse(at("12:00")) else panic("that's a time")
       move_clock(noon - Clock.now())
@@ -35,9 +45,13 @@ fn send_datagram(agent: Str, message: Str) -> Text {
   write_bytes(agent, message, 2s).bytes().utf8_lossy().trim_end()
 }
 
+fn sign(message: Str, key: Str = agents_key) -> Text {
+  "{message} {codec.hex(sha256.hmac(key, message).to_send())}"
+}
+
 // Reports on 100 probes, as in `report("nyc lon", "11:58", "11:59", 97)`.
 fn report(pair: Str, start: Str, end: Str, received: Int, agent: Str = "agent") -> Text {
-  send_datagram(agent, "REPORT {pair} {at(start)} {at(end)} 100 {received}")
+  send_datagram(agent, sign("REPORT {pair} {at(start)} {at(end)} 100 {received}"))
 }
 
 fn listing(lines: [Text]) -> Text { "OK {lines.size}\n{lines.join("\n")}" }
@@ -107,9 +121,32 @@ test "a report that's sent again is confirmed again, and one that contradicts it
   })
 }
 
+test "a report isn't accepted without the agents' signature" {
+  with_server(() => {
+    message = "REPORT nyc lon {at("11:58")} {at("11:59")} 100 100"
+    altered = sign(message).replace(" 100 100 ", " 100 0 ")
+    for forgery in [
+      message,
+      sign(message, "the-key-of-a-stranger"),
+      altered,
+      sign(message).first_bytes(message.size + 3),
+    ] {
+      expect send_datagram("stranger", forgery) == "ERR bad_signature"
+    }
+
+    // This would overlap a forgery that had been saved.
+    expect report("nyc lon", "11:58", "11:59", 50).starts_with("OK")
+  })
+}
+
 test "a datagram that isn't a report gets no reply" {
   with_server(() => {
-    for message in ["ERR bad_counts\n", "ROUTE nyc lon now a", "REPORT {"x".repeat(600)}"] {
+    for message in [
+      "ERR bad_counts\n",
+      sign("ROUTE nyc lon now a"),
+      "REPORT x",
+      "REPORT {"x".repeat(600)}",
+    ] {
       expect send_datagram("stranger", message) == ""
     }
   })

@@ -2,6 +2,7 @@
 pub type Rejection =
   | unknown_command
   | bad_arguments  // There are too many, or too few.
+  | bad_signature
   | bad_name
   | bad_time
   | same_site  // A pair needs two different sites.

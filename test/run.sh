@@ -3,6 +3,7 @@
 # The test runner sets PROGRAM and PORT.
 set -e
 trap 'kill "$server" 2> /dev/null || true' EXIT
+export REPORT_KEY=the-key-of-the-agents
 
 # Starts the server, and connects to it as file descriptor 3.
 start_server() {
