@@ -1,7 +1,8 @@
 // lossy-link --listen HOST:PORT --reports HOST:PORT [--data DIR]
 //
 // Collects probe results, and works out which links could explain their losses.
-// REPORT_KEY has the key that agents sign their reports with.
+// REPORT_KEY has the key that agents sign their reports with. TEAM_TOKENS and READER_TOKENS
+// have the tokens that clients sign in with.
 import cli
 import keys
 import net
@@ -9,6 +10,7 @@ import system
 import tasks
 import server/listener
 import server/saved_state
+import ./access
 import ./collector
 import ./signatures
 import ./state { database }
@@ -20,7 +22,7 @@ data Options is cli.Cli {
   data: cli.File?,       // the folder to save in (data by default)
 }
 
-fn serve(options: Options, report_key: keys.Key) {
+fn serve(options: Options, report_key: keys.Key, tokens: access.Tokens) {
   socket = net.listen_udp(options.reports.host, options.reports.port)
   address = options.listen
   has_listened = listener.serve(
@@ -28,7 +30,7 @@ fn serve(options: Options, report_key: keys.Key) {
     address.port,
     talk.options,
     port => Console.line("listening on {address.line_with_port(port)}"),
-    connection => talk.handle_connection(edit connection),
+    connection => talk.handle_connection(edit connection, tokens),
     talk.send_goodbye,
     background: () => collector.serve(socket, report_key),
   )
@@ -41,8 +43,9 @@ fn main() {
   system.private_file_modes()  // so that this machine's other users can't read what it saves
   options = cli.read<Options>("lossy-link")
   report_key = signatures.key_from_env()
+  tokens = access.tokens_from_env()
   data: Path = options.data?.path() else "data"
   with saved_state.Store = database.open_in(data, saved_state.Options {}) {
-    database.upkeep().run(() => serve(options, report_key))
+    database.upkeep().run(() => serve(options, report_key, tokens))
   }
 }

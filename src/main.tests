@@ -10,11 +10,13 @@ import server/scenarios {
 with scenarios
 
 const agents_key = "the-key-of-the-agents"
+const team_token = "the-token-of-the-team"
+const reader_token = "the-token-of-a-reader"
 
 // Returns a time on the day of the tests, as in `at("11:59")`.
 fn at(clock: Str) -> Text { "2030-01-01T{clock}:00.000Z" }
 
-// Starts the server, sets its clock to noon, and runs `scenario` against it.
+// Starts the server, sets its clock to noon, signs the connection "team" in, and runs `scenario`.
 fn with_server(scenario: fn()) {
   scenarios.run(
     main,
@@ -24,10 +26,13 @@ fn with_server(scenario: fn()) {
       "--reports",
       "127.0.0.1:8091",
       "REPORT_KEY={agents_key}",
+      "TEAM_TOKENS=ann:{team_token}",
+      "READER_TOKENS=bo:{reader_token}",
     ],
     () => {
       noon = time.parse(at("12:00")) else panic("that's a time")
       move_clock(noon - Clock.now())
+      sign_in("team")
       scenario()
     },
   )
@@ -37,6 +42,10 @@ fn with_server(scenario: fn()) {
 // there wasn't one.
 fn send(connection: Str, command: Str) -> Text {
   write_bytes(connection, "{command}\n", 10s).bytes().utf8_lossy().trim_end()
+}
+
+fn sign_in(connection: Str, token: Str = team_token) {
+  expect send(connection, "AUTH {token}") == "OK"
 }
 
 // Sends a datagram from the named agent. Returns the reply, which is empty if there wasn't one.
@@ -55,6 +64,34 @@ fn report(pair: Str, start: Str, end: Str, received: Int, agent: Str = "agent") 
 }
 
 fn listing(lines: [Text]) -> Text { "OK {lines.size}\n{lines.join("\n")}" }
+
+// ## Signing in
+
+test "a client who doesn't sign in is cut off" {
+  with_server(() => {
+    for (first_line, expected) in [
+      ("ROUTES nyc lon", "ERR sign_in_first\n"),
+      ("AUTH", "ERR sign_in_first\n"),
+      ("AUTH ann", "ERR bad_token\n"),
+      ("AUTH {agents_key}", "ERR bad_token\n"),
+    ] {
+      reply = write_bytes(first_line, "{first_line}\nROUTE nyc lon now a\n", 1s)
+      expect reply.bytes() == expected and reply.is_closed()
+    }
+
+    expect send("team", "ROUTES nyc lon") == "OK 0"
+  })
+}
+
+test "a reader can see routes, but not change them" {
+  with_server(() => {
+    expect send("team", "ROUTE nyc lon {at("11:00")} a") == "OK"
+    sign_in("reader", reader_token)
+    expect send("reader", "ROUTE nyc lon now b") == "ERR forbidden"
+    expect send("reader", "WITHDRAW nyc lon now") == "ERR forbidden"
+    expect send("reader", "ROUTES nyc lon") == listing(["route {at("11:00")} a"])
+  })
+}
 
 // ## Routes
 
@@ -76,12 +113,14 @@ test "a line that isn't a command closes the connection, and the lines after it 
     reply = write_bytes("team", "HELLO\nROUTE nyc lon now a\n", 1s)
     expect reply.bytes() == "ERR unknown_command\n"
     expect reply.is_closed()
+    sign_in("other")
     expect send("other", "ROUTES nyc lon") == "OK 0"
   })
 }
 
 test "changes that are made to one pair at the same time are all kept" {
   with_server(() => {
+    for i in 0..3 { sign_in("team-{i}") }
     replies = simulate(
       only: [],
       () => tasks.map_index(3, i => send("team-{i}", "ROUTE nyc lon {at("11:0{i}")} link-{i}")),
@@ -95,6 +134,7 @@ test "changes that are made to one pair at the same time are all kept" {
 test "whatever fails, a confirmed route is kept" {
   with_server(() => {
     reply = simulate(() => send("team", "ROUTE nyc lon {at("11:00")} a b"))
+    sign_in("later")
     routes = send("later", "ROUTES nyc lon")
     expect routes == listing(["route {at("11:00")} a b"]) or (routes == "OK 0" and reply != "OK")
   })

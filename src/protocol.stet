@@ -7,6 +7,13 @@ import ./routes { Change, Span }
 
 pub type Command = change_route(Pair, Change) | list_routes(Pair)
 
+// Returns the token in a connection's first line.
+pub fn parse_sign_in(line: [u8]) -> Text {
+  text = line.utf8() else fail Rejection.sign_in_first
+  ["AUTH", token] = text.words().list()[..] else fail Rejection.sign_in_first
+  token
+}
+
 pub fn parse_command(line: [u8], now: Moment) -> Command {
   text = line.utf8() else fail Rejection.unknown_command
   words = text.words().list()

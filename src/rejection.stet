@@ -2,6 +2,9 @@
 pub type Rejection =
   | unknown_command
   | bad_arguments  // There are too many, or too few.
+  | sign_in_first
+  | bad_token
+  | forbidden  // A reader tried to change a route.
   | bad_signature
   | bad_name
   | bad_time

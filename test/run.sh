@@ -3,9 +3,9 @@
 # The test runner sets PROGRAM and PORT.
 set -e
 trap 'kill "$server" 2> /dev/null || true' EXIT
-export REPORT_KEY=the-key-of-the-agents
+export REPORT_KEY=the-key-of-the-agents TEAM_TOKENS=ann:the-token-of-the-team
 
-# Starts the server, and connects to it as file descriptor 3.
+# Starts the server, and signs in to it on file descriptor 3.
 start_server() {
   rm -f output
   "$PROGRAM" --listen "127.0.0.1:$PORT" --reports "127.0.0.1:$PORT" > output &
@@ -15,6 +15,7 @@ start_server() {
     sleep 0.1
   done
   exec 3<> "/dev/tcp/127.0.0.1/$PORT"
+  expect_reply 'AUTH the-token-of-the-team' OK
 }
 
 # Sends the command $1, and fails unless the other arguments are the lines of its reply.
