@@ -10,6 +10,25 @@ const max_clock_error = 1m  // How far an agent's clock may be ahead of ours.
 // There's always a probe, since a report of none would make a path look healthy.
 pub data Probes { sent: Int, received: Int } where sent >= 1 and 0 <= received <= sent
 
+pub type Percent = Decimal(2)
+
+// The share of its probes that a healthy path may lose.
+pub type Tolerance = Percent where 0 <= it < 100
+
+pub fn Probes.lost(self) -> Int { @sent - @received }
+
+pub fn Probes.plus(self, other: Probes) -> Probes {
+  Probes { sent: @sent + other.sent, received: @received + other.received }
+}
+
+pub fn Probes.is_lossy(self, tolerance: Tolerance) -> Bool {
+  // Whatever the tolerance, a dead path is never healthy, and a perfect one is never lossy.
+  claim if @received == 0 { result }
+  claim if @received == @sent { not result }
+
+  @lost() * 10_000 > @sent * tolerance.units
+}
+
 // All of the probes were sent during the span, though they may have arrived after it.
 pub data Report { pair: Pair, span: Span, probes: Probes }
 
