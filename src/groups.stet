@@ -1,0 +1,134 @@
+// Groups the links that the measurements can't tell apart.
+import ./evidence { Path }
+import ./network { Link }
+
+// Links that are on exactly the same paths. `paths` has the positions of those paths, in order.
+pub data Group { links: List<Link>, paths: List<Size> }
+
+pub spec fn are_on_same_paths(paths: [Path], a: Link, b: Link) -> Bool {
+  every path in paths { path.route.has(a) == path.route.has(b) }
+}
+
+// The group lists just the paths that its links are on, and has every link that's on just those.
+pub spec fn Group.is_exact(self, paths: [Path]) -> Bool {
+  not @links.is_empty()
+    and not @paths.is_empty()
+    and every at in @paths { at < paths.size }
+    and every link in @links {
+      every at in 0..paths.size { @paths.has(at) == paths[at].route.has(link) }
+    }
+    and every link in @links {
+      every other: Link { @links.has(other) == are_on_same_paths(paths, link, other) }
+    }
+}
+
+pub fn group_links(paths: [Path]) -> List<Group> {
+  claim every group in result { group.is_exact(paths) }
+  claim every path in paths {
+    every link in path.route {
+      any group in result { group.links.has(link) }
+    }
+  }
+
+  by_link = paths_by_link(paths)
+  groups = group_equal_lists(by_link)
+  prove every group in groups { group.is_exact(paths) } by {
+    one_list_makes_a_group(paths, by_link, group)
+  }
+
+  groups
+}
+
+fn group_equal_lists(by_link: Map<Link, List<Size>>) -> List<Group> {
+  claim every group in result { group.has_all_with_its_list(by_link) }
+  claim every link, _ in by_link {
+    any group in result { group.links.has(link) }
+  }
+
+  var by_paths = Map<List<Size>, List<Link>>()
+  for link, crossing in by_link {
+    invariant every key, links in by_paths {
+      not links.is_empty() and every other: Link {
+        links.has(other) == (by_link.has(other) and not _rest.has(other) and by_link[other] == key)
+      }
+    }
+
+    invariant every other, key in by_link { _rest.has(other) or by_paths.has(key) }
+
+    by_paths.get_or_insert(crossing, []).push(link)
+  }
+
+  by_paths.map((crossing, links) => Group { links, paths: crossing })
+}
+
+fn paths_by_link(paths: [Path]) -> Map<Link, List<Size>> {
+  claim every link: Link { is_listed(result, link, paths_through(paths, link)) }
+
+  var found = Map<Link, List<Size>>()
+  for at, path in paths {
+    invariant every link: Link { is_listed(found, link, paths_through(paths[..at], link)) }
+
+    for hop, link in path.route {
+      invariant every other: Link {
+        before = paths_through(paths[..at], other)
+        is_listed(found, other, if path.route[..hop].has(other) { before + [at] } else { before })
+      }
+
+      edit crossing = found.get_or_insert(link, [])
+      if crossing.last() != at { crossing.push(at) }  // A route may cross a link twice.
+    }
+  }
+
+  found
+}
+
+// ## Proofs
+
+spec fn is_listed(by_link: Map<Link, List<Size>>, link: Link, expected: [Int]) -> Bool {
+  if by_link.get(link) is some(listed) {
+    listed == expected and listed.size > 0
+  } else {
+    expected.size == 0
+  }
+}
+
+spec fn paths_through(paths: [Path], link: Link) -> [Int] {
+  claim every at in result { 0 <= at < paths.size }
+  claim every at in 0..paths.size { result.has(at) == paths[at].route.has(link) }
+
+  last = paths.last() else return []
+  before = paths_through(paths[..paths.size - 1], link)
+  if last.route.has(link) { before + [paths.size - 1] } else { before }
+}
+
+proof fn same_paths_give_same_list(paths: [Path], a: Link, b: Link) {
+  claim are_on_same_paths(paths, a, b) == (paths_through(paths, a) == paths_through(paths, b))
+
+  if paths.size > 0 { same_paths_give_same_list(paths[..paths.size - 1], a, b) }
+}
+
+spec fn Group.has_all_with_its_list(self, by_link: Map<Link, List<Size>>) -> Bool {
+  not @links.is_empty() and every link: Link {
+    @links.has(link) == (by_link.has(link) and by_link[link] == @paths)
+  }
+}
+
+proof fn one_list_makes_a_group(paths: [Path], by_link: Map<Link, List<Size>>, group: Group) {
+  require every link: Link { is_listed(by_link, link, paths_through(paths, link)) }
+  require group.has_all_with_its_list(by_link)
+  claim group.is_exact(paths)
+
+  prove is_listed(by_link, group.links[0], paths_through(paths, group.links[0]))
+  prove group.paths == paths_through(paths, group.links[0]) and group.paths.size > 0
+  prove every link: Link {
+    group.links.has(link) == (group.paths == paths_through(paths, link))
+  }
+
+  prove every link in group.links {
+    every other: Link {
+      group.links.has(other) == are_on_same_paths(paths, link, other)
+    }
+  } by {
+    same_paths_give_same_list(paths, link, other)
+  }
+}
