@@ -1,0 +1,153 @@
+// Clears the links on healthy paths, and chooses suspects among the rest.
+import ./cover
+import ./evidence { Path }
+import ./groups { Group }
+import ./network { Link }
+
+pub data Diagnosis {
+  suspects: List<Group>,  // Between them, these are on every lossy path that can be explained.
+  possible: List<Group>,  // These aren't cleared, but the suspects are enough without them.
+  healthy: Set<Link>,
+  unknown: Set<Link>,
+  unexplained: List<Path>,  // These are lossy, though each of their links was cleared.
+}
+
+spec fn is_crossed(paths: [Path], link: Link) -> Bool {
+  any path in paths { path.route.has(link) }
+}
+
+spec fn is_cleared(paths: [Path], link: Link) -> Bool {
+  any path in paths { not path.is_lossy and path.route.has(link) }
+}
+
+spec fn is_in(groups: [Group], link: Link) -> Bool {
+  any group in groups { group.links.has(link) }
+}
+
+// `known_links` are the ones to list as unknown, if no path has them.
+pub fn diagnose(paths: [Path], known_links: Set<Link>) -> Diagnosis {
+  // **Together.** A link is reported with all of the links that are on the same paths, and no
+  // others.
+  claim every group in result.suspects { group.is_exact(paths) }
+  claim every group in result.possible { group.is_exact(paths) }
+
+  // **Healthy and unknown.** Only a healthy path clears a link, so one that no probe crossed isn't
+  // healthy.
+  claim every link: Link { result.healthy.has(link) == is_cleared(paths, link) }
+  claim every link: Link {
+    result.unknown.has(link) == (known_links.has(link) and not is_crossed(paths, link))
+  }
+
+  // **Blame.** The links in doubt are just those that were crossed and weren't cleared.
+  claim every link: Link {
+    (is_in(result.suspects, link) or is_in(result.possible, link))
+      == (is_crossed(paths, link) and not is_cleared(paths, link))
+  }
+
+  // **No loss is hidden.**
+  claim every path in paths {
+    if path.is_lossy {
+      result.unexplained.has(path) or any link in path.route { is_in(result.suspects, link) }
+    }
+  }
+
+  claim every path in result.unexplained {
+    paths.has(path) and path.is_lossy and every link in path.route { is_cleared(paths, link) }
+  }
+
+  (crossed, healthy) = (links_on(paths, _ => true), links_on(paths, path => not path.is_lossy))
+  candidates = groups_in_doubt(paths, healthy)
+  choice = cover.choose(candidates, paths.size)
+  proof split_keeps_links(choice, candidates)
+  proof suspects_cover_paths(paths, candidates, choice.chosen)
+
+  Diagnosis {
+    suspects: choice.chosen,
+    possible: choice.passed_over,
+    healthy,
+    unknown: known_links.difference(crossed),
+    unexplained: paths.filter(path => path.is_lossy and path.route.all(link => healthy.has(link))),
+  }
+}
+
+fn groups_in_doubt(paths: [Path], healthy: Set<Link>) -> List<Group> {
+  proved require every link: Link { healthy.has(link) == is_cleared(paths, link) }
+  claim every group in result { group.is_exact(paths) }
+  claim every link: Link {
+    is_in(result, link) == (is_crossed(paths, link) and not is_cleared(paths, link))
+  }
+
+  all = groups.group_links(paths)
+  prove every group in all {
+    every link in group.links {
+      is_crossed(paths, link) and is_cleared(paths, link) == is_cleared(paths, group.links[0])
+    }
+  } by {
+    group_is_cleared_together(paths, group, link)
+  }
+
+  all.filter(group => not healthy.has(group.links[0]))
+}
+
+fn links_on(paths: [Path], is_wanted: pure fn(Path) -> Bool) -> Set<Link> {
+  claim every link: Link {
+    result.has(link) == any path in paths { is_wanted(path) and path.route.has(link) }
+  }
+
+  var links = Set<Link>()
+  for at, path in paths {
+    invariant every link: Link {
+      links.has(link) == any done in paths[..at] { is_wanted(done) and done.route.has(link) }
+    }
+
+    if is_wanted(path) { links.extend(path.route) }
+  }
+
+  links
+}
+
+// ## Proofs
+
+proof fn group_is_cleared_together(paths: [Path], group: Group, link: Link) {
+  require group.is_exact(paths) and group.links.has(link)
+  claim is_crossed(paths, link)
+  claim is_cleared(paths, link) == is_cleared(paths, group.links[0])
+
+  prove paths[group.paths[0]].route.has(link)
+  prove groups.are_on_same_paths(paths, group.links[0], link)
+}
+
+proof fn split_keeps_links(choice: cover.Cover, candidates: [Group]) {
+  require choice.is_split_of(candidates)
+  claim every link: Link {
+    is_in(candidates, link) == (is_in(choice.chosen, link) or is_in(choice.passed_over, link))
+  }
+}
+
+proof fn suspects_cover_paths(paths: [Path], candidates: [Group], suspects: [Group]) {
+  require every group in candidates { group.is_exact(paths) }
+  require every group in suspects { group.is_exact(paths) }
+  require every group in candidates {
+    every at in group.paths { cover.covers(suspects, at) }
+  }
+
+  claim every path in paths {
+    every link in path.route {
+      if is_in(candidates, link) {
+        any other in path.route { is_in(suspects, other) }
+      }
+    }
+  }
+
+  prove every at in 0..paths.size {
+    every link in paths[at].route {
+      if is_in(candidates, link) { cover.covers(suspects, at) }
+    }
+  }
+
+  prove every group in suspects {
+    every at in group.paths {
+      paths[at].route.has(group.links[0]) and is_in(suspects, group.links[0])
+    }
+  }
+}
