@@ -1,4 +1,4 @@
-// lossy-link --listen HOST:PORT --reports HOST:PORT [--data DIR]
+// lossy-link --listen HOST:PORT --reports HOST:PORT [--data DIR] [--tolerance PERCENT]
 //
 // Collects probe results, and works out which links could explain their losses.
 // REPORT_KEY has the key that agents sign their reports with. TEAM_TOKENS and READER_TOKENS
@@ -12,14 +12,16 @@ import server/listener
 import server/saved_state
 import ./access
 import ./collector
+import ./reports { Tolerance }
 import ./signatures
 import ./state { database }
 import ./talk
 
 data Options is cli.Cli {
-  listen: net.Address,   // where the team and readers connect, over TCP
-  reports: net.Address,  // where agents send reports, over UDP
-  data: cli.File?,       // the folder to save in (data by default)
+  listen: net.Address,       // where the team and readers connect, over TCP
+  reports: net.Address,      // where agents send reports, over UDP
+  data: cli.File?,           // the folder to save in (data by default)
+  tolerance: Tolerance = 1,  // the percentage of probes that a healthy path may lose
 }
 
 fn serve(options: Options, report_key: keys.Key, tokens: access.Tokens) {
@@ -30,7 +32,7 @@ fn serve(options: Options, report_key: keys.Key, tokens: access.Tokens) {
     address.port,
     talk.options,
     port => Console.line("listening on {address.line_with_port(port)}"),
-    connection => talk.handle_connection(edit connection, tokens),
+    connection => talk.handle_connection(edit connection, tokens, options.tolerance),
     talk.send_goodbye,
     background: () => collector.serve(socket, report_key),
   )

@@ -203,6 +203,101 @@ test "of several reports that cover the same time and arrive together, one is ac
   })
 }
 
+// ## Diagnosis
+
+fn add_route(pair: Str, since: Str, links: Str) {
+  expect send("team", "ROUTE {pair} {at(since)} {links}") == "OK"
+}
+
+fn add_report(pair: Str, start: Str, end: Str, received: Int) {
+  expect report(pair, start, end, received) == "OK {pair} {at(start)}"
+}
+
+test "a reader is told the suspects, what's unexplained, and what's known of each other link" {
+  with_server(() => {
+    sign_in("reader", reader_token)
+    expect send("reader", "DIAGNOSE") == "OK 0"
+
+    add_route("nyc lon", "11:00", "nyc-up sea-2 sea-1 lon-up")
+    add_route("nyc par", "11:00", "nyc-up sea-2 sea-1 par-up")
+    add_route("nyc bos", "11:00", "nyc-up bos-up")
+    add_route("bos nyc", "11:00", "bos-up nyc-up")
+    add_route("lon par", "11:00", "lon-up tunnel par-up")
+    for (pair, received) in [
+      ("nyc lon", 88),
+      ("nyc par", 0),
+      ("nyc bos", 99),
+      ("bos nyc", 98),
+      ("rio nyc", 50),
+      ("nyc rio", 100),
+    ] {
+      add_report(pair, "11:58", "11:59", received)
+    }
+
+    expect send("reader", "DIAGNOSE") == listing([
+      "suspect sea-1,sea-2 paths=2 indistinguishable",
+      "possible lon-up paths=1",
+      "possible par-up paths=1",
+      "lossy bos nyc lost=2/100 bos-up,nyc-up",
+      "lossy nyc lon lost=12/100 nyc-up,sea-2,sea-1,lon-up",
+      "lossy nyc par lost=100/100 nyc-up,sea-2,sea-1,par-up",
+      "unexplained bos nyc lost=2/100 links_cleared",
+      "unjudged nyc rio lost=0/100 no_route",
+      "unexplained rio nyc lost=50/100 no_route",
+      "healthy bos-up,nyc-up",
+      "unknown tunnel",
+    ])
+  })
+}
+
+test "a report that arrives after a route has changed is judged against the old route" {
+  with_server(() => {
+    add_route("nyc lon", "11:00", "old")
+    add_route("nyc lon", "11:55", "new")
+    add_report("nyc lon", "11:54", "11:55", 100)
+    expect send("team", "DIAGNOSE") == listing(["healthy old", "unknown new"])
+  })
+}
+
+test "a route that's supplied late, or corrected, applies to the reports that came before it" {
+  with_server(() => {
+    add_report("nyc lon", "11:54", "11:56", 80)
+    add_route("nyc lon", "11:00", "a")
+    expect send("team", "DIAGNOSE") == listing(["suspect a paths=1", "lossy nyc lon lost=20/100 a"])
+
+    add_route("nyc lon", "11:55", "b")
+    expect send("team", "DIAGNOSE")
+      == listing(["unexplained nyc lon lost=20/100 route_changed", "unknown a,b"])
+  })
+}
+
+test "a link is unknown again once its reports are older than the window" {
+  with_server(() => {
+    add_route("nyc lon", "11:00", "a")
+    add_report("nyc lon", "11:40", "11:45", 90)
+    add_report("nyc lon", "11:45", "11:58", 100)
+    expect send("team", "DIAGNOSE 2") == listing(["unknown a"])
+    expect send("team", "DIAGNOSE") == listing(["healthy a"])
+    expect send("team", "DIAGNOSE 60")
+      == listing(["suspect a paths=1", "lossy nyc lon lost=10/200 a"])
+  })
+}
+
+test "whatever fails, a confirmed report is kept, and one that's sent again counts once" {
+  with_server(() => {
+    replies =
+      simulate(() => tasks.map_index(2, i => report("nyc lon", "11:58", "11:59", 90, "agent-{i}")))
+    counted_once = listing(["unexplained nyc lon lost=10/100 no_route"])
+    sign_in("later")
+    if replies.any(reply => reply.starts_with("OK")) {
+      expect send("later", "DIAGNOSE 60") == counted_once
+    }
+
+    expect report("nyc lon", "11:58", "11:59", 90, "later-agent").starts_with("OK")
+    expect send("later", "DIAGNOSE 60") == counted_once
+  })
+}
+
 // ## Starting and stopping
 
 test "a shutdown doesn't wait for an idle client" {

@@ -5,7 +5,9 @@ import ./rejection { Rejection }
 import ./reports { Probes, Report }
 import ./routes { Change, Span }
 
-pub type Command = change_route(Pair, Change) | list_routes(Pair)
+const default_window = 15m
+
+pub type Command = change_route(Pair, Change) | list_routes(Pair) | diagnose(window: Duration)
 
 // Returns the token in a connection's first line.
 pub fn parse_sign_in(line: [u8]) -> Text {
@@ -25,7 +27,9 @@ pub fn parse_command(line: [u8], now: Moment) -> Command {
     ["WITHDRAW", from, to, since] =>
       :change_route(parse_pair(from, to), Change { since: parse_since(since, now), route: [] })
     ["ROUTES", from, to] => :list_routes(parse_pair(from, to))
-    ["ROUTE" | "WITHDRAW" | "ROUTES", ..] => fail Rejection.bad_arguments
+    ["DIAGNOSE"] => :diagnose(default_window)
+    ["DIAGNOSE", minutes] => :diagnose(parse_window(minutes))
+    ["ROUTE" | "WITHDRAW" | "ROUTES" | "DIAGNOSE", ..] => fail Rejection.bad_arguments
     else => fail Rejection.unknown_command
   }
 }
@@ -56,6 +60,13 @@ fn parse_time(word: Str) -> Moment { time.parse(word) else fail Rejection.bad_ti
 
 fn parse_since(word: Str, now: Moment) -> Moment {
   if word == "now" { now } else { parse_time(word) }
+}
+
+fn parse_window(word: Str) -> Duration {
+  minutes = word.parse_digits(10) else fail Rejection.bad_window
+  window = 1m * minutes
+  if minutes == 0 or window > reports.max_age { fail Rejection.bad_window }
+  window
 }
 
 fn parse_span(start_word: Str, end_word: Str) -> Span {

@@ -14,6 +14,10 @@ test "a bad command is told what's wrong" {
     ("ROUTE nyc lon now", :bad_arguments),
     ("WITHDRAW nyc lon now a", :bad_arguments),
     ("ROUTES nyc", :bad_arguments),
+    ("DIAGNOSE 1 2", :bad_arguments),
+    ("DIAGNOSE 0", :bad_window),
+    ("DIAGNOSE 61", :bad_window),
+    ("DIAGNOSE 9223372036854775807", :bad_window),
     ("ROUTE nyc nyc now a", :same_site),
     ("ROUTE nyc lön now a", :bad_name),
     ("ROUTE nyc lon now a,b", :bad_name),

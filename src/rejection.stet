@@ -8,6 +8,7 @@ pub type Rejection =
   | bad_signature
   | bad_name
   | bad_time
+  | bad_window
   | same_site  // A pair needs two different sites.
   | route_too_long
   | too_many_pairs

@@ -72,3 +72,18 @@ fn State.first_overlap(self, pair: Pair, span: Span) -> Report? {
   report = report_from(row.key(), row.value())
   if report.span.start < span.end { report } else { none }
 }
+
+pub fn State.pairs_with_reports(self) -> List<Pair> {
+  var pairs = List<Pair>(), rest = @reports.all()
+  while rest.next() is some(row) {
+    pair = row.key().0
+    rest = @reports.all().after(pair)
+    pairs.push(pair)
+  }
+
+  pairs
+}
+
+pub fn State.reports_ending_after(self, pair: Pair, time: Moment) -> List<Report> {
+  @reports.all().under(pair).after((pair, time)).map(row => report_from(row.key(), row.value()))
+}

@@ -1,16 +1,21 @@
 // Handles one TCP connection. A write gets its reply only once it's on disk.
+import cores
 import error
 import net
 import server/listener
 import server/rules
 import server/saved_state
+import server/slots
 import ./access { Client }
 import ./protocol { Command }
 import ./rejection { Rejection }
 import ./replies
+import ./reports { Tolerance }
 import ./state { database }
+import ./survey
 
 const max_line_size = 4_096
+const max_surveys_at_once = 2  // Each takes memory in proportion to the whole network.
 
 pub const options: listener.Options = listener.Options {
   idle_timeout: 5m,
@@ -18,7 +23,11 @@ pub const options: listener.Options = listener.Options {
   shutdown_timeout: 4s,
 }
 
-pub fn handle_connection(edit connection: listener.Connection, tokens: access.Tokens) {
+pub fn handle_connection(
+  edit connection: listener.Connection,
+  tokens: access.Tokens,
+  tolerance: Tolerance,
+) {
   connection.mark_idle()
   first_line = connection.read_line(max_line_size)
   client = access.sign_in(
@@ -33,7 +42,7 @@ pub fn handle_connection(edit connection: listener.Connection, tokens: access.To
   loop {
     connection.mark_idle()  // A shutdown doesn't wait for a connection that is between requests.
     line = connection.read_line(max_line_size)
-    reply = run(client, protocol.parse_command(line, Clock.now())) catch e {
+    reply = run(client, protocol.parse_command(line, Clock.now()), tolerance) catch e {
       match e {
         // The client may be speaking another protocol, so its later lines mustn't run as commands.
         Rejection(:unknown_command) => return connection.send("ERR unknown_command\n")
@@ -49,7 +58,7 @@ pub fn handle_connection(edit connection: listener.Connection, tokens: access.To
   }
 }
 
-fn run(client: Client, command: Command) -> Text {
+fn run(client: Client, command: Command, tolerance: Tolerance) -> Text {
   claim if not client.is_on_team { saved_state.Database.change never called }
 
   match command {
@@ -60,7 +69,16 @@ fn run(client: Client, command: Command) -> Text {
       "OK"
     }
     :list_routes(pair) => replies.of_history(database.state().history(pair))
+    :diagnose(window) => diagnose(window, tolerance) else fail Rejection.try_again
   }
+}
+
+// Reports are still collected while this runs. Returns none if the server is too busy.
+fn diagnose(window: Duration, tolerance: Tolerance) -> Text? {
+  try slots.run_when_free("survey", () => max_surveys_at_once, 30s, () => {
+    (state, now) = (database.state(), Clock.now())
+    cores.compute(() => replies.of_survey(survey.of(state, now, window, tolerance)))
+  })
 }
 
 pub fn send_goodbye(socket: net.Conn, reason: listener.EndReason) {
