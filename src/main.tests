@@ -246,6 +246,7 @@ test "a reader is told the suspects, what's unexplained, and what's known of eac
       "unexplained rio nyc lost=50/100 no_route",
       "healthy bos-up,nyc-up",
       "unknown tunnel",
+      "measure lon par rule_out",
     ])
   })
 }
@@ -255,7 +256,8 @@ test "a report that arrives after a route has changed is judged against the old 
     add_route("nyc lon", "11:00", "old")
     add_route("nyc lon", "11:55", "new")
     add_report("nyc lon", "11:54", "11:55", 100)
-    expect send("team", "DIAGNOSE") == listing(["healthy old", "unknown new"])
+    expect send("team", "DIAGNOSE")
+      == listing(["healthy old", "unknown new", "measure nyc lon explore"])
   })
 }
 
@@ -266,8 +268,11 @@ test "a route that's supplied late, or corrected, applies to the reports that ca
     expect send("team", "DIAGNOSE") == listing(["suspect a paths=1", "lossy nyc lon lost=20/100 a"])
 
     add_route("nyc lon", "11:55", "b")
-    expect send("team", "DIAGNOSE")
-      == listing(["unexplained nyc lon lost=20/100 route_changed", "unknown a,b"])
+    expect send("team", "DIAGNOSE") == listing([
+      "unexplained nyc lon lost=20/100 route_changed",
+      "unknown a,b",
+      "measure nyc lon explore",
+    ])
   })
 }
 
@@ -276,10 +281,27 @@ test "a link is unknown again once its reports are older than the window" {
     add_route("nyc lon", "11:00", "a")
     add_report("nyc lon", "11:40", "11:45", 90)
     add_report("nyc lon", "11:45", "11:58", 100)
-    expect send("team", "DIAGNOSE 2") == listing(["unknown a"])
+    expect send("team", "DIAGNOSE 2") == listing(["unknown a", "measure nyc lon explore"])
     expect send("team", "DIAGNOSE") == listing(["healthy a"])
     expect send("team", "DIAGNOSE 60")
       == listing(["suspect a paths=1", "lossy nyc lon lost=10/200 a"])
+  })
+}
+
+test "the pair to measure is chosen by the routes in force now, and not once it's measured" {
+  with_server(() => {
+    add_route("nyc lon", "11:00", "a b")
+    add_report("nyc lon", "11:58", "11:59", 80)
+    add_route("nyc ams", "13:00", "a")
+    add_route("nyc bos", "11:00", "a")
+    expect send("team", "WITHDRAW nyc bos now") == "OK"
+    add_route("nyc par", "11:00", "b")
+    loss = "lossy nyc lon lost=20/100 a,b"
+    expect send("team", "DIAGNOSE")
+      == listing(["suspect a,b paths=1 indistinguishable", loss, "measure nyc par separate"])
+
+    add_report("nyc par", "11:59", "12:00", 100)
+    expect send("team", "DIAGNOSE") == listing(["suspect a paths=1", loss, "healthy b"])
   })
 }
 

@@ -42,6 +42,10 @@ pub fn of_survey(survey: Survey) -> Text {
 
   if not found.healthy.is_empty() { lines.push("healthy {by_name(found.healthy.keys())}") }
   if not found.unknown.is_empty() { lines.push("unknown {by_name(found.unknown.keys())}") }
+  if survey.suggestion is some(next) {
+    lines.push("measure {next.pair.words()} {next.purpose.name}")
+  }
+
   listing(lines)
 }
 
