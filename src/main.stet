@@ -12,6 +12,7 @@ import server/listener
 import server/saved_state
 import ./access
 import ./collector
+import ./expiry
 import ./reports { Tolerance }
 import ./signatures
 import ./state { database }
@@ -34,7 +35,9 @@ fn serve(options: Options, report_key: keys.Key, tokens: access.Tokens) {
     port => Console.line("listening on {address.line_with_port(port)}"),
     connection => talk.handle_connection(edit connection, tokens, options.tolerance),
     talk.send_goodbye,
-    background: () => collector.serve(socket, report_key),
+    background: () => {
+      _ = tasks.all(() => collector.serve(socket, report_key), expiry.run)
+    },
   )
   if not has_listened { tasks.quit(1) }
 }

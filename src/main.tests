@@ -4,7 +4,7 @@ import sha256
 import tasks
 import time
 import server/scenarios {
-  checkpoint, move_clock, send_sigterm, set_disk_fault, udp_connect_to, write_bytes,
+  checkpoint, move_clock, send_sigterm, set_disk_fault, udp_connect_to, wait, write_bytes,
 }
 
 with scenarios
@@ -317,6 +317,21 @@ test "whatever fails, a confirmed report is kept, and one that's sent again coun
 
     expect report("nyc lon", "11:58", "11:59", 90, "later-agent").starts_with("OK")
     expect send("later", "DIAGNOSE 60") == counted_once
+  })
+}
+
+// ## Expiry
+
+test "old routes and reports are removed, but not the route that's in force" {
+  with_server(() => {
+    add_route("nyc lon", "08:00", "old")
+    add_route("nyc lon", "09:00", "current")
+    add_report("nyc lon", "10:59", "11:01", 80)
+    wait(130s)
+    expect send("team", "ROUTES nyc lon") == listing(["route {at("09:00")} current"])
+
+    // This would overlap the first report, if that were still there.
+    add_report("nyc lon", "11:00", "11:30", 100)
   })
 }
 

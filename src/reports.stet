@@ -4,7 +4,7 @@ import ./rejection { Rejection }
 import ./routes { Span }
 
 pub const max_age = 1h  // A report is kept for this long after its span ends.
-pub const max_duration = 1h
+const max_duration = 1h
 const max_clock_error = 1m  // How far an agent's clock may be ahead of ours.
 
 // There's always a probe, since a report of none would make a path look healthy.
@@ -32,7 +32,12 @@ pub fn Probes.is_lossy(self, tolerance: Tolerance) -> Bool {
 // All of the probes were sent during the span, though they may have arrived after it.
 pub data Report { pair: Pair, span: Span, probes: Probes }
 
+// No report that still counts began before this, so older routes aren't needed.
+pub fn earliest_start(now: Moment) -> Moment { now - max_age - max_duration }
+
 pub fn Report.check_times(self, now: Moment) {
+  claim if succeeds { @span.start >= earliest_start(now) }
+
   if @span.end - @span.start > max_duration { fail Rejection.span_too_long }
   if @span.end > now + max_clock_error { fail Rejection.in_future }
   if @span.end <= now - max_age { fail Rejection.too_old }

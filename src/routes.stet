@@ -73,3 +73,17 @@ pub fn History.route_during(self, span: Span) -> Route? {
   if @changes.any(change => span.has(change.since) and change.route != route) { return none }
   route
 }
+
+// The number of changes at the front that make no difference from this time on.
+pub fn History.count_obsolete(self, time: Moment) -> Size {
+  current = @changes.find_last_where(change => change.since <= time) else return 0
+  if @changes[current].route.is_empty() { current + 1 } else { current }
+}
+
+pub fn History.forget_before(edit self, time: Moment) {
+  claim every later: Moment {
+    if later >= time { @route_at(later) == (old self).route_at(later) }
+  }
+
+  @changes.remove_range(0, @count_obsolete(time))
+}

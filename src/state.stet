@@ -12,7 +12,7 @@ const max_reports_per_pair = 4_000  // This is enough for one a second.
 
 // A report is saved as it came, and only judged when it's read. So a route that's supplied late, or
 // corrected, still applies to it.
-type ReportKey = (Pair, Moment)  // The moment is the end of its span.
+pub type ReportKey = (Pair, Moment)  // The moment is the end of its span.
 data ReportRow { start: Moment, probes: Probes }
 
 pub type State {
@@ -86,4 +86,29 @@ pub fn State.pairs_with_reports(self) -> List<Pair> {
 
 pub fn State.reports_ending_after(self, pair: Pair, time: Moment) -> List<Report> {
   @reports.all().under(pair).after((pair, time)).map(row => report_from(row.key(), row.value()))
+}
+
+// ## Expiry
+
+pub fn State.expired_reports(self, now: Moment) -> List<ReportKey> {
+  @pairs_with_reports()
+    .flat_map(pair => @reports.all().under(pair).through((pair, now - reports.max_age)).keys())
+}
+
+pub fn State.remove_reports(edit self, keys: [ReportKey]) {
+  for key in keys { @reports.remove(key) }
+}
+
+pub fn State.pairs_with_expired_routes(self, now: Moment) -> List<Pair> {
+  since = reports.earliest_start(now)
+  @routes.all()
+    .filter_map(row => if row.value().count_obsolete(since) > 0 { row.key() } else { none })
+}
+
+pub fn State.remove_expired_routes(edit self, pairs: [Pair], now: Moment) {
+  for pair in pairs {
+    var history = @history(pair)
+    history.forget_before(reports.earliest_start(now))
+    if history.changes.is_empty() { @routes.remove(pair) } else { @routes.put(pair, history) }
+  }
 }

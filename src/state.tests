@@ -60,3 +60,27 @@ test "once there's no room for another pair, a known pair's route can still chan
   expect state.change_route(pair(max_pairs), change) fails :too_many_pairs
   state.change_route(pair(0), Change { since: now + 1s, route: ["b"] })
 }
+
+test "expiry keeps the oldest report that can count, and the route that it needs" {
+  var state = State()
+  for (second, link) in [(-9_000, "older"), (-8_000, "needed"), (-3_599, "newer")] {
+    route: network.Route = [network.Name.of(link) else panic("that's a name")]
+    state.change_route(pair(0), Change { since: now + 1s * second, route })
+  }
+
+  state.add_report(report(0, -7_199, -3_599), now - 1m)
+  state.add_report(report(1, -3_660, -3_600), now - 1m)
+
+  state.remove_reports(state.expired_reports(now))
+  state.remove_expired_routes(state.pairs_with_expired_routes(now), now)
+  expect state.pairs_with_reports() == [pair(0)]
+  expect state.history(pair(0)).changes.map(change => change.route.join(" ")) == ["needed", "newer"]
+}
+
+test "a pair whose route was withdrawn long ago gives up its room" {
+  var state = State()
+  state.change_route(pair(0), Change { since: now - 4h, route: ["a"] })
+  state.change_route(pair(0), Change { since: now - 3h, route: [] })
+  state.remove_expired_routes(state.pairs_with_expired_routes(now), now)
+  expect state.routes.size() == 0
+}

@@ -1,0 +1,30 @@
+// Removes the reports and routes that can no longer affect a diagnosis.
+import cores
+import tasks
+import server/rules
+import ./state { database }
+
+const interval = 1m
+const rows_per_change = 1_000  // Other writers wait for a change, so each is kept small.
+
+// Runs until it's canceled.
+pub fn run() {
+  while tasks.sleep(interval) is :woke {
+    sweep(Clock.now()) catch failure { Log.line("can't remove old data: {failure}") }
+  }
+}
+
+fn sweep(now: Moment) {
+  snapshot = database.state()
+  (keys, pairs) = cores.compute(
+    () => (snapshot.expired_reports(now), snapshot.pairs_with_expired_routes(now))
+  ) else return
+
+  for batch in keys.chunks(rows_per_change) {
+    database.change(rules.no_caller(), (state, _) => state.remove_reports(batch))
+  }
+
+  for batch in pairs.chunks(rows_per_change) {
+    database.change(rules.no_caller(), (state, _) => state.remove_expired_routes(batch, now))
+  }
+}
