@@ -8,7 +8,7 @@ export REPORT_KEY=the-key-of-the-agents TEAM_TOKENS=ann:the-token-of-the-team
 # Starts the server, and signs in to it on file descriptor 3.
 start_server() {
   rm -f output
-  "$PROGRAM" --listen "127.0.0.1:$PORT" --reports "127.0.0.1:$PORT" > output &
+  "$PROGRAM" --listen "127.0.0.1:$PORT" --reports "127.0.0.1:$PORT" --tolerance 2.5 > output &
   server=$!
   for _ in $(seq 300); do
     grep -qs listening output && break
@@ -27,13 +27,39 @@ expect_reply() {
   done
 }
 
+# Reports that $2 of the last minute's 1,000 probes arrived, for the pair $1.
+report() {
+  message="REPORT $1 $(date -ud '1 minute ago' +%FT%TZ) $(date -u +%FT%TZ) 1000 $2"
+  signature=$(printf %s "$message" | openssl dgst -sha256 -hmac "$REPORT_KEY" -r | cut -c1-64)
+  exec 4<> "/dev/udp/127.0.0.1/$PORT"
+  echo "$message $signature" >&4
+  reply=$(timeout 20 head -n 1 <&4)
+  [[ $reply == "OK $1 "* ]] || { echo "$message: got '$reply'"; exit 1; }
+}
+
+# Fails unless the server refuses to start with the setting $1.
+expect_bad_setting() {
+  code=0
+  timeout 20 env "$1" "$PROGRAM" --listen 127.0.0.1:0 --reports 127.0.0.1:0 2> /dev/null || code=$?
+  [ $code = 2 ] || { echo "with $1, the server exited with $code"; exit 1; }
+}
+
+expect_bad_setting REPORT_KEY=
+expect_bad_setting REPORT_KEY=short
+expect_bad_setting TEAM_TOKENS=
+expect_bad_setting READER_TOKENS=bo:the-token-of-the-team
+
 start_server
 expect_reply 'ROUTE nyc lon 2020-01-01T00:00:00Z a b' OK
+expect_reply 'ROUTE nyc par 2020-01-01T00:00:00Z a c' OK
+report 'nyc lon' 974
+report 'nyc par' 975
 
 kill -9 "$server"
 wait "$server" 2> /dev/null || true
 start_server
 expect_reply 'ROUTES nyc lon' 'OK 1' 'route 2020-01-01T00:00:00.000Z a b'
+expect_reply DIAGNOSE 'OK 3' 'suspect b paths=1' 'lossy nyc lon lost=26/1000 a,b' 'healthy a,c'
 
 kill "$server"
 wait "$server" || { echo "the server didn't exit cleanly on SIGTERM"; exit 1; }

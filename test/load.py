@@ -1,0 +1,136 @@
+#!/usr/bin/env python3
+"""Runs the built server on the largest network that it allows, and checks its diagnosis.
+
+The test runner sets PROGRAM and PORT. The optional argument is the number of reports for each pair.
+"""
+import hmac
+import os
+import socket
+import subprocess
+import sys
+import time
+from concurrent.futures import ThreadPoolExecutor
+
+PAIRS, LINKS_PER_ROUTE, CLIENTS, REPORTS_IN_FLIGHT = 20_000, 32, 40, 100
+REPORTS_PER_PAIR = int(sys.argv[1]) if len(sys.argv) > 1 else 1
+KEY, TOKEN = "the-key-of-the-agents", "the-token-of-the-team"
+ADDRESS = ("127.0.0.1", int(os.environ["PORT"]))
+BEGAN = int(time.time())
+
+
+def name(text):
+    return text.ljust(64, "_")
+
+
+def pair(number):
+    return f"{name('hub')} {name(f'site-{number}')}"
+
+
+def route(number):
+    """Each hundred pairs share a trunk, and all their other links are their own."""
+    own = [name(f"link-{number}-{hop}") for hop in range(1, LINKS_PER_ROUTE)]
+    return [name(f"trunk-{number // 100}")] + own
+
+
+def is_lossy(number):
+    """The first trunk is bad, and so is one of every other pair's own links."""
+    return number < 100 or number % 2 == 0
+
+
+def timestamp(seconds_ago):
+    return time.strftime("%Y-%m-%dT%H:%M:%S.000Z", time.gmtime(BEGAN - seconds_ago))
+
+
+def connect():
+    stream = socket.create_connection(ADDRESS, timeout=120).makefile("rw")
+    assert ask(stream, f"AUTH {TOKEN}") == "OK"
+    return stream
+
+
+def ask(stream, command):
+    print(command, file=stream, flush=True)
+    return stream.readline().strip()
+
+
+def add_routes(client):
+    stream = connect()
+    for number in range(client, PAIRS, CLIENTS):
+        reply = ask(stream, f"ROUTE {pair(number)} {timestamp(3600)} {' '.join(route(number))}")
+        assert reply == "OK", reply
+
+
+def send_reports(agent, numbers, age):
+    """Sends a report for each of these pairs, again and again until it's confirmed."""
+    start, end, waiting = timestamp(age + 1), timestamp(age), {}
+    for number in numbers:
+        message = f"REPORT {pair(number)} {start} {end} 100 {50 if is_lossy(number) else 100}"
+        signature = hmac.new(KEY.encode(), message.encode(), "sha256").hexdigest()
+        waiting[f"OK {pair(number)} {start}\n"] = f"{message} {signature}".encode()
+
+    for _ in range(60):
+        for datagram in waiting.values():
+            agent.send(datagram)
+        try:
+            while waiting:
+                reply = agent.recv(512).decode()
+                assert reply.startswith("OK"), reply
+                waiting.pop(reply, None)
+            return
+        except socket.timeout:
+            pass
+    raise AssertionError("some reports were never confirmed")
+
+
+def add_reports():
+    with socket.socket(type=socket.SOCK_DGRAM) as agent:
+        agent.connect(ADDRESS)
+        agent.settimeout(1)
+        for age in range(REPORTS_PER_PAIR):
+            for first in range(0, PAIRS, REPORTS_IN_FLIGHT):
+                send_reports(agent, range(first, first + REPORTS_IN_FLIGHT), age)
+
+
+def check_diagnosis(_reader):
+    stream = connect()
+    status, count = ask(stream, "DIAGNOSE 60").split()
+    assert status == "OK", count
+    lines = [stream.readline().strip() for _ in range(int(count))]
+
+    expected = {f"suspect {name('trunk-0')} paths=100"} | {
+        f"suspect {','.join(sorted(route(number)[1:]))} paths=1 indistinguishable"
+        for number in range(100, PAIRS, 2)
+    }
+    assert {line for line in lines if line.startswith("suspect ")} == expected
+    totals = f" lost={50 * REPORTS_PER_PAIR}/{100 * REPORTS_PER_PAIR} "
+    assert sum(totals in line for line in lines) == sum(map(is_lossy, range(PAIRS)))
+
+
+def timed(title, work):
+    began = time.monotonic()
+    work()
+    print(f"{title}: {time.monotonic() - began:.1f} s", flush=True)
+
+
+def main():
+    address = "%s:%d" % ADDRESS
+    server = subprocess.Popen(
+        [os.environ["PROGRAM"], "--listen", address, "--reports", address],
+        env={**os.environ, "REPORT_KEY": KEY, "TEAM_TOKENS": f"ann:{TOKEN}"},
+        stdout=subprocess.PIPE,
+        stderr=open("server.log", "w"),
+    )
+    try:
+        assert server.stdout.readline().startswith(b"listening")
+        with ThreadPoolExecutor(CLIENTS) as pool:
+            timed("routes", lambda: list(pool.map(add_routes, range(CLIENTS))))
+            assert ask(connect(), "ROUTE one more now a") == "ERR too_many_pairs"
+            timed("reports", add_reports)
+            timed("one reader", lambda: check_diagnosis(0))
+            timed("four readers", lambda: list(pool.map(check_diagnosis, range(4))))
+        server.terminate()
+        assert server.wait(30) == 0
+    finally:
+        server.kill()
+
+
+main()
