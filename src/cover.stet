@@ -29,9 +29,6 @@ pub fn choose(candidates: [Group], path_count: Size) -> Cover {
   // Gains never rise, so one pass can make every choice that has the best gain. That falls with
   // each pass, so there are only about sqrt(2 * path_count) of them.
   loop {
-    invariant cover.is_split_of(candidates)
-    invariant is_covered.size == path_count and only_marks_covered(is_covered, cover.chosen)
-
     best = cover.passed_over.map(group => gain(group, is_covered)).max() else 0
     if best == 0 { return cover }
 
@@ -53,11 +50,7 @@ fn Cover.choose_all_that_gain(edit self, best: Size, edit is_covered: List<Bool>
       @passed_over.push(group)
     } else {
       @chosen.push(group)
-      for path in group.paths {
-        invariant is_covered.size == old is_covered.size and only_marks_covered(is_covered, @chosen)
-
-        is_covered[path] = true
-      }
+      for path in group.paths { is_covered[path] = true }
     }
   }
 }

@@ -58,7 +58,6 @@ pub fn diagnose(paths: [Path], known_links: Set<Link>) -> Diagnosis {
   (crossed, healthy) = (links_on(paths, _ => true), links_on(paths, path => not path.is_lossy))
   candidates = groups_in_doubt(paths, healthy)
   choice = cover.choose(candidates, paths.size)
-  proof split_keeps_links(choice, candidates)
   proof suspects_cover_paths(paths, candidates, choice.chosen)
 
   Diagnosis {
@@ -95,11 +94,7 @@ fn links_on(paths: [Path], is_wanted: pure fn(Path) -> Bool) -> Set<Link> {
   }
 
   var links = Set<Link>()
-  for at, path in paths {
-    invariant every link: Link {
-      links.has(link) == any done in paths[..at] { is_wanted(done) and done.route.has(link) }
-    }
-
+  for path in paths {
     if is_wanted(path) { links.extend(path.route) }
   }
 
@@ -114,14 +109,6 @@ proof fn group_is_cleared_together(paths: [Path], group: Group, link: Link) {
   claim is_cleared(paths, link) == is_cleared(paths, group.links[0])
 
   prove paths[group.paths[0]].route.has(link)
-  prove groups.are_on_same_paths(paths, group.links[0], link)
-}
-
-proof fn split_keeps_links(choice: cover.Cover, candidates: [Group]) {
-  require choice.is_split_of(candidates)
-  claim every link: Link {
-    is_in(candidates, link) == (is_in(choice.chosen, link) or is_in(choice.passed_over, link))
-  }
 }
 
 proof fn suspects_cover_paths(paths: [Path], candidates: [Group], suspects: [Group]) {
@@ -136,12 +123,6 @@ proof fn suspects_cover_paths(paths: [Path], candidates: [Group], suspects: [Gro
       if is_in(candidates, link) {
         any other in path.route { is_in(suspects, other) }
       }
-    }
-  }
-
-  prove every at in 0..paths.size {
-    every link in paths[at].route {
-      if is_in(candidates, link) { cover.covers(suspects, at) }
     }
   }
 

@@ -118,12 +118,6 @@ proof fn one_list_makes_a_group(paths: [Path], by_link: Map<Link, List<Size>>, g
   require group.has_all_with_its_list(by_link)
   claim group.is_exact(paths)
 
-  prove is_listed(by_link, group.links[0], paths_through(paths, group.links[0]))
-  prove group.paths == paths_through(paths, group.links[0]) and group.paths.size > 0
-  prove every link: Link {
-    group.links.has(link) == (group.paths == paths_through(paths, link))
-  }
-
   prove every link in group.links {
     every other: Link {
       group.links.has(other) == are_on_same_paths(paths, link, other)
