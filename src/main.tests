@@ -118,6 +118,16 @@ test "a line that isn't a command closes the connection, and the lines after it 
   })
 }
 
+test "a route that's cut off partway isn't saved" {
+  with_server(() => {
+    sign_in("dropped")
+    _ = write_bytes("dropped", "ROUTE nyc lon now a b", 1s)
+    scenarios.close("dropped")
+    wait(1s)
+    expect send("team", "ROUTES nyc lon") == "OK 0"
+  })
+}
+
 test "changes that are made to one pair at the same time are all kept" {
   with_server(() => {
     for i in 0..3 { sign_in("team-{i}") }
