@@ -17,3 +17,12 @@ SPEC.md leaves these open. Each has the answer that the program gives today.
 5. A link on a healthy path is never blamed, and nor is one that's on no lossy path.
 6. A route or a report that was confirmed survives a crash, and a report counts once however often it arrives.
 7. Only the team can change a route, and only an agent can add a report.
+
+## Other rules
+- Giving a pair the route that it already has isn't a change, so it doesn't set any report aside. The same links in another order are a different route.
+- If a route changes and later changes back, the probes from both periods are added up as one path.
+- A report counts whole if its span ends inside the window, even if it began before.
+- Agents' clocks are taken at their word. One that's wrong can put probes on the wrong side of a route change.
+- When groups tie, the suspect is the one that comes first, going through the pairs by name and along each route. When suggestions tie, it's the first pair by name.
+- The unknown links are taken from all the routes that `ROUTES` would list, including past and future ones.
+- Old data is removed once a minute. A withdrawal is forgotten after two hours too, so a route that's then backdated to before it is in force from there on.

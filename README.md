@@ -1,2 +1,114 @@
 # Find the Lossy Link
-A server that collects end-to-end probe results, and works out which network links could explain the losses. SPEC.md says what it's for.
+A server that collects end-to-end probe results, and works out which network links could explain the losses. Agents report over UDP, and the network team supplies the routes over TCP. The server clears the links on healthy paths, and greedily chooses suspects that cover the lossy ones. It says when suspects can't be told apart, and which pair of sites to measure next.
+
+## Try it
+Build it with `stet build`. Then, in bash on Linux:
+
+```bash
+export REPORT_KEY=$(openssl rand -hex 16) TOKEN=$(openssl rand -hex 16)
+TEAM_TOKENS=ann:$TOKEN tmp/main --listen 127.0.0.1:7400 --reports 127.0.0.1:7401 &
+sleep 1
+
+ask() {
+  echo "$*" >&3
+  read -r status count <&3 && echo $status $count
+  if [ "$status" = OK ]; then head -n "${count:-0}" <&3; fi
+}
+
+# Reports on the last minute: report FROM TO SENT RECEIVED
+report() {
+  message="REPORT $1 $2 $(date -ud '1 minute ago' +%FT%TZ) $(date -u +%FT%TZ) $3 $4"
+  signature=$(printf %s "$message" | openssl dgst -sha256 -hmac "$REPORT_KEY" -r | cut -c1-64)
+  echo "$message $signature" >&4 && head -n 1 <&4
+}
+
+exec 3<> /dev/tcp/127.0.0.1/7400 4<> /dev/udp/127.0.0.1/7401
+ask AUTH "$TOKEN"
+ask ROUTE nyc bos 2025-01-01T00:00:00Z nyc-up bos-up
+ask ROUTE nyc lon 2025-01-01T00:00:00Z nyc-up atlantic lon-up
+ask ROUTE par lon 2025-01-01T00:00:00Z par-up lon-up
+report nyc bos 500 500
+report nyc lon 500 440
+ask DIAGNOSE
+kill $!
+```
+
+The diagnosis is:
+
+    OK 5
+    suspect atlantic,lon-up paths=1 indistinguishable
+    lossy nyc lon lost=60/500 nyc-up,atlantic,lon-up
+    healthy bos-up,nyc-up
+    unknown par-up
+    measure par lon separate
+
+## Settings
+| Setting | Meaning |
+|-|-|
+| `--listen HOST:PORT` | Where the team and readers connect, over TCP |
+| `--reports HOST:PORT` | Where agents send reports, over UDP |
+| `--data DIR` | The folder for routes and reports, which is `data` by default |
+| `--tolerance PERCENT` | How much a healthy path may lose, which is 1 by default. It can have two decimals |
+| `REPORT_KEY` | The key that all agents sign with, of at least 16 bytes |
+| `TEAM_TOKENS` | `name:token,…` for those who may change routes |
+| `READER_TOKENS` | The same for those who may only read. It's optional |
+
+Nothing is encrypted, so keep `--listen` on a trusted network or behind a tunnel.
+
+## The protocol
+Times are in RFC 3339. The name of a site or a link has up to 64 letters, digits and `-_.:/`. A reply begins with `OK` or `ERR reason`, and src/rejection.stet lists the reasons. A write is confirmed only once it's on disk. After `ERR try_again` or no reply, send it again.
+
+### Reports, over UDP
+    REPORT from to start end sent received signature
+
+The probes, of which there has to be at least one, were sent from `start` up to but not including `end`. The signature is the HMAC-SHA-256 of all that comes before its space, in hex. The reply is `OK from to start`, or `ERR reason`, which also ends with `from to start` if the report could be read.
+
+Sending a report again is harmless, but a different one that overlaps it for the same pair is refused. A span may last up to an hour. It has to end within the last hour, or at most a minute ahead of the server's clock.
+
+### Commands, over TCP
+Each is one line. A failed `AUTH`, an unknown command or five idle minutes close the connection.
+
+| Command | Meaning |
+|-|-|
+| `AUTH token` | Signs in, and has to come first |
+| `ROUTE from to since link…` | The pair uses these links from `since` on, which is `now` or any past or future time. It replaces any change that has the same `since`, and applies to reports that have already arrived too |
+| `WITHDRAW from to since` | The pair has no known route from `since` on |
+| `ROUTES from to` | Replies `OK n`, and n lines with the pair's routes. A route is forgotten two hours after the next one takes effect |
+| `DIAGNOSE [minutes]` | Replies `OK n`, and n of the lines below. It uses the last 15 minutes' reports, or 1 to 60 if you say so |
+
+A *path* is a pair of sites on one route. It's lossy if it lost more than the tolerance, and healthy otherwise.
+
+| Line | Meaning |
+|-|-|
+| `suspect LINKS paths=N` | These links are on the same N lossy paths, and on no healthy one. If there are several, the line ends with `indistinguishable`, and any of them could be at fault. The one that explains the most comes first |
+| `possible LINKS paths=N` | The same, but the suspects are enough to explain the losses without these. They may still be at fault |
+| `lossy FROM TO lost=N/M LINKS` | A lossy path, and its route |
+| `unexplained FROM TO lost=N/M WHY` | Losses that can't be laid on any link. `links_cleared` means that all of the path's links are on healthy paths, `no_route` that no route was in force, and `route_changed` that it changed during the report |
+| `unjudged FROM TO lost=N/M WHY` | Reports within the tolerance that cleared nothing, because of `no_route` or `route_changed` |
+| `healthy LINKS` | These are on a healthy path |
+| `unknown LINKS` | No probe is known to have crossed these |
+| `measure FROM TO PURPOSE` | The most useful pair whose present route hasn't been measured, if any would help. Best first, it would `separate` a group of suspects, `rule_out` possible links, `explore` unknown ones or `confirm` a suspect |
+
+### Limits
+There's room for 20,000 pairs with routes, 32 links in a route and 256 changes for each pair. There's room for 1,500,000 reports, of which one pair may have 4,000. With all those pairs, links and reports, and the longest names, a diagnosis took 1.4 s. The server peaked at 1.2 GB with four readers at once, and took in about 50,000 reports a second. slow/full.sh runs that case.
+
+## What's proved
+Given the measured paths, and which of them are lossy:
+- Each group of suspect or possible links has all the links that are on exactly the same paths, and no others.
+- A link is healthy exactly when it's on a healthy path. A link in the routes is unknown exactly when it's on no path.
+- The suspect and possible links are exactly those that are on a lossy path and on no healthy one.
+- Every lossy path crosses a suspect or is unexplained, and it's unexplained only if all of its links were cleared.
+
+Given a pair's routes and reports:
+- A report's probes are counted once, and toward a route only if that was in force for all of its span. It's set aside only if there was no route, or the route changed.
+- A path that lost every probe is lossy, and one that lost none isn't.
+- Recording a change keeps those for other moments, and forgetting old ones doesn't alter any later route.
+
+It's also proved that a command from a client who's signed in as a reader saves nothing.
+
+## What's only tested
+- The code around those proofs: parsing, finding a window's reports, passing the totals on as paths, and wording the replies.
+- That the choice of suspects is the greedy one, which is compared with a plain version. Greedy doesn't always find the fewest suspects, or the true ones.
+- The tolerance's exact boundary, and the pair to measure.
+- That confirmed writes survive crashes and disk faults, that a repeated report is saved once, and that old data is removed.
+- Signatures and signing in.
