@@ -261,6 +261,38 @@ test "a reader is told the suspects, what's unexplained, and what's known of eac
   })
 }
 
+test "possible links that can't be told apart share a line, as suspects do" {
+  with_server(() => {
+    add_route("nyc lon", "11:00", "sea lon-2 lon-1")
+    add_route("nyc par", "11:00", "sea")
+    for pair in ["nyc lon", "nyc par"] { add_report(pair, "11:58", "11:59", 80) }
+    expect send("team", "DIAGNOSE") == listing([
+      "suspect sea paths=2",
+      "possible lon-1,lon-2 paths=1 indistinguishable",
+      "lossy nyc lon lost=20/100 sea,lon-2,lon-1",
+      "lossy nyc par lost=20/100 sea",
+    ])
+  })
+}
+
+test "a report counts at once, even if its agent's clock is ahead of the server's" {
+  with_server(() => {
+    add_route("nyc lon", "11:00", "a")
+    add_report("nyc lon", "12:00", "12:01", 80)
+    expect send("team", "DIAGNOSE") == listing(["suspect a paths=1", "lossy nyc lon lost=20/100 a"])
+  })
+}
+
+test "the links of past and future routes are unknown too" {
+  with_server(() => {
+    add_route("nyc lon", "11:00", "past")
+    expect send("team", "WITHDRAW nyc lon {at("11:30")}") == "OK"
+    add_route("nyc lon", "13:00", "future")
+    expect send("team", "ROUTE nyc par 9999-12-31T23:59:59Z distant") == "OK"
+    expect send("team", "DIAGNOSE") == listing(["unknown distant,future,past"])
+  })
+}
+
 test "a report that arrives after a route has changed is judged against the old route" {
   with_server(() => {
     add_route("nyc lon", "11:00", "old")
@@ -345,7 +377,41 @@ test "old routes and reports are removed, but not the route that's in force" {
   })
 }
 
+test "the oldest report that still counts keeps its route, when an older one is removed" {
+  with_server(() => {
+    add_route("nyc lon", "08:00", "removed")
+    add_route("nyc lon", "09:00", "old")
+    add_route("nyc lon", "10:04", "old")
+    add_route("nyc lon", "11:03", "new")
+    add_report("nyc lon", "10:03", "11:03", 80)
+    wait(130s)
+    expect send("team", "DIAGNOSE 60") == listing([
+      "suspect old paths=1",
+      "lossy nyc lon lost=20/100 old",
+      "unknown new",
+      "measure nyc lon explore",
+    ])
+  })
+}
+
 // ## Starting and stopping
+
+test "times keep their microseconds through a power loss" {
+  with_server(() => {
+    times = List.filled_by(3, i => "2030-01-01T11:59:00.00000{i}Z")
+    for i, received in [100, 80] {
+      expect send("team", "ROUTE nyc lon {times[i]} link-{i}") == "OK"
+      message = "REPORT nyc lon {times[i]} {times[i + 1]} 100 {received}"
+      expect send_datagram("agent", sign(message)).starts_with("OK")
+    }
+
+    scenarios.power_loss()
+    scenarios.start([])
+    sign_in("later")
+    expect send("later", "DIAGNOSE")
+      == listing(["suspect link-1 paths=1", "lossy nyc lon lost=20/100 link-1", "healthy link-0"])
+  })
+}
 
 test "a shutdown doesn't wait for an idle client" {
   with_server(() => {
