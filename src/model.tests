@@ -1,0 +1,117 @@
+// A slow, plain version of the server, written from README.md and NOTES.md. It shares no code with
+// the real one, so that one slip can't change both. Its times are in minutes, a pair is written as
+// "nyc lon", each report has 100 probes, and the tolerance is 1%.
+
+pub data Change { pair: Text, since: Int, links: List<Text> }
+pub data Report { pair: Text, start: Int, end: Int, lost: Int }
+pub data Model { now: Int, changes: List<Change> = [], reports: List<Report> = [] }
+
+pub fn Model.change_route(edit self, change: Change) {
+  @changes.retain(other => other.pair != change.pair or other.since != change.since)
+  @changes.push(change)
+}
+
+// Returns whether it's confirmed.
+pub fn Model.add_report(edit self, report: Report) -> Bool {
+  if report.end - report.start > 60 or not (@now - 60 < report.end <= @now + 1) { return false }
+  for other in @reports {
+    if other.pair == report.pair and max(other.start, report.start) < min(other.end, report.end) {
+      return other == report
+    }
+  }
+
+  @reports.push(report)
+  true
+}
+
+pub fn Model.remove_old_data(edit self) {
+  now = @now
+  @reports.retain(report => report.end > now - 60)
+  @changes = @changes.filter(
+    change => change.since > now - 120
+      or (@change_at(change.pair, now - 120) == change and not change.links.is_empty())
+  )
+}
+
+fn Model.change_at(self, pair: Str, minute: Int) -> Change? {
+  @changes
+    .filter(change => change.pair == pair and change.since <= minute)
+    .max_by(change => change.since)
+}
+
+// A pair's probes on one route. If they were set aside, there's an obstacle and there are no links.
+data Total { pair: Text, links: List<Text> = [], obstacle: Text = "", sent: Int = 0, lost: Int = 0 }
+
+fn Total.is_lossy(self) -> Bool { @lost * 100 > @sent }
+
+fn Total.words(self) -> Text { "{@pair} lost={@lost}/{@sent}" }
+
+fn Model.empty_total_for(self, report: Report) -> Total {
+  pair = report.pair
+  routes = List.filled_by(
+    report.end - report.start,
+    i => copy (@change_at(pair, report.start + i)?.links else []),
+  )
+  if routes.any(links => links != routes[0]) { return Total { pair, obstacle: "route_changed" } }
+  if routes[0].is_empty() {
+    Total { pair, obstacle: "no_route" }
+  } else {
+    Total { pair, links: routes[0] }
+  }
+}
+
+fn Model.totals(self, window: Int) -> List<Total> {
+  var totals = Map<Total, Total>()
+  for report in @reports.sorted_by(report => (report.pair[..], report.end)) {
+    if report.end <= @now - window { continue }
+    empty = @empty_total_for(report)
+    edit total = totals.get_or_insert(empty, empty)
+    total.sent += 100
+    total.lost += report.lost
+  }
+
+  totals.values()
+}
+
+fn paths_through(link: Text, totals: [Total]) -> List<Total> {
+  totals.filter(total => total.links.has(link))
+}
+
+fn blame(in_doubt: [Text], totals: [Total]) -> List<Text> {
+  var lines = List<Text>(), links = copy in_doubt, uncovered = copy totals
+  while links.max_by(link => paths_through(link, uncovered).size) is some(best) {
+    kind = if paths_through(best, uncovered).is_empty() { "possible" } else { "suspect" }
+    paths = paths_through(best, totals)
+    group = links.filter(link => paths_through(link, totals) == paths)
+    admission = if group.size > 1 { " indistinguishable" } else { "" }
+    lines.push("{kind} {group.sorted().join(",")} paths={paths.size}{admission}")
+    uncovered.retain(path => not paths.has(path))
+    links.retain(link => not group.has(link))
+  }
+
+  lines
+}
+
+// The lines of a diagnosis, apart from the pair to measure.
+pub fn Model.diagnose(self, window: Int) -> List<Text> {
+  totals = @totals(window)
+  crossed = Set.of(totals.flat_map(total => total.links))
+  healthy = Set.of(totals.filter(total => not total.is_lossy()).flat_map(total => total.links))
+  unknown = Set.of(@changes.flat_map(change => change.links)).difference(crossed)
+  lossy = totals.filter(total => total.obstacle == "" and total.is_lossy())
+
+  var lines = blame(crossed.keys().filter(link => not healthy.has(link)), totals)
+  for path in lossy { lines.push("lossy {path.words()} {path.links.join(",")}") }
+  for path in lossy.filter(path => path.links.all(link => healthy.has(link))) {
+    lines.push("unexplained {path.words()} links_cleared")
+  }
+
+  for total in totals.filter(total => total.obstacle != "") {
+    kind = if total.is_lossy() { "unexplained" } else { "unjudged" }
+    lines.push("{kind} {total.words()} {total.obstacle}")
+  }
+
+  if not healthy.is_empty() { lines.push("healthy {healthy.keys().sorted().join(",")}") }
+  if not unknown.is_empty() { lines.push("unknown {unknown.keys().sorted().join(",")}") }
+  lines
+}

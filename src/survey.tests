@@ -1,0 +1,82 @@
+// Compares the saved state, the survey and its reply with the plain version in model.tests.
+import random
+import ./model { Model }
+import ./network { Pair }
+import ./replies
+import ./reports { Probes, Report }
+import ./routes { Change, Span }
+import ./samples
+
+// One site's name begins with another's, since the store finds a pair's reports by a prefix.
+const pairs: List<Pair> = [
+  Pair { from: "x", to: "y" },
+  Pair { from: "x", to: "y-2" },
+  Pair { from: "x-2", to: "y" },
+  Pair { from: "y", to: "x" },
+]
+
+type Trial { rng: random.Rng, state: State = State(), plain: Model = Model { now: 1_000 } }
+
+fn moment(minute: Int) -> Moment { Moment.epoch() + 1m * minute }
+
+fn Trial.pick<T: Copy + Owned>(edit self, choices: [T]) -> T { choices[@rng.below(choices.size)] }
+
+fn Trial.change_route(edit self) {
+  pair = @pick(pairs)
+  since = @plain.now + @pick([-180, -121, -120, -119, -90, -60, -15, -1, 0, 30])
+  route = samples.route(@pick<Text>(["", "a", "ab", "ba", "aba", "bcd", "cde", "cdfg", "eh", "i"]))
+  @state.change_route(pair, Change { since: moment(since), route })
+  @plain.change_route(model.Change {
+    pair: pair.words(),
+    since,
+    links: route.map(link => "{link}"),
+  })
+}
+
+fn Trial.add_report(edit self) {
+  (pair, lost) = (@pick(pairs), @pick([0, 1, 2, 50, 100]))
+  end = @plain.now + @pick([-60, -59, -58, -30, -15, -14, -1, 0, 1, 2])
+  start = end - @pick([1, 1, 1, 2, 15, 60, 61])
+  report = Report {
+    pair,
+    span: Span { start: moment(start), end: moment(end) },
+    probes: Probes { sent: 100, received: 100 - lost },
+  }
+
+  if @plain.add_report(model.Report { pair: pair.words(), start, end, lost }) {
+    for _ in 0..@pick([1, 2]) { @state.add_report(report, moment(@plain.now)) }
+  } else {
+    expect @state.add_report(report, moment(@plain.now)) fails _
+  }
+}
+
+fn Trial.wait(edit self) {
+  @plain.now += @pick([0, 1, 1, 1, 14, 45])
+  @plain.remove_old_data()
+  now = moment(@plain.now)
+  @state.remove_reports(@state.expired_reports(now))
+  @state.remove_expired_routes(@state.pairs_with_expired_routes(now), now)
+}
+
+fn Trial.compare(self, window: Int) {
+  reply = replies.of_survey(of(@state, moment(@plain.now), 1m * window, 1))
+  lines = reply.lines()
+  expect lines[0] == "OK {lines.size - 1}"
+  expect lines[1..].filter(line => not line.starts_with("measure ")).join("\n")
+    == @plain.diagnose(window).join("\n")
+}
+
+test "after any routes, reports and expiry, a reader is told what the plain version says" (
+  seed: u64,
+) {
+  var trial = Trial { rng: random.new(seed) }
+  for _ in 0..60 {
+    match trial.rng.below(10) {
+      0 => trial.wait()
+      1..=3 => trial.change_route()
+      else => trial.add_report()
+    }
+
+    for window in [1, 15, 60] { trial.compare(window) }
+  }
+}
