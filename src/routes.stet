@@ -10,6 +10,8 @@ pub data Span { start: Moment, end: Moment } where start < end
 
 pub fn Span.has(self, time: Moment) -> Bool { @start <= time < @end }
 
+pub spec fn Span.overlaps(self, other: Span) -> Bool { @start < other.end and other.start < @end }
+
 // A route is in force from `since` until the next change.
 pub data Change { since: Moment, route: Route }
 

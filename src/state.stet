@@ -23,7 +23,31 @@ pub type State {
 pub State is store.Tables
 
 pub State is saved_state.Stored {
-  fn rules(_before: State, _after: State, edit _tx: saved_state.Tx) {}
+  fn rules(before: State, after: State, edit tx: saved_state.Tx) {
+    if not tx.skips_proof {
+      proved require if before.is_valid() { after.is_valid() }
+    }
+  }
+}
+
+// Each saved span ends after it starts, and no two of one pair's overlap.
+pub spec fn State.is_valid(self) -> Bool {
+  every key: ReportKey {
+    if @reports.row(key) is some(row) {
+      row.start < key.1 and every other: ReportKey {
+        if other.0 == key.0 and other.1 < key.1 and @reports.row(other) is not none {
+          other.1 <= row.start
+        }
+      }
+    }
+  }
+}
+
+pub proof fn new_state_is_valid() { claim State {}.is_valid() }
+
+pub proof fn no_moment_is_reported_twice(state: State, a: Report, b: Report, time: Moment) {
+  require state.is_valid() and state.has_report(a) and state.has_report(b)
+  claim if a.pair == b.pair and a.span.has(time) and b.span.has(time) { a == b }
 }
 
 pub const database = saved_state.Database<State>.new()
@@ -47,8 +71,37 @@ fn report_from(key: ReportKey, row: ReportRow) -> Report {
   Report { pair: key.0, span: Span { start: row.start, end: key.1 }, probes: row.probes }
 }
 
+pub spec fn State.has_report(self, report: Report) -> Bool {
+  @reports.row((report.pair, report.span.end)) is some(row)
+    and row.start == report.span.start
+    and row.probes == report.probes
+}
+
 // Adding a report that's already here succeeds, and changes nothing.
 pub fn State.add_report(edit self, report: Report, now: Moment) {
+  claim every other: Report {
+    @has_report(other) == ((old self).has_report(other) or (succeeds and other == report))
+  }
+
+  // A report is refused only for one of the reasons that README.md gives.
+  claim if report.span.end - report.span.start <= 1h and now - 1h < report.span.end <= now + 1m {
+    succeeds or fails Rejection(:overlap) or fails Rejection(:too_many_reports)
+  }
+
+  claim if fails Rejection(:overlap) {
+    any other: Report {
+      @has_report(other)
+        and other != report
+        and other.pair == report.pair
+        and other.span.overlaps(report.span)
+    }
+  }
+
+  claim if @is_valid() and fails Rejection(:too_many_reports) {
+    not @has_report(report)
+      and (@reports.count_in(:all) >= 1_500_000 or @reports.count_in(:under(report.pair)) >= 4_000)
+  }
+
   report.check_times(now)
   if @first_overlap(report.pair, report.span) is some(earlier) {
     if earlier == report { return }
@@ -67,10 +120,36 @@ pub fn State.add_report(edit self, report: Report, now: Moment) {
 
 // A pair's saved spans never overlap, so only the first to end after this one's start can matter.
 fn State.first_overlap(self, pair: Pair, span: Span) -> Report? {
-  var later = @reports.all().under(pair).after((pair, span.start))
-  row = try later.next()
-  report = report_from(row.key(), row.value())
-  if report.span.start < span.end { report } else { none }
+  claim if result is some(found) {
+    @has_report(found) and found.pair == pair and found.span.overlaps(span)
+  }
+
+  claim if result is none and @is_valid() {
+    every key: ReportKey {
+      if key.0 == pair and @reports.row(key) is some(row) {
+        key.1 <= span.start or span.end <= row.start
+      }
+    }
+  }
+
+  (key, row) = try @first_row_after((pair, span.start))
+  if key.0 == pair and row.start < span.end { report_from(key, row) } else { none }
+}
+
+fn State.first_row_after(self, cut: ReportKey) -> (ReportKey, ReportRow)? {
+  claim if result is some((key, row)) { key > cut and @reports.row(key) == row }
+  claim every other: ReportKey {
+    if other > cut and @reports.row(other) is not none { result is some((key, _)) and key <= other }
+  }
+
+  // The prover knows that these two walks have every row between them, in order. But with a record
+  // in the key, it doesn't know where they meet, so the row on each side is checked.
+  var earlier = @reports.all().through(cut).reversed(), later = @reports.all().after(cut)
+  if earlier.next() is some(last) and last.key() > cut { panic("the store's keys are in order") }
+  first = try later.next()
+  key = first.key()
+  if key <= cut { panic("the store's keys are in order") }
+  (key, first.value())
 }
 
 pub fn State.pairs_with_reports(self) -> List<Pair> {
