@@ -20,11 +20,18 @@ fn sweep(now: Moment) {
     () => (snapshot.expired_reports(now), snapshot.pairs_with_expired_routes(now))
   ) else return
 
+  // The clock may have been set back since `now` was read, so each change uses the earlier time.
   for batch in keys.chunks(rows_per_change) {
-    database.change(rules.no_caller(), (state, _) => state.remove_reports(batch))
+    database.change(
+      rules.no_caller(),
+      (state, tx) => state.remove_expired_reports(batch, min(now, tx.now)),
+    )
   }
 
   for batch in pairs.chunks(rows_per_change) {
-    database.change(rules.no_caller(), (state, _) => state.remove_expired_routes(batch, now))
+    database.change(
+      rules.no_caller(),
+      (state, tx) => state.remove_expired_routes(batch, min(now, tx.now)),
+    )
   }
 }

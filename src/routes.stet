@@ -25,6 +25,13 @@ pub History is store.Row
 
 pub fn History.new() -> History { History {} }
 
+// Whether this has a change at each moment that the other has one.
+pub spec fn History.has_every_moment_of(self, other: History) -> Bool {
+  every theirs in other.changes {
+    any ours in @changes { ours.since == theirs.since }
+  }
+}
+
 // Changes may be given in any order. One replaces any other that was given for the same moment.
 pub fn History.record(edit self, change: Change) {
   claim if succeeds { @changes.has(change) }
@@ -82,10 +89,15 @@ pub fn History.count_obsolete(self, time: Moment) -> Size {
   if @changes[current].route.is_empty() { current + 1 } else { current }
 }
 
-pub fn History.forget_before(edit self, time: Moment) {
-  claim every later: Moment {
-    if later >= time { @route_at(later) == (old self).route_at(later) }
+// Whether the two give the same route at this time, and at every later one.
+pub spec fn History.agrees_from(self, time: Moment, other: History) -> Bool {
+  every later: Moment {
+    if later >= time { @route_at(later) == other.route_at(later) }
   }
+}
+
+pub fn History.forget_before(edit self, time: Moment) {
+  claim @agrees_from(time, old self)
 
   @changes.remove_range(0, @count_obsolete(time))
 }

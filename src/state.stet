@@ -23,24 +23,48 @@ pub type State {
 pub State is store.Tables
 
 pub State is saved_state.Stored {
+  // These are proved of every change, so they don't run.
   fn rules(before: State, after: State, edit tx: saved_state.Tx) {
     if not tx.skips_proof {
       proved require if before.is_valid() { after.is_valid() }
+      proved require after.keeps_reports(before, tx.now)
+      proved require after.keeps_routes(before, tx.now)
     }
   }
 }
 
-// Each saved span ends after it starts, and no two of one pair's overlap.
+// Each saved span lasts for up to an hour, and no two of one pair's overlap.
 pub spec fn State.is_valid(self) -> Bool {
   every key: ReportKey {
     if @reports.row(key) is some(row) {
-      row.start < key.1 and every other: ReportKey {
+      0s < key.1 - row.start <= 1h and every other: ReportKey {
         if other.0 == key.0 and other.1 < key.1 and @reports.row(other) is not none {
           other.1 <= row.start
         }
       }
     }
   }
+}
+
+// A report stays as it came until an hour after its span ends.
+spec fn State.keeps_reports(self, before: State, now: Moment) -> Bool {
+  every key: ReportKey {
+    if before.reports.row(key) is some(row) and key.1 > now - 1h { @reports.row(key) == row }
+  }
+}
+
+// The team may add to a history or correct it. A change that drops part of one leaves the route
+// as it was, from two hours ago on.
+spec fn State.keeps_routes(self, before: State, now: Moment) -> Bool {
+  every pair: Pair {
+    @history(pair).has_every_moment_of(before.history(pair))
+      or @history(pair).agrees_from(now - 2h, before.history(pair))
+  }
+}
+
+pub proof fn two_hours_of_routes_are_enough(state: State, report: Report, now: Moment) {
+  require state.is_valid() and state.has_report(report)
+  claim if report.span.end > now - 1h { report.span.start >= now - 2h }
 }
 
 pub proof fn new_state_is_valid() { claim State {}.is_valid() }
@@ -59,6 +83,16 @@ pub fn State.new() -> State { State {} }
 pub fn State.history(self, pair: Pair) -> History { @routes.get(pair) else History() }
 
 pub fn State.change_route(edit self, pair: Pair, change: Change) {
+  claim if succeeds { @history(pair).changes.has(change) }
+  claim @history(pair).has_every_moment_of((old self).history(pair))
+  claim every other in @history(pair).changes {
+    other == change or (old self).history(pair).changes.has(other)
+  }
+
+  claim every other: Pair {
+    other == pair or @history(other) == (old self).history(other)
+  }
+
   if @routes.size() >= max_pairs and not @routes.has(pair) { fail Rejection.too_many_pairs }
   var history = @history(pair)
   history.record(change)
@@ -174,8 +208,13 @@ pub fn State.expired_reports(self, now: Moment) -> List<ReportKey> {
     .flat_map(pair => @reports.all().under(pair).through((pair, now - reports.max_age)).keys())
 }
 
-pub fn State.remove_reports(edit self, keys: [ReportKey]) {
-  for key in keys { @reports.remove(key) }
+// Each is tested again, since the clock may have been set back after it was found.
+pub fn State.remove_expired_reports(edit self, keys: [ReportKey], now: Moment) {
+  claim @keeps_reports(old self, now)
+
+  for key in keys {
+    if key.1 <= now - reports.max_age { @reports.remove(key) }
+  }
 }
 
 pub fn State.pairs_with_expired_routes(self, now: Moment) -> List<Pair> {
@@ -185,6 +224,10 @@ pub fn State.pairs_with_expired_routes(self, now: Moment) -> List<Pair> {
 }
 
 pub fn State.remove_expired_routes(edit self, pairs: [Pair], now: Moment) {
+  claim every pair: Pair {
+    @history(pair).agrees_from(now - 2h, (old self).history(pair))
+  }
+
   for pair in pairs {
     var history = @history(pair)
     history.forget_before(reports.earliest_start(now))

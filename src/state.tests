@@ -71,7 +71,7 @@ test "expiry keeps the oldest report that can count, and the route that it needs
   state.add_report(report(0, -7_199, -3_599), now - 1m)
   state.add_report(report(1, -3_660, -3_600), now - 1m)
 
-  state.remove_reports(state.expired_reports(now))
+  state.remove_expired_reports(state.expired_reports(now), now)
   state.remove_expired_routes(state.pairs_with_expired_routes(now), now)
   expect state.pairs_with_reports() == [pair(0)]
   expect state.history(pair(0)).changes.map(change => change.route.join(" ")) == ["needed", "newer"]
@@ -83,4 +83,12 @@ test "a pair whose route was withdrawn long ago gives up its room" {
   state.change_route(pair(0), Change { since: now - 3h, route: [] })
   state.remove_expired_routes(state.pairs_with_expired_routes(now), now)
   expect state.routes.size() == 0
+}
+
+test "a report that had expired is kept if the clock is set back before it's removed" {
+  var state = State()
+  state.add_report(report(0, -60, 0), now)
+  keys = state.expired_reports(now + 1h)
+  state.remove_expired_reports(keys, now)
+  expect keys.size == 1 and state.reports.size() == 1
 }

@@ -54,7 +54,7 @@ fn Trial.wait(edit self) {
   @plain.now += @pick([0, 1, 1, 1, 14, 45])
   @plain.remove_old_data()
   now = moment(@plain.now)
-  @state.remove_reports(@state.expired_reports(now))
+  @state.remove_expired_reports(@state.expired_reports(now), now)
   @state.remove_expired_routes(@state.pairs_with_expired_routes(now), now)
 }
 
