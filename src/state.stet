@@ -9,6 +9,7 @@ import ./routes { Change, History, Span }
 const max_pairs = 20_000
 const max_reports = 1_500_000
 const max_reports_per_pair = 4_000  // This is enough for one a second.
+const end_of_time = Moment.checked_from_micros(1 << 59) else panic("that's the last Moment")
 
 // A report is saved as it came, and only judged when it's read. So a route that's supplied late, or
 // corrected, still applies to it.
@@ -176,29 +177,60 @@ fn State.first_row_after(self, cut: ReportKey) -> (ReportKey, ReportRow)? {
     if other > cut and @reports.row(other) is not none { result is some((key, _)) and key <= other }
   }
 
+  var rows = @rows_after(cut)
+  first = try rows.next()
+  (first.key(), first.value())
+}
+
+fn State.rows_after(self, cut: ReportKey) -> store.Iter<ReportKey, ReportRow> {
+  from self
+  claim not result.has_started and result.rows_allowed() > 0
+  claim identical(result.plan, store.WalkPlan { rows: result.rows_left(), is_exact: true })
+  claim every key: ReportKey {
+    result.plan.rows.get(key) == if key > cut { @reports.row(key) } else { none }
+  }
+
   // The prover knows that these two walks have every row between them, in order. But with a record
   // in the key, it doesn't know where they meet, so the row on each side is checked.
   var earlier = @reports.all().through(cut).reversed(), later = @reports.all().after(cut)
   if earlier.next() is some(last) and last.key() > cut { panic("the store's keys are in order") }
-  first = try later.next()
-  key = first.key()
-  if key <= cut { panic("the store's keys are in order") }
-  (key, first.value())
+  if later.next() is some(first) and first.key() <= cut { panic("the store's keys are in order") }
+  @reports.all().after(cut)
 }
 
 pub fn State.pairs_with_reports(self) -> List<Pair> {
-  var pairs = List<Pair>(), rest = @reports.all()
-  while rest.next() is some(row) {
-    pair = row.key().0
-    rest = @reports.all().after(pair)
-    pairs.push(pair)
+  claim every report: Report {
+    if @has_report(report) { result.has(report.pair) }
   }
 
-  pairs
+  claim result.all_distinct(pair => pair)
+
+  var pairs = List<Pair>(), rows = @reports.all()
+  first = rows.next() else return pairs
+  var pair = first.key().0
+  loop {
+    invariant every earlier in pairs { earlier < pair }
+    invariant pairs.all_distinct(earlier => earlier)
+    invariant every key: ReportKey {
+      if key.0 < pair and @reports.row(key) is not none { pairs.has(key.0) }
+    }
+
+    pairs.push(pair)
+    (next, _) = @first_row_after((pair, end_of_time)) else return pairs
+    pair = next.0
+  }
 }
 
 pub fn State.reports_ending_after(self, pair: Pair, time: Moment) -> List<Report> {
-  @reports.all().under(pair).after((pair, time)).map(row => report_from(row.key(), row.value()))
+  claim every report: Report {
+    result.has(report) == (@has_report(report) and report.pair == pair and report.span.end > time)
+  }
+
+  // They're in order, so none comes twice.
+  claim every i in 1..result.size { result[i - 1].span.end < result[i].span.end }
+
+  rows = @rows_after((pair, time)).under(pair).to_list()
+  rows.map(((key, row)) => report_from(key, row))
 }
 
 // ## Expiry
