@@ -13,9 +13,9 @@ pub data Unjudged { pair: Pair, obstacle: Obstacle, probes: Probes, is_lossy: Bo
 
 pub data Evidence { paths: List<Path> = [], unjudged: List<Unjudged> = [] }
 
-type Placement = on(Route) | nowhere(Obstacle)
+pub type Placement = on(Route) | nowhere(Obstacle)
 
-fn place(history: History, span: Span) -> Placement {
+pub fn place(history: History, span: Span) -> Placement {
   claim if result is :on(route) {
     not route.is_empty() and every time: Moment {
       if span.has(time) { history.route_at(time) == route }
@@ -56,6 +56,9 @@ spec fn is_tally(totals: Map<Placement, Probes>, history: History, reports: [Rep
 fn tally(history: History, reports: [Report]) -> Map<Placement, Probes> {
   // Each report is counted once, where it belongs, and nothing else is counted.
   claim is_tally(result, history, reports)
+  claim every placement: Placement {
+    result.has(placement) == any report in reports { place(history, report.span) == placement }
+  }
 
   var totals = Map<Placement, Probes>()
   for at, report in reports {
@@ -72,6 +75,38 @@ fn tally(history: History, reports: [Report]) -> Map<Placement, Probes> {
   totals
 }
 
+// A path's probes, or some that were set aside. It lets one claim cover both.
+pub data Total { pair: Pair, placement: Placement, probes: Probes, is_lossy: Bool }
+
+pub spec fn Evidence.has(self, total: Total) -> Bool {
+  Total { pair, placement, probes, is_lossy } = total
+  match placement {
+    :on(route) => @paths.has(Path { pair, route, probes, is_lossy })
+    :nowhere(obstacle) => @unjudged.has(Unjudged { pair, obstacle, probes, is_lossy })
+  }
+}
+
+// Whether some of the reports have this placement, and it's the sum of just those.
+pub spec fn Total.is_right(
+  self,
+  history: History,
+  reports: [Report],
+  tolerance: Tolerance,
+) -> Bool {
+  @probes.sent == total_at(@placement, history, reports, probes => probes.sent)
+    and @probes.received == total_at(@placement, history, reports, probes => probes.received)
+    and @is_lossy == @probes.exceeds(tolerance)
+    and any report in reports { place(history, report.span) == @placement }
+}
+
+// How many totals there are for this pair and placement.
+pub spec fn Evidence.count(self, pair: Pair, placement: Placement) -> Int {
+  match placement {
+    :on(route) => @paths.count(path => path.pair == pair and path.route == route)
+    :nowhere(obstacle) => @unjudged.count(item => item.pair == pair and item.obstacle == obstacle)
+  }
+}
+
 // Adds all of one pair's reports.
 pub fn Evidence.add(
   edit self,
@@ -80,7 +115,35 @@ pub fn Evidence.add(
   reports: [Report],
   tolerance: Tolerance,
 ) {
-  for placement, probes in tally(history, reports) {
+  claim every total: Total {
+    if @has(total) {
+      (old self).has(total) or (total.pair == pair and total.is_right(history, reports, tolerance))
+    }
+  }
+
+  claim every other: Pair {
+    every placement: Placement {
+      is_new = other == pair and any report in reports { place(history, report.span) == placement }
+      @count(other, placement) == (old self).count(other, placement) + if is_new { 1 } else { 0 }
+    }
+  }
+
+  totals = tally(history, reports)
+  for placement, probes in totals {
+    invariant every total: Total {
+      if @has(total) {
+        (old self).has(total)
+          or (total.pair == pair and total.is_right(history, reports, tolerance))
+      }
+    }
+
+    invariant every other: Pair {
+      every done: Placement {
+        is_new = other == pair and totals.has(done) and not _rest.has(done)
+        @count(other, done) == (old self).count(other, done) + if is_new { 1 } else { 0 }
+      }
+    }
+
     is_lossy = probes.is_lossy(tolerance)
     match placement {
       :on(route) => @paths.push(Path { pair, route, probes, is_lossy })

@@ -21,7 +21,14 @@ pub fn Probes.plus(self, other: Probes) -> Probes {
   Probes { sent: @sent + other.sent, received: @received + other.received }
 }
 
+// Whether more than that percentage of the probes were lost. A unit is a hundredth of a percent.
+pub spec fn Probes.exceeds(self, tolerance: Tolerance) -> Bool {
+  @received * 10_000 < @sent * (10_000 - tolerance.units)
+}
+
 pub fn Probes.is_lossy(self, tolerance: Tolerance) -> Bool {
+  claim result == @exceeds(tolerance)
+
   // Whatever the tolerance, a dead path is never healthy, and a perfect one is never lossy.
   claim if @received == 0 { result }
   claim if @received == @sent { not result }
