@@ -1,6 +1,6 @@
 // The routes that one pair of sites has had over time.
 import server/store
-import ./network { Route }
+import ./network { Link, Route }
 import ./rejection { Rejection }
 
 const max_changes = 256
@@ -81,6 +81,19 @@ pub fn History.route_during(self, span: Span) -> Route? {
   route = @route_at(span.start)
   if @changes.any(change => span.has(change.since) and change.route != route) { return none }
   route
+}
+
+// Whether any of the routes has this link, be it a past, present or future one.
+pub spec fn History.has_link(self, link: Link) -> Bool {
+  any change in @changes { change.route.has(link) }
+}
+
+pub fn History.add_links_to(self, edit links: Set<Link>) {
+  claim every link: Link {
+    links.has(link) == ((old links).has(link) or @has_link(link))
+  }
+
+  for change in @changes { links.extend(change.route) }
 }
 
 // The number of changes at the front that make no difference from this time on.
