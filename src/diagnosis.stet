@@ -20,7 +20,7 @@ spec fn is_cleared(paths: [Path], link: Link) -> Bool {
   any path in paths { not path.is_lossy and path.route.has(link) }
 }
 
-spec fn is_in(groups: [Group], link: Link) -> Bool {
+pub spec fn is_in(groups: [Group], link: Link) -> Bool {
   any group in groups { group.links.has(link) }
 }
 

@@ -151,3 +151,46 @@ pub fn Evidence.add(
     }
   }
 }
+
+// ## Proofs
+
+// A sum has all that its reports lost, and has a loss or an arrival only if one of them does.
+pub proof fn sums_reflect_reports(placement: Placement, history: History, reports: [Report]) {
+  spec received = total_at(placement, history, reports, probes => probes.received)
+  spec lost = total_at(placement, history, reports, probes => probes.sent) - received
+  claim lost >= 0
+  claim every report in reports {
+    if place(history, report.span) == placement { report.probes.lost() <= lost }
+  }
+
+  claim lost == 0 or any report in reports {
+    place(history, report.span) == placement and report.probes.lost() > 0
+  }
+
+  claim received == 0 or any report in reports {
+    place(history, report.span) == placement and report.probes.received > 0
+  }
+
+  if reports.size > 0 {
+    sums_reflect_reports(placement, history, reports[..reports.size - 1])
+  }
+}
+
+pub proof fn counted_total_exists(found: Evidence, pair: Pair, placement: Placement) {
+  require found.count(pair, placement) > 0
+  claim any total: Total {
+    found.has(total) and total.pair == pair and total.placement == placement
+  }
+
+  match placement {
+    :on(route) => if found.paths.first_where(path => path.pair == pair and path.route == route)
+        is some(path) {
+      prove found.has(Total { pair, placement, probes: path.probes, is_lossy: path.is_lossy })
+    }
+    :nowhere(obstacle) => if found.unjudged.first_where(
+      item => item.pair == pair and item.obstacle == obstacle
+    ) is some(item) {
+      prove found.has(Total { pair, placement, probes: item.probes, is_lossy: item.is_lossy })
+    }
+  }
+}

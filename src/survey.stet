@@ -1,10 +1,12 @@
 // Works out all that a reader is told, from one snapshot of the saved data.
 import ./advice { Candidate, Suggestion }
-import ./diagnosis { Diagnosis }
-import ./evidence { Evidence, Path, Placement, Total }
+import ./diagnosis { Diagnosis, is_in }
+import ./evidence { Evidence, Path, Placement, Total, counted_total_exists }
 import ./network { Link, Pair }
 import ./reports { Report, Tolerance }
 import ./state { State }
+
+part proofs/survey
 
 pub data Survey { evidence: Evidence, diagnosis: Diagnosis, suggestion: Suggestion? }
 
@@ -17,12 +19,73 @@ spec fn placement_of(state: State, report: Report) -> Placement {
   evidence.place(state.history(report.pair), report.span)
 }
 
+// Whether the link was on the pair's route at every moment of the report's span.
+spec fn crossed(state: State, report: Report, link: Link) -> Bool {
+  every time: Moment {
+    if report.span.has(time) { state.history(report.pair).route_at(time).has(link) }
+  }
+}
+
 // Uses the reports whose spans ended within the last `window`.
 pub fn of(state: State, now: Moment, window: Duration, tolerance: Tolerance) -> Survey {
   claim result.evidence == gather(state, now - window, tolerance)
   claim identical(result.diagnosis, diagnosis.diagnose(result.evidence.paths, known_links(state)))
 
+  // **No false comfort.** A link is healthy only if a probe crossed it and arrived.
+  claim every link in result.diagnosis.healthy {
+    any report: Report {
+      counts(state, now - window, report)
+        and crossed(state, report, link)
+        and report.probes.received > 0
+    }
+  }
+
+  // **No false blame.** A link is in doubt only if a probe that was sent over it was lost.
+  claim every link: Link {
+    if is_in(result.diagnosis.suspects, link) or is_in(result.diagnosis.possible, link) {
+      any report: Report {
+        counts(state, now - window, report)
+          and crossed(state, report, link)
+          and report.probes.lost() > 0
+      }
+    }
+  }
+
+  // **Unknown.** A saved route's link is listed as unknown unless a probe was sent over it.
+  claim every link: Link {
+    if is_in_a_route(state, link) {
+      result.diagnosis.unknown.has(link) or any report: Report {
+        counts(state, now - window, report) and crossed(state, report, link)
+      }
+    }
+  }
+
+  // **No loss is left out.** Each report's lost probes are in a total for its pair.
+  claim every report: Report {
+    if counts(state, now - window, report) {
+      any total: Total {
+        result.evidence.has(total)
+          and total.pair == report.pair
+          and total.probes.lost() >= report.probes.lost()
+      }
+    }
+  }
+
   evidence = gather(state, now - window, tolerance)
+  prove every path in evidence.paths { was_crossed(state, now - window, path) } by {
+    path_was_crossed(state, now - window, evidence, path)
+  }
+
+  prove every report: Report {
+    if counts(state, now - window, report) {
+      any total: Total {
+        evidence.has(total) and is_part_of(state, now - window, report, total)
+      }
+    }
+  } by {
+    counted_total_exists(evidence, report.pair, placement_of(state, report))
+  }
+
   diagnosis = diagnosis.diagnose(evidence.paths, known_links(state))
   suggestion = advice.suggest(unmeasured(state, evidence.paths, now), diagnosis)
   Survey { evidence, diagnosis, suggestion }
@@ -51,6 +114,10 @@ fn gather(state: State, since: Moment, tolerance: Tolerance) -> Evidence {
     }
   }
 
+  claim every total: Total {
+    if result.has(total) { reflects_reports(state, since, total) }
+  }
+
   var found = Evidence {}
   pairs = state.pairs_with_reports()
   for at, pair in pairs {
@@ -76,7 +143,20 @@ fn gather(state: State, since: Moment, tolerance: Tolerance) -> Evidence {
       }
     }
 
-    found.add(pair, state.history(pair), state.reports_ending_after(pair, since), tolerance)
+    invariant every total: Total {
+      if found.has(total) { reflects_reports(state, since, total) }
+    }
+
+    (history, reports) = (state.history(pair), state.reports_ending_after(pair, since))
+    prove every total: Total {
+      if total.pair == pair and total.is_right(history, reports, tolerance) {
+        reflects_reports(state, since, total)
+      }
+    } by {
+      right_total_reflects_reports(state, since, total, reports, tolerance)
+    }
+
+    found.add(pair, history, reports, tolerance)
   }
 
   found

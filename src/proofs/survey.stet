@@ -1,0 +1,63 @@
+// Leads from the totals in a survey's evidence back to single saved reports.
+part of survey
+
+spec fn is_part_of(state: State, since: Moment, report: Report, total: Total) -> Bool {
+  counts(state, since, report)
+    and report.pair == total.pair
+    and placement_of(state, report) == total.placement
+}
+
+// What follows from a total's being right, in terms of single reports.
+spec fn reflects_reports(state: State, since: Moment, total: Total) -> Bool {
+  every report: Report {
+    if is_part_of(state, since, report, total) { report.probes.lost() <= total.probes.lost() }
+  }
+    and any report: Report {
+      is_part_of(state, since, report, total)
+        and if total.is_lossy { report.probes.lost() > 0 } else { report.probes.received > 0 }
+    }
+}
+
+proof fn right_total_reflects_reports(
+  state: State,
+  since: Moment,
+  total: Total,
+  reports: [Report],
+  tolerance: Tolerance,
+) {
+  require every report: Report {
+    reports.has(report) == (counts(state, since, report) and report.pair == total.pair)
+  }
+
+  require total.is_right(state.history(total.pair), reports, tolerance)
+  claim reflects_reports(state, since, total)
+
+  evidence.sums_reflect_reports(total.placement, state.history(total.pair), reports)
+}
+
+// Whether a report crossed all of the path's links, and bears out its verdict.
+spec fn was_crossed(state: State, since: Moment, path: Path) -> Bool {
+  any report: Report {
+    counts(state, since, report)
+      and (if path.is_lossy { report.probes.lost() > 0 } else { report.probes.received > 0 })
+      and every link in path.route { crossed(state, report, link) }
+  }
+}
+
+proof fn path_was_crossed(state: State, since: Moment, found: Evidence, path: Path) {
+  require found.paths.has(path)
+  require every total: Total {
+    if found.has(total) { reflects_reports(state, since, total) }
+  }
+
+  claim was_crossed(state, since, path)
+
+  total = Total {
+    pair: path.pair,
+    placement: :on(path.route),
+    probes: path.probes,
+    is_lossy: path.is_lossy,
+  }
+
+  prove found.has(total) and reflects_reports(state, since, total)
+}
