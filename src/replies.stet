@@ -6,8 +6,15 @@ import ./routes { History }
 import ./survey { Survey }
 
 fn listing(lines: [Text]) -> Text {
+  claim result == (["OK {lines.size}"] + lines).join("\n")
+
   var reply = "OK {lines.size}"
-  for line in lines { reply.add("\n{line}") }
+  for at, line in lines {
+    invariant reply == (["OK {lines.size}"] + lines[..at]).join("\n")
+
+    reply.add("\n{line}")
+  }
+
   reply
 }
 
@@ -20,25 +27,67 @@ pub fn of_history(history: History) -> Text {
 }
 
 pub fn of_survey(survey: Survey) -> Text {
-  found = survey.diagnosis
-  var lines = List<Text>()
-  for group in found.suspects { lines.push("suspect {describe_group(group)}") }
-  for group in found.possible { lines.push("possible {describe_group(group)}") }
+  spec lines = lines_of(survey)
+  claim result == (["OK {lines.size}"] + lines).join("\n")
 
-  for path in survey.evidence.paths {
-    if path.is_lossy {
-      lines.push("lossy {describe_loss(path.pair, path.probes)} {path.route.join(",")}")
+  listing(lines_of(survey))
+}
+
+fn lines_of(survey: Survey) -> List<Text> {
+  spec told = survey.diagnosis
+
+  // **Together.** Each group has a line, and no line has part of one.
+  claim every group in told.suspects { result.has("suspect {describe_group(group)}") }
+  claim every group in told.possible { result.has("possible {describe_group(group)}") }
+  claim every line in result {
+    if line.starts_with("suspect ") {
+      any group in told.suspects { line == "suspect {describe_group(group)}" }
     }
   }
 
-  for path in found.unexplained {
-    lines.push("unexplained {describe_loss(path.pair, path.probes)} links_cleared")
+  claim every line in result {
+    if line.starts_with("possible ") {
+      any group in told.possible { line == "possible {describe_group(group)}" }
+    }
   }
 
-  for item in survey.evidence.unjudged {
-    kind = if item.is_lossy { "unexplained" } else { "unjudged" }
-    lines.push("{kind} {describe_loss(item.pair, item.probes)} {item.obstacle.name}")
+  // **Healthy and unknown.**
+  claim told.unknown.is_empty() or result.has("unknown {by_name(told.unknown.keys())}")
+  claim every line in result {
+    if line.starts_with("healthy ") { line == "healthy {by_name(told.healthy.keys())}" }
   }
+
+  // **No loss is hidden.**
+  claim every path in told.unexplained {
+    result.has("unexplained {describe_loss(path.pair, path.probes)} links_cleared")
+  }
+
+  claim every item in survey.evidence.unjudged {
+    if item.is_lossy {
+      result.has("unexplained {describe_loss(item.pair, item.probes)} {item.obstacle.name}")
+    }
+  }
+
+  found = survey.diagnosis
+  var lines = found.suspects.map(group => "suspect {describe_group(group)}")
+  lines.append(found.possible.map(group => "possible {describe_group(group)}"))
+
+  lines.append(survey.evidence.paths.filter_map(path => if path.is_lossy {
+    "lossy {describe_loss(path.pair, path.probes)} {path.route.join(",")}"
+  } else {
+    none
+  }))
+
+  lines.append(
+    found.unexplained.map(
+      path => "unexplained {describe_loss(path.pair, path.probes)} links_cleared"
+    )
+  )
+
+  lines.append(survey.evidence.unjudged.map(item => {
+    kind = if item.is_lossy { "unexplained" } else { "unjudged" }
+    "{kind} {describe_loss(item.pair, item.probes)} {item.obstacle.name}"
+  }))
 
   if not found.healthy.is_empty() { lines.push("healthy {by_name(found.healthy.keys())}") }
   if not found.unknown.is_empty() { lines.push("unknown {by_name(found.unknown.keys())}") }
@@ -46,12 +95,20 @@ pub fn of_survey(survey: Survey) -> Text {
     lines.push("measure {next.pair.words()} {next.purpose.name}")
   }
 
-  listing(lines)
+  lines
 }
 
-fn by_name(links: [Link]) -> Text { links.sorted().join(",") }
+fn by_name(links: [Link]) -> Text {
+  // A reader who splits it at its commas gets just these links.
+  claim every link: Link { result.parts(',').has(link) == links.has(link) }
+
+  links.sorted().join(",")
+}
 
 fn describe_group(group: Group) -> Text {
+  claim result.starts_with("{by_name(group.links)} ")
+  claim if group.links.size > 1 { result.ends_with(" indistinguishable") }
+
   admission = if group.links.size > 1 { " indistinguishable" } else { "" }
   "{by_name(group.links)} paths={group.paths.size}{admission}"
 }
