@@ -26,6 +26,13 @@ pub fn tokens_from_env() -> Tokens {
 }
 
 pub fn sign_in(socket: net.Conn, token: Str, tokens: Tokens) -> Client {
+  claim if succeeds {
+    any auth_throttle.verify_token_text(_, given, listed) returned :valid(_) {
+      given == token
+        and identical(listed, if result.is_on_team { tokens.team } else { tokens.readers })
+    }
+  }
+
   if owner(socket, token, tokens.team) is some(name) { return Client { name, is_on_team: true } }
   name = owner(socket, token, tokens.readers) else fail Rejection.bad_token
   Client { name, is_on_team: false }

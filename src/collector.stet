@@ -5,6 +5,7 @@ import keys
 import net
 import tasks
 import server/rules
+import server/saved_state
 import ./protocol
 import ./rejection { Rejection }
 import ./reports { Report }
@@ -60,6 +61,14 @@ fn authenticate(key: keys.Key, datagram: [u8]) -> Signed fails Rejection {
 
 // The reply names the report, since an agent may be waiting to hear about several.
 fn respond(signed: Signed) -> Text fails Rejection {
+  claim before save(saved) {
+    any protocol.parse_report(message) returned parsed {
+      message == signed.message and parsed == saved
+    }
+  }
+
+  claim if succeeds and result.starts_with("OK") { saved_state.Database.change returned _ }
+
   report = protocol.parse_report(signed.message)
   subject = "{report.pair.words()} {report.span.start}"
   save(report) catch reason { return "ERR {reason.name} {subject}" }

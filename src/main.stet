@@ -18,6 +18,12 @@ import ./signatures
 import ./state { database }
 import ./talk
 
+// Routes and reports have one way in each. `run` refuses a client who isn't on the team, and
+// `respond` needs a message whose signature was checked.
+claim never uses state.State.change_route except [talk.run]
+claim never uses state.State.add_report except [collector.respond]
+claim never uses saved_state.Database.change except [talk.run, collector.respond, expiry.sweep]
+
 data Options is cli.Cli {
   listen: net.Address,       // where the team and readers connect, over TCP
   reports: net.Address,      // where agents send reports, over UDP

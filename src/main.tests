@@ -93,6 +93,46 @@ test "a reader can see routes, but not change them" {
   })
 }
 
+// What a reader and a stranger are told, when the team has this token and the agents this key.
+fn replies_to_outsiders(token: Str, key: Str) -> List<Text> {
+  scenarios.kill()
+  scenarios.start(["TEAM_TOKENS=ann:{token}", "REPORT_KEY={key}"])
+  since = checkpoint()
+  message = "REPORT nyc lon {at("11:58")} {at("11:59")} 100 90"
+  sign_in("team-{key}", token)
+  expect send("team-{key}", "ROUTE nyc lon {at("11:00")} a") == "OK"
+  expect send_datagram("agent", sign(message, key)).starts_with("OK")
+
+  var replies = [message, sign(message, "the-key-of-a-stranger")].map(
+    forgery => send_datagram("stranger", forgery)
+  )
+  for line in ["DIAGNOSE", "AUTH", "AUTH ann", "AUTH {team_token.first_bytes(20)}"] {
+    replies.push(send("{line}-{key}", line))
+  }
+
+  for line in [
+    "AUTH {reader_token}",
+    "WITHDRAW nyc lon now",
+    "ROUTES nyc lon",
+    "DIAGNOSE",
+    "HELP",
+  ] {
+    replies.push(send("reader-{key}", line))
+  }
+
+  expect not since.was_logged(token) and not since.was_logged(key)
+  replies
+}
+
+test "no reply to an outsider depends on the team's token or the agents' key" {
+  with_server(() => {
+    replies = replies_to_outsiders(team_token, agents_key)
+    expect not replies.has("")
+    expect replies
+      == replies_to_outsiders("another-token-for-the-team", "another-key-for-the-agents")
+  })
+}
+
 // ## Routes
 
 test "a pair's routes are listed in order of time, however they were given" {
@@ -186,6 +226,14 @@ test "a report isn't accepted without the agents' signature" {
 
     // This would overlap a forgery that had been saved.
     expect report("nyc lon", "11:58", "11:59", 50).starts_with("OK")
+  })
+}
+
+test "a report that can't be saved isn't confirmed" {
+  with_server(() => {
+    set_disk_fault(:full)
+    expect report("nyc lon", "11:58", "11:59", 90) == "ERR try_again nyc lon {at("11:58")}"
+    expect send("team", "DIAGNOSE") == "OK 0"
   })
 }
 

@@ -19,6 +19,12 @@ pub fn key_from_env() -> keys.Key {
 
 // A datagram is a message, a space, and the message's HMAC-SHA-256 in hex.
 pub fn verify(key: keys.Key, datagram: [u8]) -> Signed? {
+  claim if succeeds and result is some(signed) {
+    any keys.verify(used, checked, _) returned some(_) {
+      identical(used, key) and checked == signed.message
+    }
+  }
+
   (message, last_word) = datagram.trim_end().cut_last(' ')
   signature = try codec.from_hex(try last_word)
   _ = try keys.verify(key, message, signature)

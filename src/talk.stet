@@ -60,6 +60,7 @@ pub fn handle_connection(
 
 fn run(client: Client, command: Command, tolerance: Tolerance) -> Text {
   claim if not client.is_on_team { saved_state.Database.change never called }
+  claim if succeeds and command is :change_route(_, _) { saved_state.Database.change returned _ }
 
   match command {
     :change_route(pair, change) => {
