@@ -84,6 +84,7 @@ pub fn State.new() -> State { State {} }
 pub fn State.history(self, pair: Pair) -> History { @routes.get(pair) else History() }
 
 pub fn State.change_route(edit self, pair: Pair, change: Change) {
+  claim succeeds or @routes.count_in(:all) >= 20_000 or @history(pair).changes.size >= 256
   claim if succeeds { @history(pair).changes.has(change) }
   claim @history(pair).has_every_moment_of((old self).history(pair))
   claim every other in @history(pair).changes {
