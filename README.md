@@ -93,22 +93,40 @@ A *path* is a pair of sites on one route. It's lossy if it lost more than the to
 There's room for 20,000 pairs with routes, 32 links in a route and 256 changes for each pair. There's room for 1,500,000 reports, of which one pair may have 4,000. With all those pairs, links and reports, and the longest names, a diagnosis took 1.4 s. The server peaked at 1.2 GB with four readers at once, and took in about 50,000 reports a second. slow/full.sh runs that case.
 
 ## What's proved
-Given the measured paths, and which of them are lossy:
+The proofs trust Stet's store, and its checks of signatures and tokens. They don't rule out a panic.
+
+**Of every change to the saved data,** including any that's added later (src/state.stet):
+- A pair's reports never come to overlap, so one that's sent again isn't saved twice.
+- A report isn't altered or removed until an hour after its span ends. Forgetting old routes doesn't alter the route at any moment of such a report's span. Both go by the server's clock at the time of the change.
+
+**Of a report or a route that has been parsed:** it's added as it came, and nothing else is. A report is refused only for its times, an overlap with a different one or a lack of room, and a route only for a lack of room. Writing it to disk can still fail.
+
+**From the saved data to the diagnosis** (src/survey.stet and src/diagnosis.stet):
+- Each report that ends after the window begins is counted once, and no other is. It counts toward a route only if that was in force for all of its span, and is set aside only if there was no route, or the route changed.
+- A path is lossy exactly when it lost more than the tolerance. One that lost every probe is lossy, and one that lost none isn't.
 - Each group of suspect or possible links has all the links that are on exactly the same paths, and no others.
-- A link is healthy exactly when it's on a healthy path. A link in the routes is unknown exactly when it's on no path.
-- The suspect and possible links are exactly those that are on a lossy path and on no healthy one.
+- A link is healthy exactly when it's on a healthy path, and so only if a probe crossed it and arrived. A link of any saved route, past or future, is unknown exactly when it's on no path.
+- The suspect and possible links are exactly those that are on a lossy path and on no healthy one, so each was on the route of a probe that was lost.
 - Every lossy path crosses a suspect or is unexplained, and it's unexplained only if all of its links were cleared.
 
-Given a pair's routes and reports:
-- A report's probes are counted once, and toward a route only if that was in force for all of its span. It's set aside only if there was no route, or the route changed.
-- A path that lost every probe is lossy, and one that lost none isn't.
-- Recording a change keeps those for other moments, and forgetting old ones doesn't alter any later route.
+**From the diagnosis to the reply** (src/replies.stet):
+- Each group has a line that names just its links, and ends with `indistinguishable` if there are several. No `suspect` or `possible` line says anything else.
+- The unknown links are listed, a `healthy` line has just the healthy ones, and each unexplained loss has a line.
 
-It's also proved that a command from a client who's signed in as a reader saves nothing.
+**Of who may write:**
+- A client counts as one of the team only by giving one of its tokens, and a reader's command saves nothing.
+- A report is saved only if it was parsed from a message whose signature was accepted. No other code adds a route or a report.
+- Neither gets `OK` unless the store has confirmed a change.
+
+## What's checked at run time
+The proofs about finding a pair's reports need the store to begin a search at the right row. That's checked on every search, which panics if it's wrong. Nothing checks the data for overlaps as it's loaded, so that proof only covers data that had none before.
 
 ## What's only tested
-- The code around those proofs: parsing, finding a window's reports, passing the totals on as paths, and wording the replies.
-- That the choice of suspects is the greedy one, which is compared with a plain version. Greedy doesn't always find the fewest suspects, or the true ones.
-- The tolerance's exact boundary, and the pair to measure.
-- That confirmed writes survive crashes and disk faults, that a repeated report is saved once, and that old data is removed.
-- Signatures and signing in.
+- Parsing, and passing the right client, key, time, window and tolerance to the proved code.
+- The rest of the replies: the numbers and pairs in a line, the order of the lines, the `lossy` lines, that the `healthy` line is there, and `ROUTES`.
+- That the choice of suspects is the greedy one. Greedy doesn't always find the fewest suspects, or the true ones.
+- The pair to measure.
+- That confirmed writes survive crashes and disk faults, and that old data is removed.
+- That what a reader or a stranger is told doesn't depend on the team's tokens or the agents' key.
+
+src/survey.tests also compares each line of a diagnosis but `measure` with a plain version of the server, after random routes, reports and expiry.
