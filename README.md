@@ -122,7 +122,7 @@ The proofs trust Stet's store, and its checks of signatures and tokens. They don
 The proofs about finding a pair's reports need the store to begin a search at the right row. That's checked on every search, which panics if it's wrong. Nothing checks the data for overlaps as it's loaded, so that proof only covers data that had none before.
 
 ## What's only tested
-- Parsing, and passing the right client, key, time, window and tolerance to the proved code.
+- Parsing, and passing the right report, route, client, key, time, window and tolerance to the proved code.
 - The rest of the replies: the numbers and pairs in a line, the order of the lines, the `lossy` lines, that the `healthy` line is there, and `ROUTES`.
 - That the choice of suspects is the greedy one. Greedy doesn't always find the fewest suspects, or the true ones.
 - The pair to measure.
