@@ -442,6 +442,18 @@ test "the oldest report that still counts keeps its route, when an older one is 
   })
 }
 
+test "an old withdrawal still ends a route that's backdated to before it" {
+  with_server(() => {
+    add_route("nyc lon", "08:00", "typo")
+    expect send("team", "WITHDRAW nyc lon {at("09:00")}") == "OK"
+    wait(130s)
+    add_route("nyc lon", "08:00", "a")
+    add_report("nyc lon", "12:00", "12:01", 100)
+    expect send("team", "DIAGNOSE")
+      == listing(["unjudged nyc lon lost=0/100 no_route", "unknown a"])
+  })
+}
+
 // ## Starting and stopping
 
 test "times keep their microseconds through a power loss" {
