@@ -4,11 +4,20 @@
 
 pub data Change { pair: Text, since: Int, links: List<Text> }
 pub data Report { pair: Text, start: Int, end: Int, lost: Int }
-pub data Model { now: Int, changes: List<Change> = [], reports: List<Report> = [] }
+
+// Reports are judged by every change that was ever made. Only the unknown links go by `listed`.
+pub data Model {
+  now: Int,
+  changes: List<Change> = [],
+  listed: List<Change> = [],
+  reports: List<Report> = [],
+}
 
 pub fn Model.change_route(edit self, change: Change) {
   @changes.retain(other => other.pair != change.pair or other.since != change.since)
   @changes.push(change)
+  @listed.retain(other => @changes.has(other))
+  @listed.push_unique(change)
 }
 
 // Returns whether it's confirmed.
@@ -27,9 +36,8 @@ pub fn Model.add_report(edit self, report: Report) -> Bool {
 pub fn Model.remove_old_data(edit self) {
   now = @now
   @reports.retain(report => report.end > now - 60)
-  @changes = @changes.filter(
-    change => change.since > now - 120
-      or (@change_at(change.pair, now - 120) == change and not change.links.is_empty())
+  @listed = @listed.filter(
+    change => change.since > now - 120 or @change_at(change.pair, now - 120) == change
   )
 }
 
@@ -97,7 +105,7 @@ pub fn Model.diagnose(self, window: Int) -> List<Text> {
   totals = @totals(window)
   crossed = Set.of(totals.flat_map(total => total.links))
   healthy = Set.of(totals.filter(total => not total.is_lossy()).flat_map(total => total.links))
-  unknown = Set.of(@changes.flat_map(change => change.links)).difference(crossed)
+  unknown = Set.of(@listed.flat_map(change => change.links)).difference(crossed)
   lossy = totals.filter(total => total.obstacle == "" and total.is_lossy())
 
   var lines = blame(crossed.keys().filter(link => not healthy.has(link)), totals)

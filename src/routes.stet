@@ -109,8 +109,17 @@ pub spec fn History.agrees_from(self, time: Moment, other: History) -> Bool {
   }
 }
 
+// Whether each of the other's changes is here, unless a later one had taken effect by this time.
+// Agreeing isn't enough, since a change also ends any route that's later backdated to before it.
+pub spec fn History.keeps_changes_from(self, time: Moment, other: History) -> Bool {
+  every theirs in other.changes {
+    any ours in @changes { ours == theirs or theirs.since < ours.since <= time }
+  }
+}
+
 pub fn History.forget_before(edit self, time: Moment) {
   claim @agrees_from(time, old self)
+  claim @keeps_changes_from(time, old self)
 
   @changes.remove_range(0, @count_obsolete(time))
 }

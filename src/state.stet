@@ -55,11 +55,12 @@ spec fn State.keeps_reports(self, before: State, now: Moment) -> Bool {
 }
 
 // The team may add to a history or correct it. A change that drops part of one leaves the route
-// as it was, from two hours ago on.
+// as it was from two hours ago on, and drops only what had been replaced by then.
 spec fn State.keeps_routes(self, before: State, now: Moment) -> Bool {
   every pair: Pair {
-    @history(pair).has_every_moment_of(before.history(pair))
-      or @history(pair).agrees_from(now - 2h, before.history(pair))
+    (ours, theirs) = (@history(pair), before.history(pair))
+    ours.has_every_moment_of(theirs)
+      or (ours.agrees_from(now - 2h, theirs) and ours.keeps_changes_from(now - 2h, theirs))
   }
 }
 
@@ -259,6 +260,7 @@ pub fn State.pairs_with_expired_routes(self, now: Moment) -> List<Pair> {
 pub fn State.remove_expired_routes(edit self, pairs: [Pair], now: Moment) {
   claim every pair: Pair {
     @history(pair).agrees_from(now - 2h, (old self).history(pair))
+      and @history(pair).keeps_changes_from(now - 2h, (old self).history(pair))
   }
 
   for pair in pairs {
