@@ -8,7 +8,6 @@ SPEC.md leaves these open. Each has the answer that the program gives today.
 - **How long does evidence count?** For 15 minutes, or for up to 60 if the reader asks. A path's probes are added up over that window, so a short burst of loss may only show in a short one.
 - **What if the route changed while a report's probes were being sent?** Nobody can tell which probes took which route, so the report clears nothing and blames nothing. Its losses are shown as unexplained.
 - **Do links and routes have a direction?** A route does: A to B says nothing about B to A. A link is just a name, so a team that wants to tell a cable's two directions apart gives it two names. If probes are echoed, the route should list the links of both legs.
-- **Should a withdrawal be remembered for ever?** It's forgotten after two hours, so that the pair gives up its room. A route that's then backdated to before it is in force from there on, and new reports are judged against it, though the team once withdrew it.
 
 ## Rules that must always hold
 1. Links that are used by exactly the same measured paths are always reported together.
@@ -22,6 +21,7 @@ SPEC.md leaves these open. Each has the answer that the program gives today.
 ## Other rules
 - Giving a pair the route that it already has isn't a change, so it doesn't set any report aside. The same links in another order are a different route.
 - If a route changes and later changes back, the probes from both periods are added up as one path.
+- A pair's last withdrawal is kept for ever, since it ends any route that's later backdated to before it. There's no limit on the number of such pairs.
 - A report counts whole if its span ends inside the window, even if it began before.
 - Agents' clocks are taken at their word. One that's wrong can put probes on the wrong side of a route change.
 - When groups tie, the suspect is the one that comes first, going through the pairs by name and along each route. When suggestions tie, it's the first pair by name.

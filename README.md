@@ -73,7 +73,7 @@ Each is one line. A failed `AUTH`, an unknown command or five idle minutes close
 | `AUTH token` | Signs in, and has to come first |
 | `ROUTE from to since link…` | The pair uses these links from `since` on, which is `now` or any past or future time. It replaces any change that has the same `since`, and applies to reports that have already arrived too |
 | `WITHDRAW from to since` | The pair has no known route from `since` on |
-| `ROUTES from to` | Replies `OK n`, and n lines with the pair's routes. A route is forgotten two hours after the next one takes effect |
+| `ROUTES from to` | Replies `OK n`, and n lines with the pair's routes. A route or a withdrawal is forgotten two hours after the next one takes effect |
 | `DIAGNOSE [minutes]` | Replies `OK n`, and n of the lines below. It uses the last 15 minutes' reports, or 1 to 60 if you say so |
 
 A *path* is a pair of sites on one route. It's lossy if it lost more than the tolerance, and healthy otherwise.
@@ -90,16 +90,16 @@ A *path* is a pair of sites on one route. It's lossy if it lost more than the to
 | `measure FROM TO PURPOSE` | The most useful pair whose present route hasn't been measured, if any would help. Best first, it would `separate` a group of suspects, `rule_out` possible links, `explore` unknown ones or `confirm` a suspect |
 
 ### Limits
-There's room for 20,000 pairs with routes, 32 links in a route and 256 changes for each pair. There's room for 1,500,000 reports, of which one pair may have 4,000. With all those pairs, links and reports, and the longest names, a diagnosis took 1.4 s. The server peaked at 1.2 GB with four readers at once, and took in about 50,000 reports a second. slow/full.sh runs that case.
+There's room for 20,000 pairs with routes, 32 links in a route and 256 changes for each pair. A withdrawn pair gives up its room once its routes are forgotten. There's room for 1,500,000 reports, of which one pair may have 4,000. With all those pairs, links and reports, and the longest names, a diagnosis took 1.4 s. The server peaked at 1.2 GB with four readers at once, and took in about 50,000 reports a second. slow/full.sh runs that case.
 
 ## What's proved
 The proofs trust Stet's store, and its checks of signatures and tokens. They don't rule out a panic.
 
 **Of every change to the saved data,** including any that's added later (src/state.stet):
 - A pair's reports never come to overlap, so one that's sent again isn't saved twice.
-- A report isn't altered or removed until an hour after its span ends. Forgetting old routes doesn't alter the route at any moment of such a report's span. Both go by the server's clock at the time of the change.
+- A report isn't altered or removed until an hour after its span ends. Forgetting old routes doesn't alter the route at any moment of such a report's span, and drops only the changes that had been replaced two hours before. Both go by the server's clock at the time of the change.
 
-**Of a report or a route that has been parsed:** it's added as it came, and nothing else is. A report is refused only for its times, an overlap with a different one or a lack of room, and a route only for a lack of room. Writing it to disk can still fail.
+**Of a report or a route that has been parsed:** it's added as it came, and nothing else is. A report is refused only for its times, an overlap with a different one or a lack of room, and a route only for a lack of room. Writing it to disk can still fail. Counting the pairs that have routes is only tested.
 
 **From the saved data to the diagnosis** (src/survey.stet and src/diagnosis.stet):
 - Each report that ends after the window begins is counted once, and no other is. It counts toward a route only if that was in force for all of its span, and is set aside only if there was no route, or the route changed.

@@ -96,10 +96,12 @@ pub fn History.add_links_to(self, edit links: Set<Link>) {
   for change in @changes { links.extend(change.route) }
 }
 
-// The number of changes at the front that make no difference from this time on.
+// Whether it has anything but withdrawals.
+pub fn History.has_route(self) -> Bool { @changes.any(change => not change.route.is_empty()) }
+
+// The number of changes at the front that had been replaced by this time.
 pub fn History.count_obsolete(self, time: Moment) -> Size {
-  current = @changes.find_last_where(change => change.since <= time) else return 0
-  if @changes[current].route.is_empty() { current + 1 } else { current }
+  @changes.find_last_where(change => change.since <= time) else 0
 }
 
 // Whether the two give the same route at this time, and at every later one.

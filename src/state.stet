@@ -16,8 +16,16 @@ const end_of_time = Moment.checked_from_micros(1 << 59) else panic("that's the l
 pub type ReportKey = (Pair, Moment)  // The moment is the end of its span.
 data ReportRow { start: Moment, probes: Probes }
 
+// A pair's last withdrawal is never forgotten, so only the pairs with routes count toward the
+// limit.
+pub data RouteIndexes { has_route: store.Index<Bool> }
+
+pub RouteIndexes is store.Indexes<Pair, History> {
+  fn add_keys(edit self, _pair: Pair, history: History) { @has_route.add(history.has_route()) }
+}
+
 pub type State {
-  pub readonly routes: store.Table<Pair, History> = store.Table(max_rows: max_pairs),
+  pub readonly routes: store.Table<Pair, History, store.InMemory, RouteIndexes> = store.Table(),
   reports: store.Table<ReportKey, ReportRow> = store.Table(max_rows: max_reports),
 }
 
@@ -84,8 +92,12 @@ pub fn State.new() -> State { State {} }
 
 pub fn State.history(self, pair: Pair) -> History { @routes.get(pair) else History() }
 
+fn State.count_pairs_with_routes(self) -> Int { @routes.count_by(it => it.has_route, true) }
+
 pub fn State.change_route(edit self, pair: Pair, change: Change) {
-  claim succeeds or @routes.count_in(:all) >= 20_000 or @history(pair).changes.size >= 256
+  claim succeeds
+    or (not @history(pair).has_route() and @count_pairs_with_routes() >= 20_000)
+    or @history(pair).changes.size >= 256
   claim if succeeds { @history(pair).changes.has(change) }
   claim @history(pair).has_every_moment_of((old self).history(pair))
   claim every other in @history(pair).changes {
@@ -96,8 +108,9 @@ pub fn State.change_route(edit self, pair: Pair, change: Change) {
     other == pair or @history(other) == (old self).history(other)
   }
 
-  if @routes.size() >= max_pairs and not @routes.has(pair) { fail Rejection.too_many_pairs }
   var history = @history(pair)
+  needs_room = not change.route.is_empty() and not history.has_route()
+  if needs_room and @count_pairs_with_routes() >= max_pairs { fail Rejection.too_many_pairs }
   history.record(change)
   @routes.put(pair, history)
 }
@@ -266,6 +279,6 @@ pub fn State.remove_expired_routes(edit self, pairs: [Pair], now: Moment) {
   for pair in pairs {
     var history = @history(pair)
     history.forget_before(reports.earliest_start(now))
-    if history.changes.is_empty() { @routes.remove(pair) } else { @routes.put(pair, history) }
+    @routes.put(pair, history)
   }
 }

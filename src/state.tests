@@ -79,10 +79,14 @@ test "expiry keeps the oldest report that can count, and the route that it needs
 
 test "a pair whose route was withdrawn long ago gives up its room" {
   var state = State()
-  state.change_route(pair(0), Change { since: now - 4h, route: ["a"] })
+  change = Change { since: now - 4h, route: ["a"] }
+  for site in 0..max_pairs { state.change_route(pair(site), change) }
+
   state.change_route(pair(0), Change { since: now - 3h, route: [] })
+  expect state.change_route(pair(max_pairs), change) fails :too_many_pairs
   state.remove_expired_routes(state.pairs_with_expired_routes(now), now)
-  expect state.routes.size() == 0
+  state.change_route(pair(max_pairs), change)
+  expect state.change_route(pair(0), change) fails :too_many_pairs
 }
 
 test "a report that had expired is kept if the clock is set back before it's removed" {
