@@ -5,7 +5,10 @@ import server/rules
 import ./state { database }
 
 const interval = 1m
-const rows_per_change = 1_000  // Other writers wait for a change, so each is kept small.
+
+// Other writers wait for a change, and the store limits its size, so each is kept small.
+const reports_per_change = 1_000
+const pairs_per_change = 50  // Each one's history is written again, and can be half a megabyte.
 
 // Runs until it's canceled.
 pub fn run() {
@@ -21,14 +24,14 @@ fn sweep(now: Moment) {
   ) else return
 
   // The clock may have been set back since `now` was read, so each change uses the earlier time.
-  for batch in keys.chunks(rows_per_change) {
+  for batch in keys.chunks(reports_per_change) {
     database.change(
       rules.no_caller(),
       (state, tx) => state.remove_expired_reports(batch, min(now, tx.now)),
     )
   }
 
-  for batch in pairs.chunks(rows_per_change) {
+  for batch in pairs.chunks(pairs_per_change) {
     database.change(
       rules.no_caller(),
       (state, tx) => state.remove_expired_routes(batch, min(now, tx.now)),

@@ -32,7 +32,7 @@ test "old routes are removed when many pairs have long histories" {
 }
 
 test "the largest history fits in its share of one change" {
-  share = saved_state.Options {}.max_change_bytes / rows_per_change
+  share = saved_state.Options {}.max_change_bytes / pairs_per_change
   with saved_state.Store =
       database.open_in("data", saved_state.Options { max_change_bytes: share }) {
     (now, route) = (Clock.now(), longest_route())
