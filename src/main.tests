@@ -473,6 +473,21 @@ test "times keep their microseconds through a power loss" {
   })
 }
 
+test "reports that expired while the server was down leave room for new ones" {
+  with_server(() => {
+    first = time.parse(at("11:59")) else panic("that's a time")
+    for i in 0..4_000 {
+      message = "REPORT nyc lon {first + 1ms * i} {first + 1ms * (i + 1)} 100 100"
+      expect send_datagram("agent", sign(message)).starts_with("OK")
+    }
+
+    scenarios.kill()
+    wait(1h)
+    scenarios.start([])
+    add_report("nyc lon", "12:59", "13:00", 80)
+  })
+}
+
 test "a shutdown doesn't wait for an idle client" {
   with_server(() => {
     expect send("team", "ROUTES nyc lon") == "OK 0"
