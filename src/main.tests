@@ -488,6 +488,27 @@ test "reports that expired while the server was down leave room for new ones" {
   })
 }
 
+test "however the server stopped, nothing that has expired is left when it first replies" {
+  with_server(() => {
+    add_route("nyc lon", "10:00", "old")
+    add_route("nyc lon", "11:00", "current")
+    add_report("nyc lon", "11:58", "11:59", 80)
+    match each(0..3) {
+      0 => scenarios.kill()
+      1 => scenarios.power_loss()
+      else => send_sigterm()
+    }
+
+    wait(1h)
+    scenarios.start([])
+
+    // This would overlap the first report, if that were still there.
+    add_report("nyc lon", "11:58", "12:30", 100)
+    sign_in("later")
+    expect send("later", "ROUTES nyc lon") == listing(["route {at("11:00")} current"])
+  })
+}
+
 test "a shutdown doesn't wait for an idle client" {
   with_server(() => {
     expect send("team", "ROUTES nyc lon") == "OK 0"
