@@ -26,4 +26,4 @@ SPEC.md leaves these open. Each has the answer that the program gives today.
 - Agents' clocks are taken at their word. One that's wrong can put probes on the wrong side of a route change.
 - When groups tie, the suspect is the one that comes first, going through the pairs by name and along each route. When suggestions tie, it's the first pair by name.
 - The unknown links are taken from all the routes that `ROUTES` would list, including past and future ones.
-- Old data is removed once a minute. That goes by the server's clock, and setting the clock back doesn't bring it back.
+- Old data is removed before the server starts to listen, and then once a minute. Until then it takes up room. That goes by the server's clock, and setting the clock back doesn't bring it back.

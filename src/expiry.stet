@@ -12,9 +12,11 @@ const pairs_per_change = 50  // Each one's history is written again, and can be 
 
 // Runs until it's canceled.
 pub fn run() {
-  while tasks.sleep(interval) is :woke {
-    sweep(Clock.now()) catch failure { Log.line("can't remove old data: {failure}") }
-  }
+  while tasks.sleep(interval) is :woke { run_once() }
+}
+
+pub fn run_once() {
+  sweep(Clock.now()) catch failure { Log.line("can't remove old data: {failure}") }
 }
 
 fn sweep(now: Moment) {

@@ -32,6 +32,7 @@ data Options is cli.Cli {
 }
 
 fn serve(options: Options, report_key: keys.Key, tokens: access.Tokens) {
+  expiry.run_once()  // What expired while the server was down mustn't take the room for new data.
   socket = net.listen_udp(options.reports.host, options.reports.port)
   address = options.listen
   has_listened = listener.serve(
