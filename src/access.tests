@@ -1,4 +1,5 @@
 import fake_net
+import random
 import system
 
 // Guesses are limited only for short tokens, and from a public address.
@@ -25,5 +26,27 @@ test "a reader can sign in often without locking anyone out" {
   from_outside((socket, tokens) => {
     for _ in 0..40 { expect sign_in(socket, "reader", tokens).name == "bo" }
     expect sign_in(socket, "team", tokens).is_on_team
+  })
+}
+
+test "an address is stopped by its thirtieth wrong token, and by nothing else" (seed: u64) {
+  from_outside((socket, tokens) => {
+    var rng = random.new(seed), wrong_tries = 0
+    while wrong_tries < 30 {
+      match rng.below(3) {
+        0 => expect sign_in(socket, "team", tokens).is_on_team
+        1 => expect not sign_in(socket, "reader", tokens).is_on_team
+        else => {
+          expect sign_in(socket, "guess", tokens) fails :bad_token
+          wrong_tries += 1
+        }
+      }
+    }
+
+    for token in ["team", "reader", "guess"] {
+      expect sign_in(socket, token, tokens) fails :try_again
+    }
+
+    expect sign_in(socket, "a-token-too-long-to-guess", tokens) fails :bad_token
   })
 }
