@@ -1,6 +1,7 @@
 // Who may do what over TCP. The team may do everything, and readers may only read.
 import net
 import settings
+import server/auth
 import server/auth_throttle
 import server/config
 import ./rejection { Rejection }
@@ -25,23 +26,28 @@ pub fn tokens_from_env() -> Tokens {
   Tokens { team, readers }
 }
 
+// Both lists are searched in one attempt, so that only a token that's in neither counts as a guess.
 pub fn sign_in(socket: net.Conn, token: Str, tokens: Tokens) -> Client {
   claim if succeeds {
-    any auth_throttle.verify_token_text(_, given, listed) returned :valid(_) {
+    any auth.verify_token_text(given, listed) returned some(_) {
       given == token
         and identical(listed, if result.is_on_team { tokens.team } else { tokens.readers })
     }
   }
 
-  if owner(socket, token, tokens.team) is some(name) { return Client { name, is_on_team: true } }
-  name = owner(socket, token, tokens.readers) else fail Rejection.bad_token
-  Client { name, is_on_team: false }
-}
-
-fn owner(socket: net.Conn, token: Str, tokens: config.Tokens) -> Text? {
-  match auth_throttle.verify_token_text(socket, token, tokens) {
-    :valid(name) => name
-    :invalid => none
+  origin = auth_throttle.from_conn(socket).unless_long_token_text(token)
+  match auth_throttle.attempt(origin, () => owner(token, tokens)) {
+    :valid(client) => client
+    :invalid => fail Rejection.bad_token
     :try_later => fail Rejection.try_again
   }
+}
+
+fn owner(token: Str, tokens: Tokens) -> Client? {
+  if auth.verify_token_text(token, tokens.team) is some(member) {
+    return Client { name: member.subject, is_on_team: true }
+  }
+
+  reader = try auth.verify_token_text(token, tokens.readers)
+  Client { name: reader.subject, is_on_team: false }
 }
