@@ -10,6 +10,7 @@ import subprocess
 import sys
 import time
 from concurrent.futures import ThreadPoolExecutor
+from contextlib import contextmanager
 
 PAIRS, LINKS_PER_ROUTE, CLIENTS, REPORTS_IN_FLIGHT = 20_000, 32, 40, 100
 REPORTS_PER_PAIR = int(sys.argv[1]) if len(sys.argv) > 1 else 1
@@ -41,9 +42,9 @@ def timestamp(seconds_ago):
     return time.strftime("%Y-%m-%dT%H:%M:%S.000Z", time.gmtime(BEGAN - seconds_ago))
 
 
-def connect():
+def connect(token=TOKEN):
     stream = socket.create_connection(ADDRESS, timeout=120).makefile("rw")
-    assert ask(stream, f"AUTH {TOKEN}") == "OK"
+    assert ask(stream, f"AUTH {token}") == "OK"
     return stream
 
 
@@ -111,26 +112,32 @@ def timed(title, work):
     print(f"{title}: {time.monotonic() - began:.1f} s", flush=True)
 
 
-def main():
+@contextmanager
+def running_server(**settings):
     address = "%s:%d" % ADDRESS
     server = subprocess.Popen(
         [os.environ["PROGRAM"], "--listen", address, "--reports", address],
-        env={**os.environ, "REPORT_KEY": KEY, "TEAM_TOKENS": f"ann:{TOKEN}"},
+        env={**os.environ, "REPORT_KEY": KEY, "TEAM_TOKENS": f"ann:{TOKEN}", **settings},
         stdout=subprocess.PIPE,
         stderr=open("server.log", "w"),
     )
     try:
         assert server.stdout.readline().startswith(b"listening")
-        with ThreadPoolExecutor(CLIENTS) as pool:
-            timed("routes", lambda: list(pool.map(add_routes, range(CLIENTS))))
-            assert ask(connect(), "ROUTE one more now a") == "ERR too_many_pairs"
-            timed("reports", add_reports)
-            timed("one reader", lambda: check_diagnosis(0))
-            timed("four readers", lambda: list(pool.map(check_diagnosis, range(4))))
+        yield
         server.terminate()
         assert server.wait(30) == 0
     finally:
         server.kill()
 
 
-main()
+def main():
+    with running_server(), ThreadPoolExecutor(CLIENTS) as pool:
+        timed("routes", lambda: list(pool.map(add_routes, range(CLIENTS))))
+        assert ask(connect(), "ROUTE one more now a") == "ERR too_many_pairs"
+        timed("reports", add_reports)
+        timed("one reader", lambda: check_diagnosis(0))
+        timed("four readers", lambda: list(pool.map(check_diagnosis, range(4))))
+
+
+if __name__ == "__main__":
+    main()
