@@ -410,6 +410,27 @@ test "whatever fails, a confirmed report is kept, and one that's sent again coun
   })
 }
 
+test "however often a reader asks, at most two unread diagnoses are held, and others are served" {
+  with_server(() => {
+    for pair in 0..100 {
+      links = List.filled_by(32, i => "{pair}-{i}".pad_end(64, '_'))
+      add_route("hub site-{pair}", "11:00", links.join(" "))
+    }
+
+    diagnosis = send("team", "DIAGNOSE")
+    stalled = List.filled_by(each(2, 3, 10), i => "reader-{i}")
+    for name in stalled { sign_in(name, reader_token) }
+    for name in stalled { _ = write_bytes(name, "DIAGNOSE\n", 0s) }
+    expect send("team", "DIAGNOSE") == diagnosis
+
+    wait(40s)
+    replies = stalled.map(name => copy write_bytes(name, "", 1s).bytes().utf8_lossy().trim_end())
+    expect replies.count(reply => reply == diagnosis) == 2
+    expect replies.count(reply => reply == "ERR try_again") == stalled.size - 2
+    for name in stalled { expect send(name, "DIAGNOSE") == diagnosis }
+  })
+}
+
 // ## Expiry
 
 test "old routes and reports are removed, but not the route that's in force" {
