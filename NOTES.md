@@ -26,5 +26,6 @@ SPEC.md leaves these open. Each has the answer that the program gives today.
 - Agents' clocks are taken at their word. One that's wrong can put probes on the wrong side of a route change.
 - When groups tie, the suspect is the one that comes first, going through the pairs by name and along each route. When suggestions tie, it's the first pair by name.
 - The unknown links are taken from all the routes that `ROUTES` would list, including past and future ones.
+- Two diagnoses are worked out at a time, and each name in the tokens can have two that are being worked out or read. Another waits up to 30 s for each of those, and then gets `ERR try_again`. A client that reads nothing of a reply for a minute is cut off.
 - A public address may give 30 wrong tokens, and then one every 2 seconds. Beyond that its `AUTH` gets `ERR try_again`. Tokens of 16 bytes or more aren't limited.
 - Old data is removed before the server starts to listen, and then once a minute. Until then it takes up room. That goes by the server's clock, and setting the clock back doesn't bring it back.

@@ -15,7 +15,8 @@ import ./state { database }
 import ./survey
 
 const max_line_size = 4_096
-const max_surveys_at_once = 2  // Each takes memory in proportion to the whole network.
+const max_surveys_at_once = 2       // Each takes memory in proportion to the whole network.
+const max_diagnoses_per_client = 2  // So does each reply, until it has been read.
 
 pub const options: listener.Options = listener.Options {
   idle_timeout: 5m,
@@ -42,20 +43,38 @@ pub fn handle_connection(
   loop {
     connection.mark_idle()  // A shutdown doesn't wait for a connection that is between requests.
     line = connection.read_line(max_line_size)
-    reply = run(client, protocol.parse_command(line, Clock.now()), tolerance) catch e {
+    respond(edit connection, client, protocol.parse_command(line, Clock.now()), tolerance) catch e {
       match e {
         // The client may be speaking another protocol, so its later lines mustn't run as commands.
         Rejection(:unknown_command) => return connection.send("ERR unknown_command\n")
-        Rejection(reason) => "ERR {reason.name}"
+        Rejection(reason) => connection.send("ERR {reason.name}\n")
         error.Error(failure) => {
           Log.line("can't save a route: {failure}")
-          "ERR try_again"
+          connection.send("ERR try_again\n")
         }
+        listener.EndReason(reason) => fail reason
       }
     }
-
-    connection.send("{reply}\n")
   }
+}
+
+fn respond(
+  edit connection: listener.Connection,
+  client: Client,
+  command: Command,
+  tolerance: Tolerance,
+) {
+  if command is not :diagnose(_) {
+    return connection.send(run(client, command, tolerance) + "\n")
+  }
+
+  connection.flush()  // The replies to earlier commands needn't wait for this one.
+
+  // A client who stops reading holds up only its own diagnoses.
+  key = "{if client.is_on_team { "team" } else { "reader" }} {client.name}"
+  slots.run_when_free(key, () => max_diagnoses_per_client, 30s, () => {
+    connection.send(run(client, command, tolerance) + "\n")
+  }) else fail Rejection.try_again
 }
 
 fn run(client: Client, command: Command, tolerance: Tolerance) -> Text {
