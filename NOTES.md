@@ -8,6 +8,7 @@ SPEC.md leaves these open. Each has the answer that the program gives today.
 - **How long does evidence count?** For 15 minutes, or for up to 60 if the reader asks. A path's probes are added up over that window, so a short burst of loss may only show in a short one.
 - **What if the route changed while a report's probes were being sent?** Nobody can tell which probes took which route, so the report clears nothing and blames nothing. Its losses are shown as unexplained.
 - **Do links and routes have a direction?** A route does: A to B says nothing about B to A. A link is just a name, so a team that wants to tell a cable's two directions apart gives it two names. If probes are echoed, the route should list the links of both legs.
+- **May the team send the same routes again and again?** Each one with a new `since` counts toward the pair's 256 changes for two hours, since it would end a route that's later backdated to before it. So sending them more often than every 30 s ends in `ERR too_many_changes`, even for a real change.
 
 ## Rules that must always hold
 1. Links that are used by exactly the same measured paths are always reported together.
@@ -19,7 +20,7 @@ SPEC.md leaves these open. Each has the answer that the program gives today.
 7. Only the team can change a route, and only an agent can add a report.
 
 ## Other rules
-- Giving a pair the route that it already has isn't a change, so it doesn't set any report aside. The same links in another order are a different route.
+- Giving a pair the route that it already has doesn't set any report aside. The same links in another order are a different route.
 - If a route changes and later changes back, the probes from both periods are added up as one path.
 - A pair's last withdrawal is kept for ever, since it ends any route that's later backdated to before it. There's no limit on the number of such pairs.
 - A report counts whole if its span ends inside the window, even if it began before.

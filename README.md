@@ -50,7 +50,7 @@ The diagnosis is:
 | `--data DIR` | The folder for routes and reports, which is `data` by default |
 | `--tolerance PERCENT` | How much a healthy path may lose, which is 1 by default. It can have two decimals |
 | `REPORT_KEY` | The key that all agents sign with, of at least 16 bytes |
-| `TEAM_TOKENS` | `name:token,…` for those who may change routes |
+| `TEAM_TOKENS` | `name:token,…` for those who may change routes. A token can't have spaces, and should have at least 16 random bytes |
 | `READER_TOKENS` | The same for those who may only read. It's optional |
 
 Nothing is encrypted, so keep `--listen` on a trusted network or behind a tunnel.
@@ -90,7 +90,9 @@ A *path* is a pair of sites on one route. It's lossy if it lost more than the to
 | `measure FROM TO PURPOSE` | The most useful pair whose present route hasn't been measured, if any would help. Best first, it would `separate` a group of suspects, `rule_out` possible links, `explore` unknown ones or `confirm` a suspect |
 
 ### Limits
-There's room for 20,000 pairs with routes, 32 links in a route and 256 changes for each pair. A withdrawn pair gives up its room once its routes are forgotten. There's room for 1,500,000 reports, of which one pair may have 4,000. With all those pairs, links and reports, and the longest names, a diagnosis took 1.4 s. The server peaked at 1.2 GB with four readers at once, and took in about 50,000 reports a second. slow/full.sh runs that case.
+There's room for 20,000 pairs with routes, 32 links in a route and 256 changes for each pair. A withdrawn pair gives up its room once its routes are forgotten. There's room for 1,500,000 reports, of which one pair may have 4,000. With all those pairs, links and reports, the longest names and one route for each pair, a diagnosis took 1.4 s. The server peaked at 1.2 GB with four readers at once, and took in about 50,000 reports a second. slow/full.sh runs that case.
+
+It isn't the worst, since a diagnosis grows with each route that was measured. When every pair had lost probes on ten different routes, one took 17 s and 6 GB, and its reply had 870 MB. If there isn't the memory for a diagnosis, the reader's connection is reset.
 
 ## What's proved
 The proofs trust Stet's store, and its checks of signatures and tokens. They don't rule out a panic.
@@ -116,7 +118,7 @@ The proofs trust Stet's store, and its checks of signatures and tokens. They don
 **Of who may write:**
 - A client counts as one of the team only by giving one of its tokens, and a reader's command saves nothing.
 - A report is saved only if it was parsed from a message whose signature was accepted. No other code adds a route or a report.
-- Neither gets `OK` unless the store has confirmed a change.
+- The code that saves a report or a route returns `OK` only if the store has confirmed a change. Sending that reply, and the errors in its place, is only tested.
 
 ## What's checked at run time
 The proofs about finding a pair's reports need the store to begin a search at the right row. That's checked on every search, which panics if it's wrong. Nothing checks the data for overlaps as it's loaded, so that proof only covers data that had none before.
@@ -127,6 +129,7 @@ The proofs about finding a pair's reports need the store to begin a search at th
 - That the choice of suspects is the greedy one. Greedy doesn't always find the fewest suspects, or the true ones.
 - The pair to measure.
 - That confirmed writes survive crashes and disk faults, and that old data is removed.
+- The limits on guessing tokens, and on the diagnoses that one client can hold.
 - That what a reader or a stranger is told doesn't depend on the team's tokens or the agents' key.
 
 src/survey.tests also compares each line of a diagnosis but `measure` with a plain version of the server, after random routes, reports and expiry.
