@@ -1,0 +1,53 @@
+// Decides whether probes are firm evidence, or could have come out as they did by chance.
+import ./reports { Probes, Tolerance }
+
+// How far a loss has to be from the tolerated one, in square roots of that.
+pub type Margin = Int where 0 <= it <= 5
+
+pub data Criteria { tolerance: Tolerance, margin: Margin }
+
+pub type Weight = good | bad | neither
+
+// Whether `gap` is more than the margin times the square root of `allowed`, and whether it's at
+// least that. Both are in ten-thousandths of a probe.
+spec fn passes_margin(gap: Int, allowed: Int, margin: Int) -> Bool {
+  gap > 0 and gap * gap > margin * margin * allowed * 10_000
+}
+
+spec fn reaches_margin(gap: Int, allowed: Int, margin: Int) -> Bool {
+  gap >= 0 and gap * gap >= margin * margin * allowed * 10_000
+}
+
+pub spec fn Criteria.finds_bad(self, probes: Probes) -> Bool {
+  (allowed, lost) = (probes.sent * @tolerance.units, (probes.sent - probes.received) * 10_000)
+  probes.received == 0 or passes_margin(lost - allowed, allowed, @margin)
+}
+
+pub spec fn Criteria.finds_good(self, probes: Probes) -> Bool {
+  (allowed, lost) = (probes.sent * @tolerance.units, (probes.sent - probes.received) * 10_000)
+  reaches_margin(allowed - lost, allowed, @margin)
+}
+
+pub fn Criteria.weigh(self, probes: Probes) -> Weight {
+  claim never panics
+  claim (result is :bad) == @finds_bad(probes)
+  claim (result is :good) == @finds_good(probes)
+
+  // A margin only ever withholds what the plain tolerance would say, and one of 0 never does.
+  claim if result is :bad { probes.exceeds(@tolerance) and probes.received < probes.sent }
+  claim if result is :good { not probes.exceeds(@tolerance) and probes.received > 0 }
+  claim if @margin == 0 { result is not :neither }
+
+  if probes.received == 0 { return :bad }
+
+  // These are in ten-thousandths of a probe, and squares are compared, so that nothing is rounded.
+  allowed = i128(probes.sent) * @tolerance.units
+  excess = i128(probes.lost()) * 10_000 - allowed
+  margin_squared = allowed * (@margin * @margin * 10_000)
+  side: Weight = if excess > 0 { :bad } else { :good }
+
+  // A square that doesn't fit is far beyond any margin.
+  excess_squared = excess.checked_mul(excess) else return side
+  is_firm = excess_squared > margin_squared or (excess_squared == margin_squared and side is :good)
+  if is_firm { side } else { :neither }
+}
