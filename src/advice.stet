@@ -6,7 +6,7 @@ import ./network { Link, Pair, Route }
 pub table Purpose | priority: Int {
   separate        | 4  // It crosses some, but not all, of a group of suspects.
   rule_out        | 3  // It crosses links that are possible.
-  explore         | 2  // It crosses links that are unknown.
+  explore         | 2  // It crosses links that are unknown or uncleared.
   confirm         | 1  // It crosses a whole group of suspects, and so should turn out lossy.
 }
 
@@ -39,7 +39,7 @@ fn Doubts.of(found: Diagnosis) -> Doubts {
 fn assess(candidate: Candidate, found: Diagnosis, doubts: Doubts) -> Suggestion? {
   (pair, links) = (candidate.pair, Set.of(candidate.route))
   possible = links.count(link => doubts.possible.has(link))
-  unknown = links.count(link => found.unknown.has(link))
+  unknown = links.count(link => found.unknown.has(link) or found.uncleared.has(link))
 
   var crossed_by_group = Map<Size, Int>()
   for link in links {

@@ -1,5 +1,5 @@
 import ./evidence { Path }
-import ./samples { healthy, lossy, name, route }
+import ./samples { healthy, inconclusive, lossy, name, route }
 
 // Returns the route that's suggested and why, or "nothing".
 fn advice_for(paths: [Path], routes: [Str]) -> Text {
@@ -32,6 +32,11 @@ test "with nothing to separate, possible links come before unknown ones" {
   expect advice_for(paths, ["b", "fgh", "a", "ac"]) == "ac rule_out"
   expect advice_for(paths, ["b", "h", "fgh"]) == "fgh explore"
   expect advice_for(paths, ["bgh", "b"]) == "b confirm"
+}
+
+test "an uncleared link counts as an unknown one" {
+  expect advice_for([inconclusive("ab")], ["h", "ab"]) == "ab explore"
+  expect advice_for([lossy("a"), inconclusive("ab")], ["ab", "a"]) == "a confirm"
 }
 
 test "a route over healthy links alone isn't worth measuring" {

@@ -8,6 +8,7 @@ pub data Diagnosis {
   suspects: List<Group>,  // Between them, these are on every lossy path that can be explained.
   possible: List<Group>,  // These aren't cleared, but the suspects are enough without them.
   healthy: Set<Link>,
+  uncleared: Set<Link>,  // These are only on inconclusive paths.
   unknown: Set<Link>,
   unexplained: List<Path>,  // These are lossy, though each of their links was cleared.
 }
@@ -17,7 +18,11 @@ spec fn is_crossed(paths: [Path], link: Link) -> Bool {
 }
 
 spec fn is_cleared(paths: [Path], link: Link) -> Bool {
-  any path in paths { not path.is_lossy and path.route.has(link) }
+  any path in paths { path.is_healthy() and path.route.has(link) }
+}
+
+spec fn is_on_lossy_path(paths: [Path], link: Link) -> Bool {
+  any path in paths { path.is_lossy() and path.route.has(link) }
 }
 
 pub spec fn is_in(groups: [Group], link: Link) -> Bool {
@@ -26,36 +31,45 @@ pub spec fn is_in(groups: [Group], link: Link) -> Bool {
 
 // `known_links` are the ones to list as unknown, if no path has them.
 pub fn diagnose(paths: [Path], known_links: Set<Link>) -> Diagnosis {
-  // **Together.** A link is reported with all of the links that are on the same paths, and no
-  // others.
+  // **Together.** A link is reported with all of the links that are on the same conclusive
+  // paths, and no others.
   claim every group in result.suspects { group.is_exact(paths) }
   claim every group in result.possible { group.is_exact(paths) }
 
-  // **Healthy and unknown.** Only a healthy path clears a link, so one that no probe crossed isn't
-  // healthy.
+  // **Healthy, uncleared and unknown.** Only a healthy path clears a link, so one that no probe
+  // crossed isn't healthy.
   claim every link: Link { result.healthy.has(link) == is_cleared(paths, link) }
+  claim every link: Link {
+    result.uncleared.has(link)
+      == (is_crossed(paths, link)
+        and not is_on_lossy_path(paths, link)
+        and not is_cleared(paths, link))
+  }
+
   claim every link: Link {
     result.unknown.has(link) == (known_links.has(link) and not is_crossed(paths, link))
   }
 
-  // **Blame.** The links in doubt are just those that were crossed and weren't cleared.
+  // **Blame.** The links in doubt are just those that are on a lossy path and weren't cleared.
   claim every link: Link {
     (is_in(result.suspects, link) or is_in(result.possible, link))
-      == (is_crossed(paths, link) and not is_cleared(paths, link))
+      == (is_on_lossy_path(paths, link) and not is_cleared(paths, link))
   }
 
   // **No loss is hidden.**
   claim every path in paths {
-    if path.is_lossy {
+    if path.is_lossy() {
       result.unexplained.has(path) or any link in path.route { is_in(result.suspects, link) }
     }
   }
 
   claim every path in result.unexplained {
-    paths.has(path) and path.is_lossy and every link in path.route { is_cleared(paths, link) }
+    paths.has(path) and path.is_lossy() and every link in path.route { is_cleared(paths, link) }
   }
 
-  (crossed, healthy) = (links_on(paths, _ => true), links_on(paths, path => not path.is_lossy))
+  healthy = links_on(paths, path => path.is_healthy())
+  tested = links_on(paths, path => path.is_conclusive())
+  uncleared = links_on(paths, path => not path.is_conclusive()).difference(tested)
   candidates = groups_in_doubt(paths, healthy)
   choice = cover.choose(candidates, paths.size)
   proof suspects_cover_paths(paths, candidates, choice.chosen)
@@ -64,8 +78,11 @@ pub fn diagnose(paths: [Path], known_links: Set<Link>) -> Diagnosis {
     suspects: choice.chosen,
     possible: choice.passed_over,
     healthy,
-    unknown: known_links.difference(crossed),
-    unexplained: paths.filter(path => path.is_lossy and path.route.all(link => healthy.has(link))),
+    uncleared,
+    unknown: known_links.difference(tested).difference(uncleared),
+    unexplained: paths.filter(
+      path => path.is_lossy() and path.route.all(link => healthy.has(link))
+    ),
   }
 }
 
@@ -73,13 +90,13 @@ fn groups_in_doubt(paths: [Path], healthy: Set<Link>) -> List<Group> {
   proved require every link: Link { healthy.has(link) == is_cleared(paths, link) }
   claim every group in result { group.is_exact(paths) }
   claim every link: Link {
-    is_in(result, link) == (is_crossed(paths, link) and not is_cleared(paths, link))
+    is_in(result, link) == (is_on_lossy_path(paths, link) and not is_cleared(paths, link))
   }
 
   all = groups.group_links(paths)
   prove every group in all {
     every link in group.links {
-      is_crossed(paths, link) and is_cleared(paths, link) == is_cleared(paths, group.links[0])
+      is_tested(paths, link) and is_cleared(paths, link) == is_cleared(paths, group.links[0])
     }
   } by {
     group_is_cleared_together(paths, group, link)
@@ -103,9 +120,13 @@ fn links_on(paths: [Path], is_wanted: pure fn(Path) -> Bool) -> Set<Link> {
 
 // ## Proofs
 
+spec fn is_tested(paths: [Path], link: Link) -> Bool {
+  is_on_lossy_path(paths, link) or is_cleared(paths, link)
+}
+
 proof fn group_is_cleared_together(paths: [Path], group: Group, link: Link) {
   require group.is_exact(paths) and group.links.has(link)
-  claim is_crossed(paths, link)
+  claim is_tested(paths, link)
   claim is_cleared(paths, link) == is_cleared(paths, group.links[0])
 
   prove paths[group.paths[0]].route.has(link)
@@ -120,7 +141,7 @@ proof fn suspects_cover_paths(paths: [Path], candidates: [Group], suspects: [Gro
 
   claim every path in paths {
     every link in path.route {
-      if is_in(candidates, link) {
+      if path.is_lossy() and is_in(candidates, link) {
         any other in path.route { is_in(suspects, other) }
       }
     }

@@ -1,4 +1,4 @@
-import ./samples { healthy, letters, lossy, route }
+import ./samples { healthy, inconclusive, letters, lossy, route }
 
 fn diagnosis_of(paths: [Path]) -> Diagnosis { diagnose(paths, Set.of(route("abcde"))) }
 
@@ -32,6 +32,18 @@ test "a lossy path whose links were all cleared is unexplained" {
   expect found.suspects.is_empty() and found.unexplained == [lossy("ab")]
 }
 
+test "an inconclusive path neither clears nor blames, and its own links are uncleared" {
+  found = diagnosis_of([lossy("ab"), inconclusive("bcd"), healthy("d")])
+  expect spelled(found.suspects) == ["ab"] and found.possible.is_empty()
+  expect letters(found.healthy.keys()) == "d" and letters(found.uncleared.keys()) == "c"
+  expect letters(found.unknown.keys()) == "e"
+}
+
+test "a tie goes by the order of the lossy paths alone" {
+  found = diagnosis_of([inconclusive("c"), lossy("ab"), lossy("bc"), lossy("ca")])
+  expect spelled(found.suspects) == ["a", "b"] and spelled(found.possible) == ["c"]
+}
+
 type Cable = a | b | c | d | e
 
 test "if one link is bad and a probe crossed it, it's in the only group of suspects" (
@@ -45,7 +57,7 @@ test "if one link is bad and a probe crossed it, it's in the only group of suspe
 
   found = diagnosis_of(paths)
   expect found.unexplained.is_empty()
-  if paths.any(path => path.is_lossy) {
+  if paths.any(path => path.is_lossy()) {
     expect found.suspects is [only] and only.links.has(samples.name(bad.name))
   } else {
     expect found.suspects.is_empty() and found.unknown.has(samples.name(bad.name))

@@ -1,14 +1,22 @@
 // Judges each report against its route, and adds up the probes on each path.
 import ./network { Pair, Route }
-import ./reports { Probes, Report, Tolerance }
+import ./reports { Probes, Report }
 import ./routes { History, Span }
+import ./weighing { Criteria, Verdict }
 
 // Why nobody can say which links a report's probes crossed.
 pub type Obstacle = no_route | route_changed
 
 // A pair on one route. A pair whose route has changed has a path for each route that was measured.
-pub data Path { pair: Pair, route: Route, probes: Probes, is_lossy: Bool }
+pub data Path { pair: Pair, route: Route, probes: Probes, verdict: Verdict }
 
+pub fn Path.is_lossy(self) -> Bool { @verdict is :lossy }
+
+pub fn Path.is_healthy(self) -> Bool { @verdict is :healthy }
+
+pub fn Path.is_conclusive(self) -> Bool { @verdict is not :inconclusive(_) }
+
+// These go by the plain tolerance, with no margin.
 pub data Unjudged { pair: Pair, obstacle: Obstacle, probes: Probes, is_lossy: Bool }
 
 pub data Evidence { paths: List<Path> = [], unjudged: List<Unjudged> = [] }
@@ -76,27 +84,45 @@ fn tally(history: History, reports: [Report]) -> Map<Placement, Probes> {
 }
 
 // A path's probes, or some that were set aside. It lets one claim cover both.
-pub data Total { pair: Pair, placement: Placement, probes: Probes, is_lossy: Bool }
+pub type Total = on(Path) | nowhere(Unjudged)
+
+pub spec fn Total.pair(self) -> Pair {
+  match self {
+    :on(path) => path.pair
+    :nowhere(item) => item.pair
+  }
+}
+
+pub spec fn Total.placement(self) -> Placement {
+  match self {
+    :on(path) => :on(path.route)
+    :nowhere(item) => :nowhere(item.obstacle)
+  }
+}
+
+pub spec fn Total.probes(self) -> Probes {
+  match self {
+    :on(path) => path.probes
+    :nowhere(item) => item.probes
+  }
+}
 
 pub spec fn Evidence.has(self, total: Total) -> Bool {
-  Total { pair, placement, probes, is_lossy } = total
-  match placement {
-    :on(route) => @paths.has(Path { pair, route, probes, is_lossy })
-    :nowhere(obstacle) => @unjudged.has(Unjudged { pair, obstacle, probes, is_lossy })
+  match total {
+    :on(path) => @paths.has(path)
+    :nowhere(item) => @unjudged.has(item)
   }
 }
 
 // Whether some of the reports have this placement, and it's the sum of just those.
-pub spec fn Total.is_right(
-  self,
-  history: History,
-  reports: [Report],
-  tolerance: Tolerance,
-) -> Bool {
-  @probes.sent == total_at(@placement, history, reports, probes => probes.sent)
-    and @probes.received == total_at(@placement, history, reports, probes => probes.received)
-    and @is_lossy == @probes.exceeds(tolerance)
-    and any report in reports { place(history, report.span) == @placement }
+pub spec fn Total.is_right(self, history: History, reports: [Report], criteria: Criteria) -> Bool {
+  @probes().sent == total_at(@placement(), history, reports, probes => probes.sent)
+    and @probes().received == total_at(@placement(), history, reports, probes => probes.received)
+    and match self {
+      :on(path) => path.verdict == criteria.judge(path.probes)
+      :nowhere(item) => item.is_lossy == item.probes.exceeds(criteria.tolerance)
+    }
+    and any report in reports { place(history, report.span) == @placement() }
 }
 
 // How many totals there are for this pair and placement.
@@ -113,11 +139,11 @@ pub fn Evidence.add(
   pair: Pair,
   history: History,
   reports: [Report],
-  tolerance: Tolerance,
+  criteria: Criteria,
 ) {
   claim every total: Total {
     if @has(total) {
-      (old self).has(total) or (total.pair == pair and total.is_right(history, reports, tolerance))
+      (old self).has(total) or (total.pair() == pair and total.is_right(history, reports, criteria))
     }
   }
 
@@ -133,7 +159,7 @@ pub fn Evidence.add(
     invariant every total: Total {
       if @has(total) {
         (old self).has(total)
-          or (total.pair == pair and total.is_right(history, reports, tolerance))
+          or (total.pair() == pair and total.is_right(history, reports, criteria))
       }
     }
 
@@ -144,10 +170,14 @@ pub fn Evidence.add(
       }
     }
 
-    is_lossy = probes.is_lossy(tolerance)
     match placement {
-      :on(route) => @paths.push(Path { pair, route, probes, is_lossy })
-      :nowhere(obstacle) => @unjudged.push(Unjudged { pair, obstacle, probes, is_lossy })
+      :on(route) => @paths.push(Path { pair, route, probes, verdict: criteria.judge(probes) })
+      :nowhere(obstacle) => @unjudged.push(Unjudged {
+        pair,
+        obstacle,
+        probes,
+        is_lossy: probes.is_over(criteria.tolerance),
+      })
     }
   }
 }
@@ -179,18 +209,18 @@ pub proof fn sums_reflect_reports(placement: Placement, history: History, report
 pub proof fn counted_total_exists(found: Evidence, pair: Pair, placement: Placement) {
   require found.count(pair, placement) > 0
   claim any total: Total {
-    found.has(total) and total.pair == pair and total.placement == placement
+    found.has(total) and total.pair() == pair and total.placement() == placement
   }
 
   match placement {
     :on(route) => if found.paths.first_where(path => path.pair == pair and path.route == route)
         is some(path) {
-      prove found.has(Total { pair, placement, probes: path.probes, is_lossy: path.is_lossy })
+      prove found.has(:on(path))
     }
     :nowhere(obstacle) => if found.unjudged.first_where(
       item => item.pair == pair and item.obstacle == obstacle
     ) is some(item) {
-      prove found.has(Total { pair, placement, probes: item.probes, is_lossy: item.is_lossy })
+      prove found.has(:nowhere(item))
     }
   }
 }

@@ -11,7 +11,7 @@ fn judge(changes: [(u8, Route)], reports: [Report]) -> Evidence {
     history.record(routes.Change { since: Moment.from_seconds(second), route })
   }
 
-  evidence.add(pair, history, reports, 1)
+  evidence.add(pair, history, reports, Criteria { tolerance: 1, margin: 0 })
   evidence
 }
 
@@ -22,8 +22,8 @@ test "each route that a pair has had is a path of its own" {
   )
   expect evidence.unjudged.is_empty()
   expect evidence.paths == [
-    Path { pair, route: ["a"], probes: Probes { sent: 200, received: 198 }, is_lossy: false },
-    Path { pair, route: ["b"], probes: Probes { sent: 100, received: 50 }, is_lossy: true },
+    Path { pair, route: ["a"], probes: Probes { sent: 200, received: 198 }, verdict: :healthy },
+    Path { pair, route: ["b"], probes: Probes { sent: 100, received: 50 }, verdict: :lossy },
   ]
 }
 

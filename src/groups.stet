@@ -1,12 +1,18 @@
-// Groups the links that the measurements can't tell apart.
+// Groups the links that the measurements can't tell apart. An inconclusive path tells nothing
+// apart, so it's passed over.
 import ./evidence { Path }
 import ./network { Link }
 
-// Links that are on exactly the same paths. `paths` has the positions of those paths, in order.
+// Links that are on exactly the same conclusive paths. `paths` has the positions of those paths, in
+// order.
 pub data Group { links: List<Link>, paths: List<Size> }
 
+pub spec fn is_tested_by(path: Path, link: Link) -> Bool {
+  path.is_conclusive() and path.route.has(link)
+}
+
 pub spec fn are_on_same_paths(paths: [Path], a: Link, b: Link) -> Bool {
-  every path in paths { path.route.has(a) == path.route.has(b) }
+  every path in paths { is_tested_by(path, a) == is_tested_by(path, b) }
 }
 
 // The group lists just the paths that its links are on, and has every link that's on just those.
@@ -15,7 +21,7 @@ pub spec fn Group.is_exact(self, paths: [Path]) -> Bool {
     and not @paths.is_empty()
     and every at in @paths { at < paths.size }
     and every link in @links {
-      every at in 0..paths.size { @paths.has(at) == paths[at].route.has(link) }
+      every at in 0..paths.size { @paths.has(at) == is_tested_by(paths[at], link) }
     }
     and every link in @links {
       every other: Link { @links.has(other) == are_on_same_paths(paths, link, other) }
@@ -26,7 +32,9 @@ pub fn group_links(paths: [Path]) -> List<Group> {
   claim every group in result { group.is_exact(paths) }
   claim every path in paths {
     every link in path.route {
-      any group in result { group.links.has(link) }
+      if path.is_conclusive() {
+        any group in result { group.links.has(link) }
+      }
     }
   }
 
@@ -68,6 +76,7 @@ fn paths_by_link(paths: [Path]) -> Map<Link, List<Size>> {
   for at, path in paths {
     invariant every link: Link { is_listed(found, link, paths_through(paths[..at], link)) }
 
+    if not path.is_conclusive() { continue }
     for hop, link in path.route {
       invariant every other: Link {
         before = paths_through(paths[..at], other)
@@ -94,11 +103,11 @@ spec fn is_listed(by_link: Map<Link, List<Size>>, link: Link, expected: [Int]) -
 
 spec fn paths_through(paths: [Path], link: Link) -> [Int] {
   claim every at in result { 0 <= at < paths.size }
-  claim every at in 0..paths.size { result.has(at) == paths[at].route.has(link) }
+  claim every at in 0..paths.size { result.has(at) == is_tested_by(paths[at], link) }
 
   last = paths.last() else return []
   before = paths_through(paths[..paths.size - 1], link)
-  if last.route.has(link) { before + [paths.size - 1] } else { before }
+  if is_tested_by(last, link) { before + [paths.size - 1] } else { before }
 }
 
 proof fn same_paths_give_same_list(paths: [Path], a: Link, b: Link) {

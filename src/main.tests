@@ -16,26 +16,25 @@ const reader_token = "the-token-of-a-reader"
 // Returns a time on the day of the tests, as in `at("11:59")`.
 fn at(clock: Str) -> Text { "2030-01-01T{clock}:00.000Z" }
 
+fn arguments(options: Str) -> List<Text> {
+  "--listen 127.0.0.1:8090 --reports 127.0.0.1:8091 {options}".words().map(word => "{word}")
+}
+
+// With these, the tolerance alone decides, so a few probes are enough.
+const lenient = "--margin 0"
+
+fn with_server(scenario: fn()) { with_options("", scenario) }
+
 // Starts the server, sets its clock to noon, signs the connection "team" in, and runs `scenario`.
-fn with_server(scenario: fn()) {
-  scenarios.run(
-    main,
-    settings: [
-      "--listen",
-      "127.0.0.1:8090",
-      "--reports",
-      "127.0.0.1:8091",
-      "REPORT_KEY={agents_key}",
-      "TEAM_TOKENS=ann:{team_token}",
-      "READER_TOKENS=bo:{reader_token}",
-    ],
-    () => {
-      noon = time.parse(at("12:00")) else panic("that's a time")
-      move_clock(noon - Clock.now())
-      sign_in("team")
-      scenario()
-    },
-  )
+fn with_options(options: Str, scenario: fn()) {
+  settings = arguments(options)
+    + ["REPORT_KEY={agents_key}", "TEAM_TOKENS=ann:{team_token}", "READER_TOKENS=bo:{reader_token}"]
+  scenarios.run(main, settings: settings.map(setting => setting[..]), () => {
+    noon = time.parse(at("12:00")) else panic("that's a time")
+    move_clock(noon - Clock.now())
+    sign_in("team")
+    scenario()
+  })
 }
 
 // Sends a command on the named connection, which stays open. Returns the reply, which is empty if
@@ -272,7 +271,7 @@ fn add_report(pair: Str, start: Str, end: Str, received: Int) {
 }
 
 test "a reader is told the suspects, what's unexplained, and what's known of each other link" {
-  with_server(() => {
+  with_options(lenient, () => {
     sign_in("reader", reader_token)
     expect send("reader", "DIAGNOSE") == "OK 0"
 
@@ -342,7 +341,7 @@ test "the links of past and future routes are unknown too" {
 }
 
 test "a report that arrives after a route has changed is judged against the old route" {
-  with_server(() => {
+  with_options(lenient, () => {
     add_route("nyc lon", "11:00", "old")
     add_route("nyc lon", "11:55", "new")
     add_report("nyc lon", "11:54", "11:55", 100)
@@ -367,7 +366,7 @@ test "a route that's supplied late, or corrected, applies to the reports that ca
 }
 
 test "a link is unknown again once its reports are older than the window" {
-  with_server(() => {
+  with_options(lenient, () => {
     add_route("nyc lon", "11:00", "a")
     add_report("nyc lon", "11:40", "11:45", 90)
     add_report("nyc lon", "11:45", "11:58", 100)
@@ -379,7 +378,7 @@ test "a link is unknown again once its reports are older than the window" {
 }
 
 test "the pair to measure is chosen by the routes in force now, and not once it's measured" {
-  with_server(() => {
+  with_options(lenient, () => {
     add_route("nyc lon", "11:00", "a b")
     add_report("nyc lon", "11:58", "11:59", 80)
     add_route("nyc ams", "13:00", "a")
@@ -431,6 +430,102 @@ test "however often a reader asks, at most two unread diagnoses are held, and ot
   })
 }
 
+// ## Firm, recent evidence
+
+// When a new report ends.
+const just_now = "12:00"
+
+// Reports on the minute up to `end`.
+fn add_losses(pair: Str, end: Str, lost: Int, sent: Int) {
+  start = (time.parse(at(end)) else panic("that's a time")) - 1m
+  message = "REPORT {pair} {start} {at(end)} {sent} {sent - lost}"
+  expect send_datagram("agent", sign(message)) == "OK {pair} {start}"
+}
+
+fn expect_diagnosis(lines: [Text]) { expect send("team", "DIAGNOSE") == listing(lines) }
+
+// Three offices share a core link, and two of them are losing probes.
+fn add_offices() {
+  for office in ["a", "b", "c"] { add_route("{office} hq", "11:00", "{office}-up core") }
+  for pair in ["b hq", "c hq"] { add_losses(pair, just_now, 300, 1_000) }
+}
+
+const core_is_blamed: List<Text> = [
+  "suspect core paths=2",
+  "possible b-up paths=1",
+  "possible c-up paths=1",
+  "lossy b hq lost=300/1000 b-up,core",
+  "lossy c hq lost=300/1000 c-up,core",
+]
+
+test "one lucky probe doesn't clear a link" {
+  with_server(() => {
+    add_offices()
+    add_losses("a hq", just_now, 0, 1)
+    expect_diagnosis(core_is_blamed + ["uncleared a-up", "measure a hq confirm"])
+  })
+}
+
+// Expects these lines from a new server, whose only path has just this report.
+fn expect_of_one_report(lost: Int, sent: Int, lines: [Text], options: Str = "") {
+  with_options(options, () => {
+    add_route("a b", "11:00", "x")
+    add_losses("a b", just_now, lost, sent)
+    expect_diagnosis(lines)
+  })
+}
+
+test "a loss that's under the tolerance by the margin clears a link" {
+  (lost, sent) = each((0, 400), (3, 900))
+  expect_of_one_report(lost, sent, ["healthy x"])
+}
+
+test "a loss that's under the tolerance by less leaves a link uncleared" {
+  (lost, sent) = each((0, 399), (4, 900), (9, 900))
+  expect_of_one_report(lost, sent, ["uncleared x", "measure a b explore"])
+}
+
+test "a loss that's over the tolerance, but within the margin, is listed and blames nothing" {
+  (lost, sent) = each((10, 900), (15, 900), (42_962_780, 4_294_967_295))
+  expect_of_one_report(lost, sent, [
+    "inconclusive a b lost={lost}/{sent} too_close",
+    "uncleared x",
+    "measure a b explore",
+  ])
+}
+
+test "a loss that's beyond the margin, or of every probe, blames a link" {
+  (lost, sent, options) =
+    each((16, 900, ""), (42_962_781, 4_294_967_295, ""), (1, 1, ""), (1, 1, "--tolerance 50"))
+  expect_of_one_report(lost, sent, ["suspect x paths=1", "lossy a b lost={lost}/{sent} x"], options)
+}
+
+test "too few probes don't split a group, until there are more" {
+  with_server(() => {
+    add_route("a b", "11:00", "x y")
+    add_route("c d", "11:00", "y z")
+    add_losses("a b", just_now, 100, 600)
+    add_losses("c d", just_now, 0, 100)
+    expect_diagnosis([
+      "suspect x,y paths=1 indistinguishable",
+      "lossy a b lost=100/600 x,y",
+      "uncleared z",
+      "measure c d separate",
+    ])
+
+    add_losses("c d", "11:59", 0, 300)
+    expect_diagnosis(["suspect x paths=1", "lossy a b lost=100/600 x,y", "healthy y,z"])
+  })
+}
+
+test "reports that are set aside go by the plain tolerance" {
+  with_server(() => {
+    add_losses("a b", just_now, 10, 900)
+    add_losses("c d", just_now, 9, 900)
+    expect_diagnosis(["unexplained a b lost=10/900 no_route", "unjudged c d lost=9/900 no_route"])
+  })
+}
+
 // ## Expiry
 
 test "old routes and reports are removed, but not the route that's in force" {
@@ -478,7 +573,7 @@ test "an old withdrawal still ends a route that's backdated to before it" {
 // ## Starting and stopping
 
 test "times keep their microseconds through a power loss" {
-  with_server(() => {
+  with_options(lenient, () => {
     times = List.filled_by(3, i => "2030-01-01T11:59:00.00000{i}Z")
     for i, received in [100, 80] {
       expect send("team", "ROUTE nyc lon {times[i]} link-{i}") == "OK"

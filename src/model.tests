@@ -1,9 +1,10 @@
 // A slow, plain version of the server, written from README.md and NOTES.md. It shares no code with
 // the real one, so that one slip can't change both. Its times are in minutes, a pair is written as
-// "nyc lon", each report has 100 probes, and the tolerance is 1%.
+// "nyc lon", probes come in hundreds, and the tolerance is 1%.
 
 pub data Change { pair: Text, since: Int, links: List<Text> }
-pub data Report { pair: Text, start: Int, end: Int, lost: Int }
+pub data Report { pair: Text, start: Int, end: Int, sent: Int, lost: Int }
+pub data Settings { window: Int, margin: Int }
 
 // Reports are judged by every change that was ever made. Only the unknown links go by `listed`.
 pub data Model {
@@ -50,7 +51,19 @@ fn Model.change_at(self, pair: Str, minute: Int) -> Change? {
 // A pair's probes on one route. If they were set aside, there's an obstacle and there are no links.
 data Total { pair: Text, links: List<Text> = [], obstacle: Text = "", sent: Int = 0, lost: Int = 0 }
 
-fn Total.is_lossy(self) -> Bool { @lost * 100 > @sent }
+fn Total.is_over_tolerance(self) -> Bool { @lost * 100 > @sent }
+
+// Floats will do, since the allowance is a small whole number, and a square's root is exact.
+fn weigh(lost: Int, sent: Int, settings: Settings) -> Text {
+  allowance = F64(sent) / 100.0
+  margin = F64(settings.margin) * allowance.sqrt()
+  if F64(lost) > allowance + margin or lost == sent { return "bad" }
+  if F64(lost) <= allowance - margin { "good" } else { "neither" }
+}
+
+fn Total.is_lossy(self, settings: Settings) -> Bool { weigh(@lost, @sent, settings) == "bad" }
+
+fn Total.is_healthy(self, settings: Settings) -> Bool { weigh(@lost, @sent, settings) == "good" }
 
 fn Total.words(self) -> Text { "{@pair} lost={@lost}/{@sent}" }
 
@@ -74,12 +87,14 @@ fn Model.totals(self, window: Int) -> List<Total> {
     if report.end <= @now - window { continue }
     empty = @empty_total_for(report)
     edit total = totals.get_or_insert(empty, empty)
-    total.sent += 100
+    total.sent += report.sent
     total.lost += report.lost
   }
 
   totals.values()
 }
+
+fn links_on(paths: [Total]) -> Set<Text> { Set.of(paths.flat_map(path => path.links)) }
 
 fn paths_through(link: Text, totals: [Total]) -> List<Total> {
   totals.filter(total => total.links.has(link))
@@ -101,25 +116,35 @@ fn blame(in_doubt: [Text], totals: [Total]) -> List<Text> {
 }
 
 // The lines of a diagnosis, apart from the pair to measure.
-pub fn Model.diagnose(self, window: Int) -> List<Text> {
-  totals = @totals(window)
-  crossed = Set.of(totals.flat_map(total => total.links))
-  healthy = Set.of(totals.filter(total => not total.is_lossy()).flat_map(total => total.links))
+pub fn Model.diagnose(self, settings: Settings) -> List<Text> {
+  totals = @totals(settings.window)
+  paths = totals.filter(total => total.obstacle == "")
+  lossy = paths.filter(path => path.is_lossy(settings))
+  crossed = links_on(paths)
+  healthy = links_on(paths.filter(path => path.is_healthy(settings)))
+  uncleared = crossed.difference(healthy).difference(links_on(lossy))
   unknown = Set.of(@listed.flat_map(change => change.links)).difference(crossed)
-  lossy = totals.filter(total => total.obstacle == "" and total.is_lossy())
 
-  var lines = blame(crossed.keys().filter(link => not healthy.has(link)), totals)
+  var lines = blame(links_on(lossy).keys().filter(link => not healthy.has(link)), lossy)
   for path in lossy { lines.push("lossy {path.words()} {path.links.join(",")}") }
   for path in lossy.filter(path => path.links.all(link => healthy.has(link))) {
     lines.push("unexplained {path.words()} links_cleared")
   }
 
   for total in totals.filter(total => total.obstacle != "") {
-    kind = if total.is_lossy() { "unexplained" } else { "unjudged" }
+    kind = if total.is_over_tolerance() { "unexplained" } else { "unjudged" }
     lines.push("{kind} {total.words()} {total.obstacle}")
   }
 
+  for path in paths.filter(path => not path.is_lossy(settings) and not path.is_healthy(settings)) {
+    if path.is_over_tolerance() { lines.push("inconclusive {path.words()} too_close") }
+  }
+
   if not healthy.is_empty() { lines.push("healthy {healthy.keys().sorted().join(",")}") }
+  if not uncleared.is_empty() {
+    lines.push("uncleared {uncleared.keys().sorted().join(",")}")
+  }
+
   if not unknown.is_empty() { lines.push("unknown {unknown.keys().sorted().join(",")}") }
   lines
 }

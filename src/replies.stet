@@ -51,7 +51,8 @@ fn lines_of(survey: Survey) -> List<Text> {
     }
   }
 
-  // **Healthy and unknown.**
+  // **Healthy, uncleared and unknown.**
+  claim told.uncleared.is_empty() or result.has("uncleared {by_name(told.uncleared.keys())}")
   claim told.unknown.is_empty() or result.has("unknown {by_name(told.unknown.keys())}")
   claim every line in result {
     if line.starts_with("healthy ") { line == "healthy {by_name(told.healthy.keys())}" }
@@ -72,7 +73,7 @@ fn lines_of(survey: Survey) -> List<Text> {
   var lines = found.suspects.map(group => "suspect {describe_group(group)}")
   lines.append(found.possible.map(group => "possible {describe_group(group)}"))
 
-  lines.append(survey.evidence.paths.filter_map(path => if path.is_lossy {
+  lines.append(survey.evidence.paths.filter_map(path => if path.is_lossy() {
     "lossy {describe_loss(path.pair, path.probes)} {path.route.join(",")}"
   } else {
     none
@@ -89,7 +90,18 @@ fn lines_of(survey: Survey) -> List<Text> {
     "{kind} {describe_loss(item.pair, item.probes)} {item.obstacle.name}"
   }))
 
+  lines.append(
+    survey.evidence.paths.filter_map(
+      path => if path.verdict is :inconclusive(doubt) and doubt is not :too_few {
+        "inconclusive {describe_loss(path.pair, path.probes)} {doubt.name}"
+      } else {
+        none
+      }
+    )
+  )
+
   if not found.healthy.is_empty() { lines.push("healthy {by_name(found.healthy.keys())}") }
+  if not found.uncleared.is_empty() { lines.push("uncleared {by_name(found.uncleared.keys())}") }
   if not found.unknown.is_empty() { lines.push("unknown {by_name(found.unknown.keys())}") }
   if survey.suggestion is some(next) {
     lines.push("measure {next.pair.words()} {next.purpose.name}")

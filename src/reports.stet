@@ -26,7 +26,7 @@ pub spec fn Probes.exceeds(self, tolerance: Tolerance) -> Bool {
   @received * 10_000 < @sent * (10_000 - tolerance.units)
 }
 
-pub fn Probes.is_lossy(self, tolerance: Tolerance) -> Bool {
+pub fn Probes.is_over(self, tolerance: Tolerance) -> Bool {
   claim result == @exceeds(tolerance)
 
   // Whatever the tolerance, a dead path is never healthy, and a perfect one is never lossy.

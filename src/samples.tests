@@ -2,6 +2,7 @@
 import ./evidence { Path }
 import ./network { Name, Pair, Route }
 import ./reports { Probes }
+import ./weighing { Verdict }
 
 pub fn name(word: Str) -> Name { Name.of(word) else panic("that isn't a name") }
 
@@ -10,15 +11,17 @@ pub fn route(letters: Str) -> Route { letters.char_list().map(letter => name("{l
 
 pub fn letters(links: [Name]) -> Text { links.sorted().join("") }
 
-fn path(links: Str, is_lossy: Bool) -> Path {
+fn path(links: Str, verdict: Verdict) -> Path {
   Path {
     pair: Pair { from: "hub", to: name(links) },
     route: route(links),
-    probes: Probes { sent: 100, received: if is_lossy { 80 } else { 100 } },
-    is_lossy,
+    probes: Probes { sent: 100, received: if verdict is :lossy { 80 } else { 100 } },
+    verdict,
   }
 }
 
-pub fn healthy(links: Str) -> Path { path(links, false) }
+pub fn healthy(links: Str) -> Path { path(links, :healthy) }
 
-pub fn lossy(links: Str) -> Path { path(links, true) }
+pub fn lossy(links: Str) -> Path { path(links, :lossy) }
+
+pub fn inconclusive(links: Str) -> Path { path(links, :inconclusive(:too_few)) }

@@ -3,8 +3,9 @@ import ./advice { Candidate, Suggestion }
 import ./diagnosis { Diagnosis, is_in }
 import ./evidence { Evidence, Path, Placement, Total, counted_total_exists }
 import ./network { Link, Pair }
-import ./reports { Report, Tolerance }
+import ./reports { Report }
 import ./state { State }
+import ./weighing { Criteria }
 
 part proofs/survey
 
@@ -27,8 +28,8 @@ spec fn crossed(state: State, report: Report, link: Link) -> Bool {
 }
 
 // Uses the reports whose spans ended within the last `window`.
-pub fn of(state: State, now: Moment, window: Duration, tolerance: Tolerance) -> Survey {
-  claim result.evidence == gather(state, now - window, tolerance)
+pub fn of(state: State, now: Moment, window: Duration, criteria: Criteria) -> Survey {
+  claim result.evidence == gather(state, now - window, criteria)
   claim identical(result.diagnosis, diagnosis.diagnose(result.evidence.paths, known_links(state)))
 
   // **No false comfort.** A link is healthy only if a probe crossed it and arrived.
@@ -65,13 +66,13 @@ pub fn of(state: State, now: Moment, window: Duration, tolerance: Tolerance) -> 
     if counts(state, now - window, report) {
       any total: Total {
         result.evidence.has(total)
-          and total.pair == report.pair
-          and total.probes.lost() >= report.probes.lost()
+          and total.pair() == report.pair
+          and total.probes().lost() >= report.probes.lost()
       }
     }
   }
 
-  evidence = gather(state, now - window, tolerance)
+  evidence = gather(state, now - window, criteria)
   prove every path in evidence.paths { was_crossed(state, now - window, path) } by {
     path_was_crossed(state, now - window, evidence, path)
   }
@@ -91,7 +92,7 @@ pub fn of(state: State, now: Moment, window: Duration, tolerance: Tolerance) -> 
   Survey { evidence, diagnosis, suggestion }
 }
 
-fn gather(state: State, since: Moment, tolerance: Tolerance) -> Evidence {
+fn gather(state: State, since: Moment, criteria: Criteria) -> Evidence {
   claim every pair: Pair {
     every placement: Placement {
       is_measured = any report: Report {
@@ -107,9 +108,9 @@ fn gather(state: State, since: Moment, tolerance: Tolerance) -> Evidence {
   claim every total: Total {
     if result.has(total) {
       total.is_right(
-        state.history(total.pair),
-        state.reports_ending_after(total.pair, since),
-        tolerance,
+        state.history(total.pair()),
+        state.reports_ending_after(total.pair(), since),
+        criteria,
       )
     }
   }
@@ -136,9 +137,9 @@ fn gather(state: State, since: Moment, tolerance: Tolerance) -> Evidence {
     invariant every total: Total {
       if found.has(total) {
         total.is_right(
-          state.history(total.pair),
-          state.reports_ending_after(total.pair, since),
-          tolerance,
+          state.history(total.pair()),
+          state.reports_ending_after(total.pair(), since),
+          criteria,
         )
       }
     }
@@ -149,14 +150,14 @@ fn gather(state: State, since: Moment, tolerance: Tolerance) -> Evidence {
 
     (history, reports) = (state.history(pair), state.reports_ending_after(pair, since))
     prove every total: Total {
-      if total.pair == pair and total.is_right(history, reports, tolerance) {
+      if total.pair() == pair and total.is_right(history, reports, criteria) {
         reflects_reports(state, since, total)
       }
     } by {
-      right_total_reflects_reports(state, since, total, reports, tolerance)
+      right_total_reflects_reports(state, since, total, reports, criteria)
     }
 
-    found.add(pair, history, reports, tolerance)
+    found.add(pair, history, reports, criteria)
   }
 
   found
@@ -183,9 +184,14 @@ fn known_links(state: State) -> Set<Link> {
   links
 }
 
-// The pairs whose present route hasn't been measured, even if an earlier one has.
+// The pairs whose present route has no conclusive measurement, even if an earlier one has.
 fn unmeasured(state: State, paths: [Path], now: Moment) -> List<Candidate> {
-  measured = Set.of(paths.map(path => Candidate { pair: path.pair, route: path.route }))
+  measured = Set.of(paths.filter_map(path => if path.is_conclusive() {
+    Candidate { pair: path.pair, route: path.route }
+  } else {
+    none
+  }))
+
   var candidates =
     state.routes.all().map(row => Candidate { pair: row.key(), route: row.value().route_at(now) })
   candidates.retain(candidate => not measured.has(candidate))

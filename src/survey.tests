@@ -6,6 +6,7 @@ import ./replies
 import ./reports { Probes, Report }
 import ./routes { Change, Span }
 import ./samples
+import ./weighing
 
 // One site's name begins with another's, since the store finds a pair's reports by a prefix.
 const pairs: List<Pair> = [
@@ -34,16 +35,17 @@ fn Trial.change_route(edit self) {
 }
 
 fn Trial.add_report(edit self) {
-  (pair, lost) = (@pick(pairs), @pick([0, 1, 2, 50, 100]))
+  (pair, sent) = (@pick(pairs), @pick([100, 400, 900]))
+  lost = @pick([0, 0, 0, 1, 2, 3, 4, 8, 9, 15, 16, 50, sent])
   end = @plain.now + @pick([-60, -59, -58, -30, -15, -14, -1, 0, 1, 2])
   start = end - @pick([1, 1, 1, 2, 15, 60, 61])
   report = Report {
     pair,
     span: Span { start: moment(start), end: moment(end) },
-    probes: Probes { sent: 100, received: 100 - lost },
+    probes: Probes { sent, received: sent - lost },
   }
 
-  if @plain.add_report(model.Report { pair: pair.words(), start, end, lost }) {
+  if @plain.add_report(model.Report { pair: pair.words(), start, end, sent, lost }) {
     for _ in 0..@pick([1, 2]) { @state.add_report(report, moment(@plain.now)) }
   } else {
     expect @state.add_report(report, moment(@plain.now)) fails _
@@ -58,12 +60,13 @@ fn Trial.wait(edit self) {
   @state.remove_expired_routes(@state.pairs_with_expired_routes(now), now)
 }
 
-fn Trial.compare(self, window: Int) {
-  reply = replies.of_survey(of(@state, moment(@plain.now), 1m * window, 1))
+fn Trial.compare(self, window: Int, margin: weighing.Margin) {
+  criteria = Criteria { tolerance: 1, margin }
+  reply = replies.of_survey(of(@state, moment(@plain.now), 1m * window, criteria))
   lines = reply.lines()
   expect lines[0] == "OK {lines.size - 1}"
   expect lines[1..].filter(line => not line.starts_with("measure ")).join("\n")
-    == @plain.diagnose(window).join("\n")
+    == @plain.diagnose(model.Settings { window, margin }).join("\n")
 }
 
 test "after any routes, reports and expiry, a reader is told what the plain version says" (
@@ -77,6 +80,8 @@ test "after any routes, reports and expiry, a reader is told what the plain vers
       else => trial.add_report()
     }
 
-    for window in [1, 15, 60] { trial.compare(window) }
+    for window in [1, 15, 60] {
+      trial.compare(window, trial.pick<weighing.Margin>([0, 1, 2, 2, 5]))
+    }
   }
 }

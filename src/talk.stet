@@ -10,9 +10,9 @@ import ./access { Client }
 import ./protocol { Command }
 import ./rejection { Rejection }
 import ./replies
-import ./reports { Tolerance }
 import ./state { database }
 import ./survey
+import ./weighing { Criteria }
 
 const max_line_size = 4_096
 const max_surveys_at_once = 2       // Each takes memory in proportion to the whole network.
@@ -27,7 +27,7 @@ pub const options: listener.Options = listener.Options {
 pub fn handle_connection(
   edit connection: listener.Connection,
   tokens: access.Tokens,
-  tolerance: Tolerance,
+  criteria: Criteria,
 ) {
   connection.mark_idle()
   first_line = connection.read_line(max_line_size)
@@ -43,7 +43,7 @@ pub fn handle_connection(
   loop {
     connection.mark_idle()  // A shutdown doesn't wait for a connection that is between requests.
     line = connection.read_line(max_line_size)
-    respond(edit connection, client, protocol.parse_command(line, Clock.now()), tolerance) catch e {
+    respond(edit connection, client, protocol.parse_command(line, Clock.now()), criteria) catch e {
       match e {
         // The client may be speaking another protocol, so its later lines mustn't run as commands.
         Rejection(:unknown_command) => return connection.send("ERR unknown_command\n")
@@ -62,10 +62,10 @@ fn respond(
   edit connection: listener.Connection,
   client: Client,
   command: Command,
-  tolerance: Tolerance,
+  criteria: Criteria,
 ) {
   if command is not :diagnose(_) {
-    return connection.send(run(client, command, tolerance) + "\n")
+    return connection.send(run(client, command, criteria) + "\n")
   }
 
   connection.flush()  // The replies to earlier commands needn't wait for this one.
@@ -73,11 +73,11 @@ fn respond(
   // A client who stops reading holds up only its own diagnoses.
   key = "{if client.is_on_team { "team" } else { "reader" }} {client.name}"
   slots.run_when_free(key, () => max_diagnoses_per_client, 30s, () => {
-    connection.send(run(client, command, tolerance) + "\n")
+    connection.send(run(client, command, criteria) + "\n")
   }) else fail Rejection.try_again
 }
 
-fn run(client: Client, command: Command, tolerance: Tolerance) -> Text {
+fn run(client: Client, command: Command, criteria: Criteria) -> Text {
   claim if not client.is_on_team { saved_state.Database.change never called }
   claim if succeeds and command is :change_route(_, _) { saved_state.Database.change returned _ }
 
@@ -89,15 +89,15 @@ fn run(client: Client, command: Command, tolerance: Tolerance) -> Text {
       "OK"
     }
     :list_routes(pair) => replies.of_history(database.state().history(pair))
-    :diagnose(window) => diagnose(window, tolerance) else fail Rejection.try_again
+    :diagnose(window) => diagnose(window, criteria) else fail Rejection.try_again
   }
 }
 
 // Reports are still collected while this runs. Returns none if the server is too busy.
-fn diagnose(window: Duration, tolerance: Tolerance) -> Text? {
+fn diagnose(window: Duration, criteria: Criteria) -> Text? {
   try slots.run_when_free("survey", () => max_surveys_at_once, 30s, () => {
     (state, now) = (database.state(), Clock.now())
-    cores.compute(() => replies.of_survey(survey.of(state, now, window, tolerance)))
+    cores.compute(() => replies.of_survey(survey.of(state, now, window, criteria)))
   })
 }
 

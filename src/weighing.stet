@@ -1,4 +1,5 @@
-// Decides whether probes are firm evidence, or could have come out as they did by chance.
+// Decides whether probes are firm evidence, or could have come out as they did by chance, and
+// what that makes of a path.
 import ./reports { Probes, Tolerance }
 
 // How far a loss has to be from the tolerated one, in square roots of that.
@@ -50,4 +51,22 @@ pub fn Criteria.weigh(self, probes: Probes) -> Weight {
   excess_squared = excess.checked_mul(excess) else return side
   is_firm = excess_squared > margin_squared or (excess_squared == margin_squared and side is :good)
   if is_firm { side } else { :neither }
+}
+
+pub type Verdict = healthy | lossy | inconclusive(Doubt)
+
+// A path that's `too_close` lost more than the tolerance, and one with `too_few` probes didn't.
+pub type Doubt = too_close | too_few
+
+pub fn Criteria.judge(self, probes: Probes) -> Verdict {
+  claim (result is :lossy) == @finds_bad(probes)
+  claim (result is :healthy) == @finds_good(probes)
+  claim (result is :inconclusive(:too_close))
+    == (probes.exceeds(@tolerance) and result is not :lossy)
+
+  match @weigh(probes) {
+    :bad => :lossy
+    :good => :healthy
+    :neither => :inconclusive(if probes.is_over(@tolerance) { :too_close } else { :too_few })
+  }
 }

@@ -64,7 +64,7 @@ def send_reports(agent, numbers, age):
     """Sends a report for each of these pairs, again and again until it's confirmed."""
     start, end, waiting = timestamp(age + 1), timestamp(age), {}
     for number in numbers:
-        message = f"REPORT {pair(number)} {start} {end} 100 {50 if is_lossy(number) else 100}"
+        message = f"REPORT {pair(number)} {start} {end} 400 {200 if is_lossy(number) else 400}"
         signature = hmac.new(KEY.encode(), message.encode(), "sha256").hexdigest()
         waiting[f"OK {pair(number)} {start}\n"] = f"{message} {signature}".encode()
 
@@ -102,7 +102,7 @@ def check_diagnosis(_reader):
         for number in range(100, PAIRS, 2)
     }
     assert {line for line in lines if line.startswith("suspect ")} == expected
-    totals = f" lost={50 * REPORTS_PER_PAIR}/{100 * REPORTS_PER_PAIR} "
+    totals = f" lost={200 * REPORTS_PER_PAIR}/{400 * REPORTS_PER_PAIR} "
     assert sum(totals in line for line in lines) == sum(map(is_lossy, range(PAIRS)))
 
 

@@ -3,18 +3,26 @@ part of survey
 
 spec fn is_part_of(state: State, since: Moment, report: Report, total: Total) -> Bool {
   counts(state, since, report)
-    and report.pair == total.pair
-    and placement_of(state, report) == total.placement
+    and report.pair == total.pair()
+    and placement_of(state, report) == total.placement()
+}
+
+spec fn bears_out(report: Report, path: Path) -> Bool {
+  match path.verdict {
+    :healthy => report.probes.received > 0
+    :lossy => report.probes.lost() > 0
+    :inconclusive(_) => true
+  }
 }
 
 // What follows from a total's being right, in terms of single reports.
 spec fn reflects_reports(state: State, since: Moment, total: Total) -> Bool {
   every report: Report {
-    if is_part_of(state, since, report, total) { report.probes.lost() <= total.probes.lost() }
+    if is_part_of(state, since, report, total) { report.probes.lost() <= total.probes().lost() }
   }
     and any report: Report {
       is_part_of(state, since, report, total)
-        and if total.is_lossy { report.probes.lost() > 0 } else { report.probes.received > 0 }
+        and (total is not :on(_) or total is :on(path) and bears_out(report, path))
     }
 }
 
@@ -23,23 +31,23 @@ proof fn right_total_reflects_reports(
   since: Moment,
   total: Total,
   reports: [Report],
-  tolerance: Tolerance,
+  criteria: Criteria,
 ) {
   require every report: Report {
-    reports.has(report) == (counts(state, since, report) and report.pair == total.pair)
+    reports.has(report) == (counts(state, since, report) and report.pair == total.pair())
   }
 
-  require total.is_right(state.history(total.pair), reports, tolerance)
+  require total.is_right(state.history(total.pair()), reports, criteria)
   claim reflects_reports(state, since, total)
 
-  evidence.sums_reflect_reports(total.placement, state.history(total.pair), reports)
+  evidence.sums_reflect_reports(total.placement(), state.history(total.pair()), reports)
 }
 
 // Whether a report crossed all of the path's links, and bears out its verdict.
 spec fn was_crossed(state: State, since: Moment, path: Path) -> Bool {
   any report: Report {
     counts(state, since, report)
-      and (if path.is_lossy { report.probes.lost() > 0 } else { report.probes.received > 0 })
+      and bears_out(report, path)
       and every link in path.route { crossed(state, report, link) }
   }
 }
@@ -52,12 +60,6 @@ proof fn path_was_crossed(state: State, since: Moment, found: Evidence, path: Pa
 
   claim was_crossed(state, since, path)
 
-  total = Total {
-    pair: path.pair,
-    placement: :on(path.route),
-    probes: path.probes,
-    is_lossy: path.is_lossy,
-  }
-
+  total = Total.on(path)
   prove found.has(total) and reflects_reports(state, since, total)
 }
