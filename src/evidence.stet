@@ -8,9 +8,10 @@ import ./weighing { Criteria, Verdict }
 pub type Obstacle = no_route | route_changed
 
 // A pair on one route. A pair whose route has changed has a path for each route that was measured.
-pub data Path { pair: Pair, route: Route, probes: Probes, verdict: Verdict }
+// `recent` has those of its probes that are in recent reports, if there are any.
+pub data Path { pair: Pair, route: Route, probes: Probes, recent: Probes?, verdict: Verdict }
 
-pub fn Path.is_lossy(self) -> Bool { @verdict is :lossy }
+pub fn Path.is_lossy(self) -> Bool { @verdict is :lossy(_) }
 
 pub fn Path.is_healthy(self) -> Bool { @verdict is :healthy }
 
@@ -43,41 +44,66 @@ spec fn total_at(
   placement: Placement,
   history: History,
   reports: [Report],
-  count: fn(Probes) -> Int,
+  count: fn(Report) -> Int,
 ) -> Int {
-  reports.sum(report => if place(history, report.span) == placement {
-    count(report.probes)
-  } else {
-    0
-  })
+  reports.sum(report => if place(history, report.span) == placement { count(report) } else { 0 })
 }
 
-spec fn is_tally(totals: Map<Placement, Probes>, history: History, reports: [Report]) -> Bool {
+// Whether `total` adds up the reports that have this placement.
+spec fn is_sum(total: Probes?, placement: Placement, history: History, reports: [Report]) -> Bool {
+  (total?.sent else 0) == total_at(placement, history, reports, report => report.probes.sent)
+    and (total?.received else 0)
+      == total_at(placement, history, reports, report => report.probes.received)
+}
+
+// The same, for just those that end after `since`.
+spec fn is_sum_after(
+  since: Moment,
+  total: Probes?,
+  placement: Placement,
+  history: History,
+  reports: [Report],
+) -> Bool {
+  (total?.sent else 0)
+      == total_at(placement, history, reports, report => if report.span.end > since {
+        report.probes.sent
+      } else {
+        0
+      })
+    and (total?.received else 0)
+      == total_at(placement, history, reports, report => if report.span.end > since {
+        report.probes.received
+      } else {
+        0
+      })
+}
+
+type Tally { all: Map<Placement, Probes> = Map(), recent: Map<Placement, Probes> = Map() }
+
+spec fn Tally.is_right(self, history: History, reports: [Report], recent_since: Moment) -> Bool {
   every placement: Placement {
-    (totals.get(placement)?.sent else 0)
-        == total_at(placement, history, reports, probes => probes.sent)
-      and (totals.get(placement)?.received else 0)
-        == total_at(placement, history, reports, probes => probes.received)
+    is_sum(@all.get(placement), placement, history, reports)
+      and is_sum_after(recent_since, @recent.get(placement), placement, history, reports)
   }
 }
 
-fn tally(history: History, reports: [Report]) -> Map<Placement, Probes> {
+fn tally(history: History, reports: [Report], recent_since: Moment) -> Tally {
   // Each report is counted once, where it belongs, and nothing else is counted.
-  claim is_tally(result, history, reports)
+  claim result.is_right(history, reports, recent_since)
   claim every placement: Placement {
-    result.has(placement) == any report in reports { place(history, report.span) == placement }
+    result.all.has(placement) == any report in reports { place(history, report.span) == placement }
   }
 
-  var totals = Map<Placement, Probes>()
+  var totals = Tally {}
   for at, report in reports {
-    invariant is_tally(totals, history, reports[..at])
+    invariant totals.is_right(history, reports[..at], recent_since)
 
     placement = place(history, report.span)
-    totals[placement] = if totals.get(placement) is some(total) {
-      total.plus(report.probes)
-    } else {
-      report.probes
+    if report.span.end > recent_since {
+      totals.recent[placement] = report.probes.added_to(totals.recent.get(placement))
     }
+
+    totals.all[placement] = report.probes.added_to(totals.all.get(placement))
   }
 
   totals
@@ -115,11 +141,22 @@ pub spec fn Evidence.has(self, total: Total) -> Bool {
 }
 
 // Whether some of the reports have this placement, and it's the sum of just those.
-pub spec fn Total.is_right(self, history: History, reports: [Report], criteria: Criteria) -> Bool {
-  @probes().sent == total_at(@placement(), history, reports, probes => probes.sent)
-    and @probes().received == total_at(@placement(), history, reports, probes => probes.received)
+pub spec fn Total.is_right(
+  self,
+  history: History,
+  reports: [Report],
+  now: Moment,
+  criteria: Criteria,
+) -> Bool {
+  is_sum(@probes(), @placement(), history, reports)
     and match self {
-      :on(path) => path.verdict == criteria.judge(path.probes)
+      :on(path) => is_sum_after(
+        now - 1m * criteria.recent,
+        path.recent,
+        @placement(),
+        history,
+        reports,
+      ) and path.verdict == criteria.judge(path.probes, path.recent)
       :nowhere(item) => item.is_lossy == item.probes.exceeds(criteria.tolerance)
     }
     and any report in reports { place(history, report.span) == @placement() }
@@ -133,17 +170,19 @@ pub spec fn Evidence.count(self, pair: Pair, placement: Placement) -> Int {
   }
 }
 
-// Adds all of one pair's reports.
+// Adds all of one pair's reports in the window.
 pub fn Evidence.add(
   edit self,
   pair: Pair,
   history: History,
   reports: [Report],
+  now: Moment,
   criteria: Criteria,
 ) {
   claim every total: Total {
     if @has(total) {
-      (old self).has(total) or (total.pair() == pair and total.is_right(history, reports, criteria))
+      (old self).has(total)
+        or (total.pair() == pair and total.is_right(history, reports, now, criteria))
     }
   }
 
@@ -154,24 +193,27 @@ pub fn Evidence.add(
     }
   }
 
-  totals = tally(history, reports)
-  for placement, probes in totals {
+  totals = tally(history, reports, now - 1m * criteria.recent)
+  for placement, probes in totals.all {
     invariant every total: Total {
       if @has(total) {
         (old self).has(total)
-          or (total.pair() == pair and total.is_right(history, reports, criteria))
+          or (total.pair() == pair and total.is_right(history, reports, now, criteria))
       }
     }
 
     invariant every other: Pair {
       every done: Placement {
-        is_new = other == pair and totals.has(done) and not _rest.has(done)
+        is_new = other == pair and totals.all.has(done) and not _rest.has(done)
         @count(other, done) == (old self).count(other, done) + if is_new { 1 } else { 0 }
       }
     }
 
     match placement {
-      :on(route) => @paths.push(Path { pair, route, probes, verdict: criteria.judge(probes) })
+      :on(route) => {
+        recent = totals.recent.get(placement)
+        @paths.push(Path { pair, route, probes, recent, verdict: criteria.judge(probes, recent) })
+      }
       :nowhere(obstacle) => @unjudged.push(Unjudged {
         pair,
         obstacle,
@@ -186,8 +228,8 @@ pub fn Evidence.add(
 
 // A sum has all that its reports lost, and has a loss or an arrival only if one of them does.
 pub proof fn sums_reflect_reports(placement: Placement, history: History, reports: [Report]) {
-  spec received = total_at(placement, history, reports, probes => probes.received)
-  spec lost = total_at(placement, history, reports, probes => probes.sent) - received
+  spec received = total_at(placement, history, reports, report => report.probes.received)
+  spec lost = total_at(placement, history, reports, report => report.probes.sent) - received
   claim lost >= 0
   claim every report in reports {
     if place(history, report.span) == placement { report.probes.lost() <= lost }

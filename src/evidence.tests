@@ -5,25 +5,43 @@ fn report(start: u8, end: u8, received: u8) -> Report {
   Report { pair, span, probes: Probes { sent: 100, received } }
 }
 
+// The reports that end after the 30th second are recent.
 fn judge(changes: [(u8, Route)], reports: [Report]) -> Evidence {
   var history = History(), evidence = Evidence {}
   for (second, route) in changes {
     history.record(routes.Change { since: Moment.from_seconds(second), route })
   }
 
-  evidence.add(pair, history, reports, Criteria { tolerance: 1, margin: 0 })
+  evidence.add(pair, history, reports, Moment.from_seconds(90), Criteria {
+    tolerance: 1,
+    margin: 0,
+    recent: 1,
+  })
+
   evidence
 }
 
 test "each route that a pair has had is a path of its own" {
   evidence = judge(
     [(10, ["a"]), (20, ["b"]), (30, ["a"])],
-    [report(10, 20, 100), report(20, 30, 50), report(30, 40, 98)],
+    [report(10, 20, 99), report(20, 30, 50), report(30, 40, 99)],
   )
   expect evidence.unjudged.is_empty()
   expect evidence.paths == [
-    Path { pair, route: ["a"], probes: Probes { sent: 200, received: 198 }, verdict: :healthy },
-    Path { pair, route: ["b"], probes: Probes { sent: 100, received: 50 }, verdict: :lossy },
+    Path {
+      pair,
+      route: ["a"],
+      probes: Probes { sent: 200, received: 198 },
+      recent: Probes { sent: 100, received: 99 },
+      verdict: :healthy,
+    },
+    Path {
+      pair,
+      route: ["b"],
+      probes: Probes { sent: 100, received: 50 },
+      recent: none,
+      verdict: :lossy(:window),
+    },
   ]
 }
 

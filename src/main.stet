@@ -1,5 +1,5 @@
 // lossy-link --listen HOST:PORT --reports HOST:PORT [--data DIR] [--tolerance PERCENT]
-//   [--margin N]
+//   [--margin N] [--recent MINUTES]
 //
 // Collects probe results, and works out which links could explain their losses.
 // REPORT_KEY has the key that agents sign their reports with. TEAM_TOKENS and READER_TOKENS
@@ -18,7 +18,7 @@ import ./reports { Tolerance }
 import ./signatures
 import ./state { database }
 import ./talk
-import ./weighing { Criteria, Margin }
+import ./weighing { Criteria, Margin, Minutes }
 
 // Routes and reports have one way in each. `run` refuses a client who isn't on the team, and
 // `respond` needs a message whose signature was checked.
@@ -32,13 +32,19 @@ data Options is cli.Cli {
   data: cli.File?,           // the folder to save in (data by default)
   tolerance: Tolerance = 1,  // the percentage of probes that a healthy path may lose
   margin: Margin = 2,        // how firm the evidence has to be, from 0 to 5
+  recent: Minutes = 5,       // for how many minutes a report is recent, from 1 to 60
 }
 
 fn serve(options: Options, report_key: keys.Key, tokens: access.Tokens) {
   expiry.run_once()  // What expired while the server was down mustn't take the room for new data.
   socket = net.listen_udp(options.reports.host, options.reports.port)
   address = options.listen
-  criteria = Criteria { tolerance: options.tolerance, margin: options.margin }
+  criteria = Criteria {
+    tolerance: options.tolerance,
+    margin: options.margin,
+    recent: options.recent,
+  }
+
   has_listened = listener.serve(
     address.host,
     address.port,

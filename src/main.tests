@@ -20,8 +20,8 @@ fn arguments(options: Str) -> List<Text> {
   "--listen 127.0.0.1:8090 --reports 127.0.0.1:8091 {options}".words().map(word => "{word}")
 }
 
-// With these, the tolerance alone decides, so a few probes are enough.
-const lenient = "--margin 0"
+// With these, the tolerance alone decides, so a few probes of any age are enough.
+const lenient = "--margin 0 --recent 60"
 
 fn with_server(scenario: fn()) { with_options("", scenario) }
 
@@ -432,8 +432,9 @@ test "however often a reader asks, at most two unread diagnoses are held, and ot
 
 // ## Firm, recent evidence
 
-// When a new report ends.
+// When a new report ends, and when an old one does.
 const just_now = "12:00"
+const a_while_ago = "11:50"
 
 // Reports on the minute up to `end`.
 fn add_losses(pair: Str, end: Str, lost: Int, sent: Int) {
@@ -463,6 +464,63 @@ test "one lucky probe doesn't clear a link" {
     add_offices()
     add_losses("a hq", just_now, 0, 1)
     expect_diagnosis(core_is_blamed + ["uncleared a-up", "measure a hq confirm"])
+  })
+}
+
+test "an agent that went quiet clears nothing, unless --recent reaches back to its report" {
+  with_server(() => {
+    add_offices()
+    add_losses("a hq", a_while_ago, 0, 1_000)
+    expect_diagnosis(
+      core_is_blamed
+        + ["inconclusive a hq lost=0/1000 stale", "uncleared a-up", "measure a hq confirm"]
+    )
+
+    scenarios.start(arguments(each("--recent 12", lenient)))
+    sign_in("later")
+    expect send("later", "DIAGNOSE") == listing([
+      "suspect b-up paths=1",
+      "suspect c-up paths=1",
+      "lossy b hq lost=300/1000 b-up,core",
+      "lossy c hq lost=300/1000 c-up,core",
+      "healthy a-up,core",
+    ])
+  })
+}
+
+test "by default, a report is recent for five minutes" {
+  with_server(() => {
+    add_route("a b", "11:00", "x")
+    add_losses("a b", just_now, 0, 400)
+    move_clock(295s)
+    expect_diagnosis(["healthy x"])
+    move_clock(5s)
+    expect_diagnosis(["inconclusive a b lost=0/400 stale", "uncleared x", "measure a b explore"])
+  })
+}
+
+test "a fault that has just begun is blamed, however good the window was before it" {
+  with_server(() => {
+    add_route("a b", "11:00", "x")
+    add_losses("a b", a_while_ago, 0, 9_000)
+    add_losses("a b", just_now, 30, 300)
+    expect_diagnosis(["suspect x paths=1", "lossy a b lost=30/9300 x recent=30/300"])
+  })
+}
+
+test "a report that's set aside isn't a path's recent evidence" {
+  with_server(() => {
+    add_route("a b", "11:00", "x")
+    add_losses("a b", a_while_ago, 0, 400)
+    expect send("team", "ROUTE a b 2030-01-01T11:59:30Z y") == "OK"
+    add_losses("a b", just_now, 0, 400)
+    expect_diagnosis([
+      "unjudged a b lost=0/400 route_changed",
+      "inconclusive a b lost=0/400 stale",
+      "uncleared x",
+      "unknown y",
+      "measure a b explore",
+    ])
   })
 }
 

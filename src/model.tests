@@ -4,7 +4,7 @@
 
 pub data Change { pair: Text, since: Int, links: List<Text> }
 pub data Report { pair: Text, start: Int, end: Int, sent: Int, lost: Int }
-pub data Settings { window: Int, margin: Int }
+pub data Settings { window: Int, margin: Int, recent: Int }
 
 // Reports are judged by every change that was ever made. Only the unknown links go by `listed`.
 pub data Model {
@@ -49,21 +49,34 @@ fn Model.change_at(self, pair: Str, minute: Int) -> Change? {
 }
 
 // A pair's probes on one route. If they were set aside, there's an obstacle and there are no links.
-data Total { pair: Text, links: List<Text> = [], obstacle: Text = "", sent: Int = 0, lost: Int = 0 }
+data Total {
+  pair: Text,
+  links: List<Text> = [],
+  obstacle: Text = "",
+  sent: Int = 0,
+  lost: Int = 0,
+  recent_sent: Int = 0,
+  recent_lost: Int = 0,
+}
 
 fn Total.is_over_tolerance(self) -> Bool { @lost * 100 > @sent }
 
 // Floats will do, since the allowance is a small whole number, and a square's root is exact.
 fn weigh(lost: Int, sent: Int, settings: Settings) -> Text {
+  if sent == 0 { return "neither" }
   allowance = F64(sent) / 100.0
   margin = F64(settings.margin) * allowance.sqrt()
   if F64(lost) > allowance + margin or lost == sent { return "bad" }
   if F64(lost) <= allowance - margin { "good" } else { "neither" }
 }
 
-fn Total.is_lossy(self, settings: Settings) -> Bool { weigh(@lost, @sent, settings) == "bad" }
+fn Total.is_lossy(self, settings: Settings) -> Bool {
+  weigh(@lost, @sent, settings) == "bad" or weigh(@recent_lost, @recent_sent, settings) == "bad"
+}
 
-fn Total.is_healthy(self, settings: Settings) -> Bool { weigh(@lost, @sent, settings) == "good" }
+fn Total.is_healthy(self, settings: Settings) -> Bool {
+  not @is_lossy(settings) and weigh(@lost, @sent, settings) == "good" and @recent_sent > 0
+}
 
 fn Total.words(self) -> Text { "{@pair} lost={@lost}/{@sent}" }
 
@@ -81,14 +94,18 @@ fn Model.empty_total_for(self, report: Report) -> Total {
   }
 }
 
-fn Model.totals(self, window: Int) -> List<Total> {
+fn Model.totals(self, settings: Settings) -> List<Total> {
   var totals = Map<Total, Total>()
   for report in @reports.sorted_by(report => (report.pair[..], report.end)) {
-    if report.end <= @now - window { continue }
+    if report.end <= @now - settings.window { continue }
     empty = @empty_total_for(report)
     edit total = totals.get_or_insert(empty, empty)
     total.sent += report.sent
     total.lost += report.lost
+    if @now - report.end < settings.recent {
+      total.recent_sent += report.sent
+      total.recent_lost += report.lost
+    }
   }
 
   totals.values()
@@ -117,7 +134,7 @@ fn blame(in_doubt: [Text], totals: [Total]) -> List<Text> {
 
 // The lines of a diagnosis, apart from the pair to measure.
 pub fn Model.diagnose(self, settings: Settings) -> List<Text> {
-  totals = @totals(settings.window)
+  totals = @totals(settings)
   paths = totals.filter(total => total.obstacle == "")
   lossy = paths.filter(path => path.is_lossy(settings))
   crossed = links_on(paths)
@@ -126,7 +143,15 @@ pub fn Model.diagnose(self, settings: Settings) -> List<Text> {
   unknown = Set.of(@listed.flat_map(change => change.links)).difference(crossed)
 
   var lines = blame(links_on(lossy).keys().filter(link => not healthy.has(link)), lossy)
-  for path in lossy { lines.push("lossy {path.words()} {path.links.join(",")}") }
+  for path in lossy {
+    var line = "lossy {path.words()} {path.links.join(",")}"
+    if weigh(path.lost, path.sent, settings) != "bad" {
+      line.add(" recent={path.recent_lost}/{path.recent_sent}")
+    }
+
+    lines.push(line)
+  }
+
   for path in lossy.filter(path => path.links.all(link => healthy.has(link))) {
     lines.push("unexplained {path.words()} links_cleared")
   }
@@ -137,7 +162,11 @@ pub fn Model.diagnose(self, settings: Settings) -> List<Text> {
   }
 
   for path in paths.filter(path => not path.is_lossy(settings) and not path.is_healthy(settings)) {
-    if path.is_over_tolerance() { lines.push("inconclusive {path.words()} too_close") }
+    if path.recent_sent == 0 {
+      lines.push("inconclusive {path.words()} stale")
+    } else if path.is_over_tolerance() {
+      lines.push("inconclusive {path.words()} too_close")
+    }
   }
 
   if not healthy.is_empty() { lines.push("healthy {healthy.keys().sorted().join(",")}") }

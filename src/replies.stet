@@ -1,4 +1,5 @@
 // Words the replies that have several lines.
+import ./evidence { Path }
 import ./groups { Group }
 import ./network { Link, Pair }
 import ./reports { Probes }
@@ -74,7 +75,7 @@ fn lines_of(survey: Survey) -> List<Text> {
   lines.append(found.possible.map(group => "possible {describe_group(group)}"))
 
   lines.append(survey.evidence.paths.filter_map(path => if path.is_lossy() {
-    "lossy {describe_loss(path.pair, path.probes)} {path.route.join(",")}"
+    "lossy {describe_lossy_path(path)}"
   } else {
     none
   }))
@@ -125,6 +126,13 @@ fn describe_group(group: Group) -> Text {
   "{by_name(group.links)} paths={group.paths.size}{admission}"
 }
 
-fn describe_loss(pair: Pair, probes: Probes) -> Text {
-  "{pair.words()} lost={probes.lost()}/{probes.sent}"
+fn describe_lossy_path(path: Path) -> Text {
+  note = if path.verdict is :lossy(:recent_only) { " recent={fraction(path.recent)}" } else { "" }
+  "{describe_loss(path.pair, path.probes)} {path.route.join(",")}{note}"
+}
+
+fn describe_loss(pair: Pair, probes: Probes) -> Text { "{pair.words()} lost={fraction(probes)}" }
+
+fn fraction(total: Probes?) -> Text {
+  if total is some(probes) { "{probes.lost()}/{probes.sent}" } else { "0/0" }
 }

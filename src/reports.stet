@@ -21,6 +21,11 @@ pub fn Probes.plus(self, other: Probes) -> Probes {
   Probes { sent: @sent + other.sent, received: @received + other.received }
 }
 
+// Adds these to a total, which is none until it has some probes.
+pub fn Probes.added_to(self, total: Probes?) -> Probes {
+  if total is some(others) { others.plus(self) } else { self }
+}
+
 // Whether more than that percentage of the probes were lost. A unit is a hundredth of a percent.
 pub spec fn Probes.exceeds(self, tolerance: Tolerance) -> Bool {
   @received * 10_000 < @sent * (10_000 - tolerance.units)

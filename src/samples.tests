@@ -12,16 +12,18 @@ pub fn route(letters: Str) -> Route { letters.char_list().map(letter => name("{l
 pub fn letters(links: [Name]) -> Text { links.sorted().join("") }
 
 fn path(links: Str, verdict: Verdict) -> Path {
+  probes = Probes { sent: 100, received: if verdict is :lossy(_) { 80 } else { 100 } }
   Path {
     pair: Pair { from: "hub", to: name(links) },
     route: route(links),
-    probes: Probes { sent: 100, received: if verdict is :lossy { 80 } else { 100 } },
+    probes,
+    recent: probes,
     verdict,
   }
 }
 
 pub fn healthy(links: Str) -> Path { path(links, :healthy) }
 
-pub fn lossy(links: Str) -> Path { path(links, :lossy) }
+pub fn lossy(links: Str) -> Path { path(links, :lossy(:window)) }
 
 pub fn inconclusive(links: Str) -> Path { path(links, :inconclusive(:too_few)) }

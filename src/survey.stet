@@ -29,7 +29,7 @@ spec fn crossed(state: State, report: Report, link: Link) -> Bool {
 
 // Uses the reports whose spans ended within the last `window`.
 pub fn of(state: State, now: Moment, window: Duration, criteria: Criteria) -> Survey {
-  claim result.evidence == gather(state, now - window, criteria)
+  claim result.evidence == gather(state, now - window, now, criteria)
   claim identical(result.diagnosis, diagnosis.diagnose(result.evidence.paths, known_links(state)))
 
   // **No false comfort.** A link is healthy only if a probe crossed it and arrived.
@@ -72,7 +72,7 @@ pub fn of(state: State, now: Moment, window: Duration, criteria: Criteria) -> Su
     }
   }
 
-  evidence = gather(state, now - window, criteria)
+  evidence = gather(state, now - window, now, criteria)
   prove every path in evidence.paths { was_crossed(state, now - window, path) } by {
     path_was_crossed(state, now - window, evidence, path)
   }
@@ -92,7 +92,7 @@ pub fn of(state: State, now: Moment, window: Duration, criteria: Criteria) -> Su
   Survey { evidence, diagnosis, suggestion }
 }
 
-fn gather(state: State, since: Moment, criteria: Criteria) -> Evidence {
+fn gather(state: State, since: Moment, now: Moment, criteria: Criteria) -> Evidence {
   claim every pair: Pair {
     every placement: Placement {
       is_measured = any report: Report {
@@ -110,6 +110,7 @@ fn gather(state: State, since: Moment, criteria: Criteria) -> Evidence {
       total.is_right(
         state.history(total.pair()),
         state.reports_ending_after(total.pair(), since),
+        now,
         criteria,
       )
     }
@@ -139,6 +140,7 @@ fn gather(state: State, since: Moment, criteria: Criteria) -> Evidence {
         total.is_right(
           state.history(total.pair()),
           state.reports_ending_after(total.pair(), since),
+          now,
           criteria,
         )
       }
@@ -150,14 +152,14 @@ fn gather(state: State, since: Moment, criteria: Criteria) -> Evidence {
 
     (history, reports) = (state.history(pair), state.reports_ending_after(pair, since))
     prove every total: Total {
-      if total.pair() == pair and total.is_right(history, reports, criteria) {
+      if total.pair() == pair and total.is_right(history, reports, now, criteria) {
         reflects_reports(state, since, total)
       }
     } by {
-      right_total_reflects_reports(state, since, total, reports, criteria)
+      right_total_reflects_reports(state, since, total, reports, now, criteria)
     }
 
-    found.add(pair, history, reports, criteria)
+    found.add(pair, history, reports, now, criteria)
   }
 
   found

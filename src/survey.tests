@@ -60,13 +60,13 @@ fn Trial.wait(edit self) {
   @state.remove_expired_routes(@state.pairs_with_expired_routes(now), now)
 }
 
-fn Trial.compare(self, window: Int, margin: weighing.Margin) {
-  criteria = Criteria { tolerance: 1, margin }
+fn Trial.compare(self, window: Int, criteria: Criteria) {
   reply = replies.of_survey(of(@state, moment(@plain.now), 1m * window, criteria))
   lines = reply.lines()
   expect lines[0] == "OK {lines.size - 1}"
   expect lines[1..].filter(line => not line.starts_with("measure ")).join("\n")
-    == @plain.diagnose(model.Settings { window, margin }).join("\n")
+    == @plain.diagnose(model.Settings { window, margin: criteria.margin, recent: criteria.recent })
+      .join("\n")
 }
 
 test "after any routes, reports and expiry, a reader is told what the plain version says" (
@@ -81,7 +81,9 @@ test "after any routes, reports and expiry, a reader is told what the plain vers
     }
 
     for window in [1, 15, 60] {
-      trial.compare(window, trial.pick<weighing.Margin>([0, 1, 2, 2, 5]))
+      margin = trial.pick<weighing.Margin>([0, 1, 2, 2, 5])
+      recent = trial.pick<weighing.Minutes>([1, 5, 14, 15, 60])
+      trial.compare(window, Criteria { tolerance: 1, margin, recent })
     }
   }
 }

@@ -5,7 +5,10 @@ import ./reports { Probes, Tolerance }
 // How far a loss has to be from the tolerated one, in square roots of that.
 pub type Margin = Int where 0 <= it <= 5
 
-pub data Criteria { tolerance: Tolerance, margin: Margin }
+pub type Minutes = Int where 1 <= it <= 60
+
+// A report is recent if its span ended less than `recent` ago.
+pub data Criteria { tolerance: Tolerance, margin: Margin, recent: Minutes }
 
 pub type Weight = good | bad | neither
 
@@ -53,20 +56,29 @@ pub fn Criteria.weigh(self, probes: Probes) -> Weight {
   if is_firm { side } else { :neither }
 }
 
-pub type Verdict = healthy | lossy | inconclusive(Doubt)
+// A path that's `lossy(:recent_only)` has bad recent probes, but not over the whole window.
+pub type Verdict = healthy | lossy(Extent) | inconclusive(Doubt)
+pub type Extent = window | recent_only
 
-// A path that's `too_close` lost more than the tolerance, and one with `too_few` probes didn't.
-pub type Doubt = too_close | too_few
+// A `stale` path has no recent report. Of the others, one that's `too_close` lost more than the
+// tolerance, and one with `too_few` probes didn't.
+pub type Doubt = stale | too_close | too_few
 
-pub fn Criteria.judge(self, probes: Probes) -> Verdict {
-  claim (result is :lossy) == @finds_bad(probes)
-  claim (result is :healthy) == @finds_good(probes)
-  claim (result is :inconclusive(:too_close))
-    == (probes.exceeds(@tolerance) and result is not :lossy)
-
-  match @weigh(probes) {
-    :bad => :lossy
-    :good => :healthy
-    :neither => :inconclusive(if probes.is_over(@tolerance) { :too_close } else { :too_few })
+// `probes` are all of a path's in the window, and `recent` are those in its recent reports.
+pub fn Criteria.judge(self, probes: Probes, recent: Probes?) -> Verdict {
+  spec is_recently_bad = recent is some(latest) and @finds_bad(latest)
+  claim (result is :lossy(:window)) == @finds_bad(probes)
+  claim (result is :lossy(:recent_only)) == (is_recently_bad and not @finds_bad(probes))
+  claim (result is :healthy) == (@finds_good(probes) and recent is not none and not is_recently_bad)
+  claim if result is :inconclusive(doubt) {
+    (doubt is :stale) == (recent is none)
+      and (doubt is :too_close) == (recent is not none and probes.exceeds(@tolerance))
   }
+
+  weight = @weigh(probes)
+  if weight is :bad { return :lossy(:window) }
+  latest = recent else return :inconclusive(:stale)
+  if @weigh(latest) is :bad { return :lossy(:recent_only) }
+  if weight is :good { return :healthy }
+  :inconclusive(if probes.is_over(@tolerance) { :too_close } else { :too_few })
 }

@@ -116,7 +116,7 @@ def timed(title, work):
 def running_server(**settings):
     address = "%s:%d" % ADDRESS
     server = subprocess.Popen(
-        [os.environ["PROGRAM"], "--listen", address, "--reports", address],
+        [os.environ["PROGRAM"], "--listen", address, "--reports", address, "--recent", "60"],
         env={**os.environ, "REPORT_KEY": KEY, "TEAM_TOKENS": f"ann:{TOKEN}", **settings},
         stdout=subprocess.PIPE,
         stderr=open("server.log", "w"),

@@ -49,7 +49,7 @@ expect_bad_setting REPORT_KEY=
 expect_bad_setting REPORT_KEY=short
 expect_bad_setting TEAM_TOKENS=
 expect_bad_setting READER_TOKENS=bo:the-token-of-the-team
-for option in '--margin 6' '--margin 1.5' '--margin -1'; do
+for option in '--margin 6' '--margin 1.5' '--margin -1' '--recent 0' '--recent 61' '--recent 1.5'; do
   expect_bad_setting "REPORT_KEY=$REPORT_KEY" $option
 done
 
@@ -63,7 +63,7 @@ expect_reply DIAGNOSE 'OK 3' 'inconclusive nyc lon lost=26/1000 too_close' 'uncl
 
 kill -9 "$server"
 wait "$server" 2> /dev/null || true
-start_server --margin 0
+start_server --margin 0 --recent 60
 expect_reply 'ROUTES nyc lon' 'OK 1' 'route 2020-01-01T00:00:00.000Z a b'
 expect_reply DIAGNOSE 'OK 3' 'suspect b paths=1' 'lossy nyc lon lost=26/1000 a,b' 'healthy a,c'
 

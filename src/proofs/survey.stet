@@ -10,7 +10,7 @@ spec fn is_part_of(state: State, since: Moment, report: Report, total: Total) ->
 spec fn bears_out(report: Report, path: Path) -> Bool {
   match path.verdict {
     :healthy => report.probes.received > 0
-    :lossy => report.probes.lost() > 0
+    :lossy(_) => report.probes.lost() > 0
     :inconclusive(_) => true
   }
 }
@@ -31,13 +31,14 @@ proof fn right_total_reflects_reports(
   since: Moment,
   total: Total,
   reports: [Report],
+  now: Moment,
   criteria: Criteria,
 ) {
   require every report: Report {
     reports.has(report) == (counts(state, since, report) and report.pair == total.pair())
   }
 
-  require total.is_right(state.history(total.pair()), reports, criteria)
+  require total.is_right(state.history(total.pair()), reports, now, criteria)
   claim reflects_reports(state, since, total)
 
   evidence.sums_reflect_reports(total.placement(), state.history(total.pair()), reports)
