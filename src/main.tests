@@ -295,6 +295,7 @@ test "a reader is told the suspects, what's unexplained, and what's known of eac
       "suspect sea-1,sea-2 paths=2 indistinguishable",
       "possible lon-up paths=1",
       "possible par-up paths=1",
+      "trend sea-1,sea-2 lost=112/200 ongoing",
       "lossy bos nyc lost=2/100 bos-up,nyc-up",
       "lossy nyc lon lost=12/100 nyc-up,sea-2,sea-1,lon-up",
       "lossy nyc par lost=100/100 nyc-up,sea-2,sea-1,par-up",
@@ -316,6 +317,7 @@ test "possible links that can't be told apart share a line, as suspects do" {
     expect send("team", "DIAGNOSE") == listing([
       "suspect sea paths=2",
       "possible lon-1,lon-2 paths=1 indistinguishable",
+      "trend sea lost=40/200 ongoing",
       "lossy nyc lon lost=20/100 sea,lon-2,lon-1",
       "lossy nyc par lost=20/100 sea",
     ])
@@ -326,7 +328,11 @@ test "a report counts at once, even if its agent's clock is ahead of the server'
   with_server(() => {
     add_route("nyc lon", "11:00", "a")
     add_report("nyc lon", "12:00", "12:01", 80)
-    expect send("team", "DIAGNOSE") == listing(["suspect a paths=1", "lossy nyc lon lost=20/100 a"])
+    expect send("team", "DIAGNOSE") == listing([
+      "suspect a paths=1",
+      "trend a lost=20/100 ongoing",
+      "lossy nyc lon lost=20/100 a",
+    ])
   })
 }
 
@@ -354,7 +360,11 @@ test "a route that's supplied late, or corrected, applies to the reports that ca
   with_server(() => {
     add_report("nyc lon", "11:54", "11:56", 80)
     add_route("nyc lon", "11:00", "a")
-    expect send("team", "DIAGNOSE") == listing(["suspect a paths=1", "lossy nyc lon lost=20/100 a"])
+    expect send("team", "DIAGNOSE") == listing([
+      "suspect a paths=1",
+      "trend a lost=20/100 ongoing",
+      "lossy nyc lon lost=20/100 a",
+    ])
 
     add_route("nyc lon", "11:55", "b")
     expect send("team", "DIAGNOSE") == listing([
@@ -372,8 +382,11 @@ test "a link is unknown again once its reports are older than the window" {
     add_report("nyc lon", "11:45", "11:58", 100)
     expect send("team", "DIAGNOSE 2") == listing(["unknown a", "measure nyc lon explore"])
     expect send("team", "DIAGNOSE") == listing(["healthy a"])
-    expect send("team", "DIAGNOSE 60")
-      == listing(["suspect a paths=1", "lossy nyc lon lost=10/200 a"])
+    expect send("team", "DIAGNOSE 60") == listing([
+      "suspect a paths=1",
+      "trend a lost=10/200 ongoing",
+      "lossy nyc lon lost=10/200 a",
+    ])
   })
 }
 
@@ -386,11 +399,16 @@ test "the pair to measure is chosen by the routes in force now, and not once it'
     expect send("team", "WITHDRAW nyc bos now") == "OK"
     add_route("nyc par", "11:00", "b")
     loss = "lossy nyc lon lost=20/100 a,b"
-    expect send("team", "DIAGNOSE")
-      == listing(["suspect a,b paths=1 indistinguishable", loss, "measure nyc par separate"])
+    expect send("team", "DIAGNOSE") == listing([
+      "suspect a,b paths=1 indistinguishable",
+      "trend a,b lost=20/100 ongoing",
+      loss,
+      "measure nyc par separate",
+    ])
 
     add_report("nyc par", "11:59", "12:00", 100)
-    expect send("team", "DIAGNOSE") == listing(["suspect a paths=1", loss, "healthy b"])
+    expect send("team", "DIAGNOSE")
+      == listing(["suspect a paths=1", "trend a lost=20/100 ongoing", loss, "healthy b"])
   })
 }
 
@@ -455,6 +473,7 @@ const core_is_blamed: List<Text> = [
   "suspect core paths=2",
   "possible b-up paths=1",
   "possible c-up paths=1",
+  "trend core lost=600/2000 ongoing",
   "lossy b hq lost=300/1000 b-up,core",
   "lossy c hq lost=300/1000 c-up,core",
 ]
@@ -481,6 +500,8 @@ test "an agent that went quiet clears nothing, unless --recent reaches back to i
     expect send("later", "DIAGNOSE") == listing([
       "suspect b-up paths=1",
       "suspect c-up paths=1",
+      "trend b-up lost=300/1000 ongoing",
+      "trend c-up lost=300/1000 ongoing",
       "lossy b hq lost=300/1000 b-up,core",
       "lossy c hq lost=300/1000 c-up,core",
       "healthy a-up,core",
@@ -504,7 +525,41 @@ test "a fault that has just begun is blamed, however good the window was before 
     add_route("a b", "11:00", "x")
     add_losses("a b", a_while_ago, 0, 9_000)
     add_losses("a b", just_now, 30, 300)
-    expect_diagnosis(["suspect x paths=1", "lossy a b lost=30/9300 x recent=30/300"])
+    expect_diagnosis([
+      "suspect x paths=1",
+      "trend x lost=30/300 ongoing",
+      "lossy a b lost=30/9300 x recent=30/300",
+    ])
+  })
+}
+
+test "a fault that was mended is still a suspect, but its trend says that it has ended" {
+  with_server(() => {
+    add_route("a b", "11:00", "x y")
+    add_losses("a b", a_while_ago, 100, 600)
+    suspect = "suspect x,y paths=1 indistinguishable"
+    expect_diagnosis([suspect, "trend x,y lost=0/0 unclear", "lossy a b lost=100/600 x,y"])
+
+    add_losses("a b", just_now, 0, 400)
+    expect_diagnosis([suspect, "trend x,y lost=0/400 ended", "lossy a b lost=100/1000 x,y"])
+  })
+}
+
+test "a trend adds up the lossy paths alone, and is unclear until they have enough probes" {
+  with_server(() => {
+    for pair in ["a b", "c d", "e f"] {
+      add_route(pair, "11:00", "x")
+      add_losses(pair, just_now, 0, 199)
+    }
+
+    for pair in ["a b", "c d"] { add_losses(pair, a_while_ago, 100, 600) }
+    expect_diagnosis([
+      "suspect x paths=2",
+      "trend x lost=0/398 unclear",
+      "lossy a b lost=100/799 x",
+      "lossy c d lost=100/799 x",
+      "measure e f confirm",
+    ])
   })
 }
 
@@ -555,7 +610,12 @@ test "a loss that's over the tolerance, but within the margin, is listed and bla
 test "a loss that's beyond the margin, or of every probe, blames a link" {
   (lost, sent, options) =
     each((16, 900, ""), (42_962_781, 4_294_967_295, ""), (1, 1, ""), (1, 1, "--tolerance 50"))
-  expect_of_one_report(lost, sent, ["suspect x paths=1", "lossy a b lost={lost}/{sent} x"], options)
+  expect_of_one_report(
+    lost,
+    sent,
+    ["suspect x paths=1", "trend x lost={lost}/{sent} ongoing", "lossy a b lost={lost}/{sent} x"],
+    options,
+  )
 }
 
 test "too few probes don't split a group, until there are more" {
@@ -566,13 +626,19 @@ test "too few probes don't split a group, until there are more" {
     add_losses("c d", just_now, 0, 100)
     expect_diagnosis([
       "suspect x,y paths=1 indistinguishable",
+      "trend x,y lost=100/600 ongoing",
       "lossy a b lost=100/600 x,y",
       "uncleared z",
       "measure c d separate",
     ])
 
     add_losses("c d", "11:59", 0, 300)
-    expect_diagnosis(["suspect x paths=1", "lossy a b lost=100/600 x,y", "healthy y,z"])
+    expect_diagnosis([
+      "suspect x paths=1",
+      "trend x lost=100/600 ongoing",
+      "lossy a b lost=100/600 x,y",
+      "healthy y,z",
+    ])
   })
 }
 
@@ -609,6 +675,7 @@ test "the oldest report that still counts keeps its route, when an older one is 
     wait(130s)
     expect send("team", "DIAGNOSE 60") == listing([
       "suspect old paths=1",
+      "trend old lost=0/0 unclear",
       "lossy nyc lon lost=20/100 old",
       "unknown new",
       "measure nyc lon explore",
@@ -642,8 +709,12 @@ test "times keep their microseconds through a power loss" {
     scenarios.power_loss()
     scenarios.start([])
     sign_in("later")
-    expect send("later", "DIAGNOSE")
-      == listing(["suspect link-1 paths=1", "lossy nyc lon lost=20/100 link-1", "healthy link-0"])
+    expect send("later", "DIAGNOSE") == listing([
+      "suspect link-1 paths=1",
+      "trend link-1 lost=20/100 ongoing",
+      "lossy nyc lon lost=20/100 link-1",
+      "healthy link-0",
+    ])
   })
 }
 

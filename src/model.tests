@@ -117,19 +117,34 @@ fn paths_through(link: Text, totals: [Total]) -> List<Total> {
   totals.filter(total => total.links.has(link))
 }
 
-fn blame(in_doubt: [Text], totals: [Total]) -> List<Text> {
-  var lines = List<Text>(), links = copy in_doubt, uncovered = copy totals
+fn trend(paths: [Total], settings: Settings) -> Text {
+  (lost, sent) = (paths.sum(path => path.recent_lost), paths.sum(path => path.recent_sent))
+  state = match weigh(lost, sent, settings) {
+    "bad" => "ongoing"
+    "good" => "ended"
+    else => "unclear"
+  }
+
+  "lost={lost}/{sent} {state}"
+}
+
+fn blame(in_doubt: [Text], totals: [Total], settings: Settings) -> List<Text> {
+  var lines = List<Text>(), trends = List<Text>(), links = copy in_doubt, uncovered = copy totals
   while links.max_by(link => paths_through(link, uncovered).size) is some(best) {
     kind = if paths_through(best, uncovered).is_empty() { "possible" } else { "suspect" }
     paths = paths_through(best, totals)
     group = links.filter(link => paths_through(link, totals) == paths)
     admission = if group.size > 1 { " indistinguishable" } else { "" }
     lines.push("{kind} {group.sorted().join(",")} paths={paths.size}{admission}")
+    if kind == "suspect" {
+      trends.push("trend {group.sorted().join(",")} {trend(paths, settings)}")
+    }
+
     uncovered.retain(path => not paths.has(path))
     links.retain(link => not group.has(link))
   }
 
-  lines
+  lines + trends
 }
 
 // The lines of a diagnosis, apart from the pair to measure.
@@ -142,7 +157,7 @@ pub fn Model.diagnose(self, settings: Settings) -> List<Text> {
   uncleared = crossed.difference(healthy).difference(links_on(lossy))
   unknown = Set.of(@listed.flat_map(change => change.links)).difference(crossed)
 
-  var lines = blame(links_on(lossy).keys().filter(link => not healthy.has(link)), lossy)
+  var lines = blame(links_on(lossy).keys().filter(link => not healthy.has(link)), lossy, settings)
   for path in lossy {
     var line = "lossy {path.words()} {path.links.join(",")}"
     if weigh(path.lost, path.sent, settings) != "bad" {

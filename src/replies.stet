@@ -5,6 +5,7 @@ import ./network { Link, Pair }
 import ./reports { Probes }
 import ./routes { History }
 import ./survey { Survey }
+import ./trend { Trend }
 
 fn listing(lines: [Text]) -> Text {
   claim result == (["OK {lines.size}"] + lines).join("\n")
@@ -73,6 +74,12 @@ fn lines_of(survey: Survey) -> List<Text> {
   found = survey.diagnosis
   var lines = found.suspects.map(group => "suspect {describe_group(group)}")
   lines.append(found.possible.map(group => "possible {describe_group(group)}"))
+  lines.append(
+    List.filled_by(
+      found.suspects.size,
+      at => "trend {describe_trend(found.suspects[at], survey.trends[at])}",
+    )
+  )
 
   lines.append(survey.evidence.paths.filter_map(path => if path.is_lossy() {
     "lossy {describe_lossy_path(path)}"
@@ -124,6 +131,10 @@ fn describe_group(group: Group) -> Text {
 
   admission = if group.links.size > 1 { " indistinguishable" } else { "" }
   "{by_name(group.links)} paths={group.paths.size}{admission}"
+}
+
+fn describe_trend(suspect: Group, trend: Trend) -> Text {
+  "{by_name(suspect.links)} lost={fraction(trend.recent)} {trend.status.name}"
 }
 
 fn describe_lossy_path(path: Path) -> Text {

@@ -5,11 +5,17 @@ import ./evidence { Evidence, Path, Placement, Total, counted_total_exists }
 import ./network { Link, Pair }
 import ./reports { Report }
 import ./state { State }
+import ./trend { Trend }
 import ./weighing { Criteria }
 
 part proofs/survey
 
-pub data Survey { evidence: Evidence, diagnosis: Diagnosis, suggestion: Suggestion? }
+pub data Survey {
+  evidence: Evidence,
+  diagnosis: Diagnosis,
+  trends: List<Trend>,  // There's one for each suspect, in their order.
+  suggestion: Suggestion?,
+}
 
 // Whether it's saved, and its span ends after `since`.
 spec fn counts(state: State, since: Moment, report: Report) -> Bool {
@@ -31,6 +37,10 @@ spec fn crossed(state: State, report: Report, link: Link) -> Bool {
 pub fn of(state: State, now: Moment, window: Duration, criteria: Criteria) -> Survey {
   claim result.evidence == gather(state, now - window, now, criteria)
   claim identical(result.diagnosis, diagnosis.diagnose(result.evidence.paths, known_links(state)))
+  claim result.trends.size == result.diagnosis.suspects.size
+  claim every at in 0..result.diagnosis.suspects.size {
+    result.trends[at].is_right(result.diagnosis.suspects[at], result.evidence.paths, criteria)
+  }
 
   // **No false comfort.** A link is healthy only if a probe crossed it and arrived.
   claim every link in result.diagnosis.healthy {
@@ -88,8 +98,9 @@ pub fn of(state: State, now: Moment, window: Duration, criteria: Criteria) -> Su
   }
 
   diagnosis = diagnosis.diagnose(evidence.paths, known_links(state))
+  trends = diagnosis.suspects.map(suspect => trend.of(suspect, evidence.paths, criteria))
   suggestion = advice.suggest(unmeasured(state, evidence.paths, now), diagnosis)
-  Survey { evidence, diagnosis, suggestion }
+  Survey { evidence, diagnosis, trends, suggestion }
 }
 
 fn gather(state: State, since: Moment, now: Moment, criteria: Criteria) -> Evidence {

@@ -9,6 +9,7 @@ import socket
 import subprocess
 import sys
 import time
+from collections import Counter
 from concurrent.futures import ThreadPoolExecutor
 from contextlib import contextmanager
 
@@ -103,7 +104,10 @@ def check_diagnosis(_reader):
     }
     assert {line for line in lines if line.startswith("suspect ")} == expected
     totals = f" lost={200 * REPORTS_PER_PAIR}/{400 * REPORTS_PER_PAIR} "
-    assert sum(totals in line for line in lines) == sum(map(is_lossy, range(PAIRS)))
+    counts = Counter(line.split()[0] for line in lines if totals in line)
+    assert counts == {"lossy": sum(map(is_lossy, range(PAIRS))), "trend": len(expected) - 1}
+    totals = f"lost={20_000 * REPORTS_PER_PAIR}/{40_000 * REPORTS_PER_PAIR}"
+    assert f"trend {name('trunk-0')} {totals} ongoing" in lines
 
 
 def timed(title, work):

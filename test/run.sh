@@ -65,7 +65,8 @@ kill -9 "$server"
 wait "$server" 2> /dev/null || true
 start_server --margin 0 --recent 60
 expect_reply 'ROUTES nyc lon' 'OK 1' 'route 2020-01-01T00:00:00.000Z a b'
-expect_reply DIAGNOSE 'OK 3' 'suspect b paths=1' 'lossy nyc lon lost=26/1000 a,b' 'healthy a,c'
+expect_reply DIAGNOSE 'OK 4' 'suspect b paths=1' 'trend b lost=26/1000 ongoing' \
+  'lossy nyc lon lost=26/1000 a,b' 'healthy a,c'
 
 kill "$server"
 wait "$server" || { echo "the server didn't exit cleanly on SIGTERM"; exit 1; }

@@ -1,0 +1,42 @@
+// Says whether a suspect is still losing probes.
+import ./evidence { Path }
+import ./groups { Group }
+import ./reports { Probes }
+import ./weighing { Criteria }
+
+pub type Status = ongoing | ended | unclear
+
+// `recent` is none if none of the suspect's paths has a recent report.
+pub data Trend { recent: Probes?, status: Status }
+
+// Whether it adds up the recent probes on the suspect's paths, and its status is what they show.
+pub spec fn Trend.is_right(self, suspect: Group, paths: [Path], criteria: Criteria) -> Bool {
+  adds_up(@recent, suspect.paths, paths)
+    and (@status is :ongoing) == (@recent is some(probes) and criteria.finds_bad(probes))
+    and (@status is :ended) == (@recent is some(probes) and criteria.finds_good(probes))
+}
+
+spec fn adds_up(total: Probes?, positions: [Size], paths: [Path]) -> Bool {
+  (total?.sent else 0) == positions.sum(at => paths.get(at)?.recent?.sent else 0)
+    and (total?.received else 0) == positions.sum(at => paths.get(at)?.recent?.received else 0)
+}
+
+pub fn of(suspect: Group, paths: [Path], criteria: Criteria) -> Trend {
+  claim result.is_right(suspect, paths, criteria)
+
+  var recent: Probes? = none
+  for done, at in suspect.paths {
+    invariant adds_up(recent, suspect.paths[..done], paths)
+
+    if paths[at].recent is some(probes) { recent = probes.added_to(recent) }
+  }
+
+  total = recent else return Trend { recent, status: :unclear }
+  status: Status = match criteria.weigh(total) {
+    :bad => :ongoing
+    :good => :ended
+    :neither => :unclear
+  }
+
+  Trend { recent, status }
+}
