@@ -78,32 +78,38 @@ spec fn is_sum_after(
       })
 }
 
-type Tally { all: Map<Placement, Probes> = Map(), recent: Map<Placement, Probes> = Map() }
+data Tally { probes: Probes, recent: Probes? }
 
-spec fn Tally.is_right(self, history: History, reports: [Report], recent_since: Moment) -> Bool {
+spec fn is_tally(
+  totals: Map<Placement, Tally>,
+  history: History,
+  reports: [Report],
+  recent_since: Moment,
+) -> Bool {
   every placement: Placement {
-    is_sum(@all.get(placement), placement, history, reports)
-      and is_sum_after(recent_since, @recent.get(placement), placement, history, reports)
+    is_sum(totals.get(placement)?.probes, placement, history, reports)
+      and is_sum_after(recent_since, totals.get(placement)?.recent, placement, history, reports)
   }
 }
 
-fn tally(history: History, reports: [Report], recent_since: Moment) -> Tally {
+fn tally(history: History, reports: [Report], recent_since: Moment) -> Map<Placement, Tally> {
   // Each report is counted once, where it belongs, and nothing else is counted.
-  claim result.is_right(history, reports, recent_since)
+  claim is_tally(result, history, reports, recent_since)
   claim every placement: Placement {
-    result.all.has(placement) == any report in reports { place(history, report.span) == placement }
+    result.has(placement) == any report in reports { place(history, report.span) == placement }
   }
 
-  var totals = Tally {}
+  var totals = Map<Placement, Tally>()
   for at, report in reports {
-    invariant totals.is_right(history, reports[..at], recent_since)
+    invariant is_tally(totals, history, reports[..at], recent_since)
 
     placement = place(history, report.span)
-    if report.span.end > recent_since {
-      totals.recent[placement] = report.probes.added_to(totals.recent.get(placement))
+    before = totals.get(placement)
+    (probes, recent) = (before?.probes, before?.recent)
+    totals[placement] = Tally {
+      probes: report.probes.added_to(probes),
+      recent: if report.span.end > recent_since { report.probes.added_to(recent) } else { recent },
     }
-
-    totals.all[placement] = report.probes.added_to(totals.all.get(placement))
   }
 
   totals
@@ -194,7 +200,7 @@ pub fn Evidence.add(
   }
 
   totals = tally(history, reports, now - 1m * criteria.recent)
-  for placement, probes in totals.all {
+  for placement, sums in totals {
     invariant every total: Total {
       if @has(total) {
         (old self).has(total)
@@ -204,16 +210,15 @@ pub fn Evidence.add(
 
     invariant every other: Pair {
       every done: Placement {
-        is_new = other == pair and totals.all.has(done) and not _rest.has(done)
+        is_new = other == pair and totals.has(done) and not _rest.has(done)
         @count(other, done) == (old self).count(other, done) + if is_new { 1 } else { 0 }
       }
     }
 
+    Tally { probes, recent } = sums
     match placement {
-      :on(route) => {
-        recent = totals.recent.get(placement)
+      :on(route) =>
         @paths.push(Path { pair, route, probes, recent, verdict: criteria.judge(probes, recent) })
-      }
       :nowhere(obstacle) => @unjudged.push(Unjudged {
         pair,
         obstacle,
