@@ -1,5 +1,5 @@
 // Clears the links on healthy paths, and chooses suspects among the rest.
-import ./cover
+import ./cover { Cover }
 import ./evidence { Path }
 import ./groups { Group }
 import ./network { Link }
@@ -29,12 +29,36 @@ pub spec fn is_in(groups: [Group], link: Link) -> Bool {
   any group in groups { group.links.has(link) }
 }
 
+// How many of suspect, possible, healthy, uncleared and unknown the link is said to be.
+pub spec fn Diagnosis.count_answers(self, link: Link) -> Int {
+  Int(is_in(@suspects, link))
+    + Int(is_in(@possible, link))
+    + Int(@healthy.has(link))
+    + Int(@uncleared.has(link))
+    + Int(@unknown.has(link))
+}
+
 // `known_links` are the ones to list as unknown, if no path has them.
 pub fn diagnose(paths: [Path], known_links: Set<Link>) -> Diagnosis {
   // **Together.** A link is reported with all of the links that are on the same conclusive
   // paths, and no others.
   claim every group in result.suspects { group.is_exact(paths) }
   claim every group in result.possible { group.is_exact(paths) }
+
+  // An inconclusive path never splits a group.
+  claim every group in result.suspects + result.possible {
+    every link in group.links {
+      every other: Link {
+        group.links.has(other)
+          == (not is_cleared(paths, other) and every path in paths {
+            if path.is_lossy() { path.route.has(link) == path.route.has(other) }
+          })
+      }
+    }
+  }
+
+  // **One answer for each link.**
+  claim every link in known_links { result.count_answers(link) == 1 }
 
   // **Healthy, uncleared and unknown.** Only a healthy path clears a link, so one that no probe
   // crossed isn't healthy.
@@ -73,6 +97,11 @@ pub fn diagnose(paths: [Path], known_links: Set<Link>) -> Diagnosis {
   candidates = groups_in_doubt(paths, healthy)
   choice = cover.choose(candidates, paths.size)
   proof suspects_cover_paths(paths, candidates, choice.chosen)
+  prove every link: Link {
+    not (is_in(choice.chosen, link) and is_in(choice.passed_over, link))
+  } by {
+    split_keeps_groups_apart(candidates, choice, link)
+  }
 
   Diagnosis {
     suspects: choice.chosen,
@@ -89,6 +118,7 @@ pub fn diagnose(paths: [Path], known_links: Set<Link>) -> Diagnosis {
 fn groups_in_doubt(paths: [Path], healthy: Set<Link>) -> List<Group> {
   proved require every link: Link { healthy.has(link) == is_cleared(paths, link) }
   claim every group in result { group.is_exact(paths) }
+  claim groups.are_apart(result)
   claim every link: Link {
     is_in(result, link) == (is_on_lossy_path(paths, link) and not is_cleared(paths, link))
   }
@@ -152,4 +182,14 @@ proof fn suspects_cover_paths(paths: [Path], candidates: [Group], suspects: [Gro
       paths[at].route.has(group.links[0]) and is_in(suspects, group.links[0])
     }
   }
+}
+
+proof fn split_keeps_groups_apart(candidates: [Group], choice: Cover, link: Link) {
+  require groups.are_apart(candidates) and choice.is_split_of(candidates)
+  claim not (is_in(choice.chosen, link) and is_in(choice.passed_over, link))
+
+  prove (choice.chosen + choice.passed_over).count(group => group.links.has(link))
+    == candidates.count(group => group.links.has(link))
+
+  count_join(choice.chosen, choice.passed_over, group => group.links.has(link))
 }

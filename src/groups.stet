@@ -28,8 +28,14 @@ pub spec fn Group.is_exact(self, paths: [Path]) -> Bool {
     }
 }
 
+// No link is in more than one of them.
+pub spec fn are_apart(groups: [Group]) -> Bool {
+  every link: Link { groups.count(group => group.links.has(link)) <= 1 }
+}
+
 pub fn group_links(paths: [Path]) -> List<Group> {
   claim every group in result { group.is_exact(paths) }
+  claim are_apart(result)
   claim every path in paths {
     every link in path.route {
       if path.is_conclusive() {
@@ -49,6 +55,7 @@ pub fn group_links(paths: [Path]) -> List<Group> {
 
 fn group_equal_lists(by_link: Map<Link, List<Size>>) -> List<Group> {
   claim every group in result { group.has_all_with_its_list(by_link) }
+  claim are_apart(result)
   claim every link, _ in by_link {
     any group in result { group.links.has(link) }
   }
@@ -66,7 +73,12 @@ fn group_equal_lists(by_link: Map<Link, List<Size>>) -> List<Group> {
     by_paths.get_or_insert(crossing, []).push(link)
   }
 
-  by_paths.map((crossing, links) => Group { links, paths: crossing })
+  groups = by_paths.map((crossing, links) => Group { links, paths: crossing })
+  prove every link: Link { groups.count(group => group.links.has(link)) <= 1 } by {
+    different_lists_share_no_link(by_link, groups, link)
+  }
+
+  groups
 }
 
 fn paths_by_link(paths: [Path]) -> Map<Link, List<Size>> {
@@ -133,5 +145,19 @@ proof fn one_list_makes_a_group(paths: [Path], by_link: Map<Link, List<Size>>, g
     }
   } by {
     same_paths_give_same_list(paths, link, other)
+  }
+}
+
+proof fn different_lists_share_no_link(
+  by_link: Map<Link, List<Size>>,
+  groups: [Group],
+  link: Link,
+) {
+  require groups.all_distinct(group => group.paths)
+  require every group in groups { group.has_all_with_its_list(by_link) }
+  claim groups.count(group => group.links.has(link)) <= 1
+
+  if groups.size > 0 {
+    different_lists_share_no_link(by_link, groups[..groups.size - 1], link)
   }
 }

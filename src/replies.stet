@@ -61,6 +61,16 @@ fn lines_of(survey: Survey) -> List<Text> {
   }
 
   // **No loss is hidden.**
+  claim every path in survey.evidence.paths {
+    if path.verdict is :lossy(_) { result.has("lossy {describe_lossy_path(path)}") }
+  }
+
+  claim every path in survey.evidence.paths {
+    if path.verdict is :inconclusive(doubt) and doubt is :stale | :too_close {
+      result.has("inconclusive {describe_loss(path.pair, path.probes)} {doubt.name}")
+    }
+  }
+
   claim every path in told.unexplained {
     result.has("unexplained {describe_loss(path.pair, path.probes)} links_cleared")
   }

@@ -38,7 +38,7 @@ pub fn Probes.is_over(self, tolerance: Tolerance) -> Bool {
   claim if @received == 0 { result }
   claim if @received == @sent { not result }
 
-  @lost() * 10_000 > @sent * tolerance.units
+  i128(@lost()) * 10_000 > i128(@sent) * tolerance.units
 }
 
 // All of the probes were sent during the span, though they may have arrived after it.

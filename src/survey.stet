@@ -33,6 +33,26 @@ spec fn crossed(state: State, report: Report, link: Link) -> Bool {
   }
 }
 
+// Whether the path has good probes, isn't lossy, and has a recent report among those that count.
+spec fn is_firm_and_recent(
+  state: State,
+  since: Moment,
+  now: Moment,
+  criteria: Criteria,
+  path: Path,
+) -> Bool {
+  opaque
+  criteria.finds_good(path.probes)
+    and not criteria.finds_bad(path.probes)
+    and not (path.recent is some(recent) and criteria.finds_bad(recent))
+    and any report: Report {
+      counts(state, since, report)
+        and now - report.span.end < 1m * criteria.recent
+        and report.pair == path.pair
+        and placement_of(state, report) == :on(path.route)
+    }
+}
+
 // Uses the reports whose spans ended within the last `window`.
 pub fn of(state: State, now: Moment, window: Duration, criteria: Criteria) -> Survey {
   claim result.evidence == gather(state, now - window, now, criteria)
@@ -48,6 +68,13 @@ pub fn of(state: State, now: Moment, window: Duration, criteria: Criteria) -> Su
       counts(state, now - window, report)
         and crossed(state, report, link)
         and report.probes.received > 0
+    }
+  }
+
+  // **Firm and recent.** Nothing less clears a link.
+  claim every link in result.diagnosis.healthy {
+    any path in result.evidence.paths {
+      path.route.has(link) and is_firm_and_recent(state, now - window, now, criteria, path)
     }
   }
 
@@ -71,6 +98,18 @@ pub fn of(state: State, now: Moment, window: Duration, criteria: Criteria) -> Su
     }
   }
 
+  // **One answer for each link.**
+  claim every link: Link {
+    if is_in_a_route(state, link) { result.diagnosis.count_answers(link) == 1 }
+  }
+
+  // **No loss is hidden.** These are the verdicts that get a line in the reply.
+  claim every path in result.evidence.paths {
+    if path.probes.exceeds(criteria.tolerance) {
+      path.verdict is :lossy(_) | :inconclusive(:stale | :too_close)
+    }
+  }
+
   // **No loss is left out.** Each report's lost probes are in a total for its pair.
   claim every report: Report {
     if counts(state, now - window, report) {
@@ -85,6 +124,22 @@ pub fn of(state: State, now: Moment, window: Duration, criteria: Criteria) -> Su
   evidence = gather(state, now - window, now, criteria)
   prove every path in evidence.paths { was_crossed(state, now - window, path) } by {
     path_was_crossed(state, now - window, evidence, path)
+  }
+
+  prove every path in evidence.paths {
+    (not path.is_healthy() or is_firm_and_recent(state, now - window, now, criteria, path))
+      and (not path.probes.exceeds(criteria.tolerance)
+        or path.verdict is :lossy(_) | :inconclusive(:stale | :too_close))
+  } by {
+    prove evidence.has(:on(path))
+    verdict_is_borne_out(
+      state,
+      now - window,
+      now,
+      criteria,
+      path,
+      state.reports_ending_after(path.pair, now - window),
+    )
   }
 
   prove every report: Report {

@@ -67,6 +67,7 @@ pub type Doubt = stale | too_close | too_few
 // `probes` are all of a path's in the window, and `recent` are those in its recent reports.
 pub fn Criteria.judge(self, probes: Probes, recent: Probes?) -> Verdict {
   spec is_recently_bad = recent is some(latest) and @finds_bad(latest)
+  claim never panics
   claim (result is :lossy(:window)) == @finds_bad(probes)
   claim (result is :lossy(:recent_only)) == (is_recently_bad and not @finds_bad(probes))
   claim (result is :healthy) == (@finds_good(probes) and recent is not none and not is_recently_bad)

@@ -64,3 +64,27 @@ proof fn path_was_crossed(state: State, since: Moment, found: Evidence, path: Pa
   total = Total.on(path)
   prove found.has(total) and reflects_reports(state, since, total)
 }
+
+proof fn verdict_is_borne_out(
+  state: State,
+  since: Moment,
+  now: Moment,
+  criteria: Criteria,
+  path: Path,
+  reports: [Report],
+) {
+  require every report in reports { counts(state, since, report) and report.pair == path.pair }
+  require Total.on(path).is_right(state.history(path.pair), reports, now, criteria)
+  claim if path.is_healthy() { is_firm_and_recent(state, since, now, criteria, path) }
+  claim if path.probes.exceeds(criteria.tolerance) {
+    path.verdict is :lossy(_) | :inconclusive(:stale | :too_close)
+  }
+
+  prove path.verdict == criteria.judge(path.probes, path.recent)
+  prove if path.recent is not none {
+    any report in reports {
+      report.span.end > now - 1m * criteria.recent
+        and evidence.place(state.history(path.pair), report.span) == :on(path.route)
+    }
+  }
+}
