@@ -187,9 +187,4 @@ proof fn suspects_cover_paths(paths: [Path], candidates: [Group], suspects: [Gro
 proof fn split_keeps_groups_apart(candidates: [Group], choice: Cover, link: Link) {
   require groups.are_apart(candidates) and choice.is_split_of(candidates)
   claim not (is_in(choice.chosen, link) and is_in(choice.passed_over, link))
-
-  prove (choice.chosen + choice.passed_over).count(group => group.links.has(link))
-    == candidates.count(group => group.links.has(link))
-
-  count_join(choice.chosen, choice.passed_over, group => group.links.has(link))
 }

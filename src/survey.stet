@@ -131,7 +131,6 @@ pub fn of(state: State, now: Moment, window: Duration, criteria: Criteria) -> Su
       and (not path.probes.exceeds(criteria.tolerance)
         or path.verdict is :lossy(_) | :inconclusive(:stale | :too_close))
   } by {
-    prove evidence.has(:on(path))
     verdict_is_borne_out(
       state,
       now - window,

@@ -25,9 +25,7 @@ pub fn of(suspect: Group, paths: [Path], criteria: Criteria) -> Trend {
   claim result.is_right(suspect, paths, criteria)
 
   var recent: Probes? = none
-  for done, at in suspect.paths {
-    invariant adds_up(recent, suspect.paths[..done], paths)
-
+  for at in suspect.paths {
     if paths[at].recent is some(probes) { recent = probes.added_to(recent) }
   }
 

@@ -7,7 +7,7 @@ pub type Margin = Int where 0 <= it <= 5
 
 pub type Minutes = Int where 1 <= it <= 60
 
-// A report is recent if its span ended less than `recent` ago.
+// A report is recent if its span ended less than `recent` minutes ago.
 pub data Criteria { tolerance: Tolerance, margin: Margin, recent: Minutes }
 
 pub type Weight = good | bad | neither

@@ -80,7 +80,6 @@ proof fn verdict_is_borne_out(
     path.verdict is :lossy(_) | :inconclusive(:stale | :too_close)
   }
 
-  prove path.verdict == criteria.judge(path.probes, path.recent)
   prove if path.recent is not none {
     any report in reports {
       report.span.end > now - 1m * criteria.recent
