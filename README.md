@@ -1,5 +1,5 @@
 # Find the Lossy Link
-A server that collects end-to-end probe results, and works out which network links could explain the losses. Agents report over UDP, and the network team supplies the routes over TCP. The server clears the links on healthy paths, and greedily chooses suspects that cover the lossy ones. It says when suspects can't be told apart, and which pair of sites to measure next.
+A server that collects end-to-end probe results, and works out which network links could explain the losses. Agents report over UDP, and the network team supplies the routes over TCP. The server clears the links on healthy paths, and greedily chooses suspects that cover the lossy ones. It says when the evidence is too thin or too old, when suspects can't be told apart, whether their loss has ended, and which pair of sites to measure next.
 
 ## Try it
 Build it with `stet build`. Then, in bash on Linux:
@@ -35,8 +35,9 @@ kill $!
 
 The diagnosis is:
 
-    OK 5
+    OK 6
     suspect atlantic,lon-up paths=1 indistinguishable
+    trend atlantic,lon-up lost=60/500 ongoing
     lossy nyc lon lost=60/500 nyc-up,atlantic,lon-up
     healthy bos-up,nyc-up
     unknown par-up
@@ -49,6 +50,8 @@ The diagnosis is:
 | `--reports HOST:PORT` | Where agents send reports, over UDP |
 | `--data DIR` | The folder for routes and reports, which is `data` by default |
 | `--tolerance PERCENT` | How much a healthy path may lose, which is 1 by default. It can have two decimals |
+| `--margin N` | How firm the evidence has to be, as a whole number from 0 to 5, which is 2 by default |
+| `--recent MINUTES` | For how long a report is recent, in whole minutes from 1 to 60, which is 5 by default |
 | `REPORT_KEY` | The key that all agents sign with, of at least 16 bytes |
 | `TEAM_TOKENS` | `name:token,…` for those who may change routes. A token can't have spaces, and should have at least 16 random bytes |
 | `READER_TOKENS` | The same for those who may only read. It's optional |
@@ -74,25 +77,44 @@ Each is one line. A failed `AUTH`, an unknown command or five idle minutes close
 | `ROUTE from to since link…` | The pair uses these links from `since` on, which is `now` or any past or future time. It replaces any change that has the same `since`, and applies to reports that have already arrived too |
 | `WITHDRAW from to since` | The pair has no known route from `since` on |
 | `ROUTES from to` | Replies `OK n`, and n lines with the pair's routes. A route or a withdrawal is forgotten two hours after the next one takes effect |
-| `DIAGNOSE [minutes]` | Replies `OK n`, and n of the lines below. It uses the last 15 minutes' reports, or 1 to 60 if you say so |
+| `DIAGNOSE [minutes]` | Replies `OK n`, and n of the lines below. Its *window* is the last 15 minutes' reports, or 1 to 60 if you say so |
 
-A *path* is a pair of sites on one route. It's lossy if it lost more than the tolerance, and healthy otherwise.
+### How a path is judged
+Let A be the tolerance's share of the probes sent, and D the margin times the square root of A. Probes are *bad* if more than A + D were lost, or all were. They're *good* if at most A − D were lost, and otherwise they're neither. So by default, 900 probes are good if up to 3 were lost, and bad if 16 or more were.
+
+A report is *recent* if it's in the window, and ends less than `--recent` minutes ago. A *path* is a pair of sites on one route, and it's one of these:
+- *Lossy,* if its probes in the window are bad, or its recent ones alone are.
+- *Healthy,* if it isn't lossy, its probes in the window are good, and it has a recent report.
+- *Inconclusive* otherwise. It clears nothing, blames nothing and never splits a group.
+
+With `--margin 0 --recent 60`, the tolerance alone decides, and no path is inconclusive.
+
+This has its limits:
+- Clearing a link takes 400 probes on one path by default, and more with a lower tolerance or a higher margin.
+- A tolerance of 0 has no margin, so one lost probe is bad, and one that arrived is good.
+- Agents must report more often than `--recent`, or their paths go stale between reports.
+- A brand-new fault can still be missed, until it has lost enough probes to outweigh the recent ones from before it.
+
+### The lines of a diagnosis
 
 | Line | Meaning |
 |-|-|
 | `suspect LINKS paths=N` | These links are on the same N lossy paths, and on no healthy one. If there are several, the line ends with `indistinguishable`, and any of them could be at fault. The one that explains the most comes first |
 | `possible LINKS paths=N` | The same, but the suspects are enough to explain the losses without these. They may still be at fault |
-| `lossy FROM TO lost=N/M LINKS` | A lossy path, and its route |
-| `unexplained FROM TO lost=N/M WHY` | Losses that can't be laid on any link. `links_cleared` means that all of the path's links are on healthy paths, `no_route` that no route was in force, and `route_changed` that it changed during the report |
+| `trend LINKS lost=N/M STATE` | One for each suspect, in their order, with the recent probes on its lossy paths. Its loss is `ongoing` if they're bad, `ended` if they're good, and otherwise `unclear`, as it is if there are none |
+| `lossy FROM TO lost=N/M LINKS` | A lossy path, its totals for the window, and its route. If only its recent probes are bad, the line ends with `recent=N/M` |
+| `unexplained FROM TO lost=N/M WHY` | Losses that can't be laid on any link. `links_cleared` means that all of the path's links are on healthy paths, `no_route` that no route was in force, and `route_changed` that it changed during the report. Those two go by the plain tolerance, with no margin |
 | `unjudged FROM TO lost=N/M WHY` | Reports within the tolerance that cleared nothing, because of `no_route` or `route_changed` |
+| `inconclusive FROM TO lost=N/M WHY` | An inconclusive path that has no recent report (`stale`), or else lost more than the tolerance (`too_close`). Other inconclusive paths have no line |
 | `healthy LINKS` | These are on a healthy path |
+| `uncleared LINKS` | These are only on inconclusive paths |
 | `unknown LINKS` | No probe is known to have crossed these |
-| `measure FROM TO PURPOSE` | The most useful pair whose present route hasn't been measured, if any would help. Best first, it would `separate` a group of suspects, `rule_out` possible links, `explore` unknown ones or `confirm` a suspect |
+| `measure FROM TO PURPOSE` | The most useful pair whose present route is unmeasured or inconclusive, if any would help. Best first, it would `separate` a group of suspects, `rule_out` possible links, `explore` unknown or uncleared ones or `confirm` a suspect |
 
 ### Limits
-There's room for 20,000 pairs with routes, 32 links in a route and 256 changes for each pair. A withdrawn pair gives up its room once its routes are forgotten. There's room for 1,500,000 reports, of which one pair may have 4,000. With all those pairs, links and reports, the longest names and one route for each pair, a diagnosis took 1.4 s. The server peaked at 1.2 GB with four readers at once, and took in about 50,000 reports a second. slow/full.sh runs that case.
+There's room for 20,000 pairs with routes, 32 links in a route and 256 changes for each pair. A withdrawn pair gives up its room once its routes are forgotten. There's room for 1,500,000 reports, of which one pair may have 4,000. With all those pairs, links and reports, the longest names and one route for each pair, a diagnosis took 1.4 s. The server peaked at 1.3 GB with four readers at once, and took in about 50,000 reports a second. slow/full.sh runs that case.
 
-It isn't the worst, since a diagnosis grows with each route that was measured. When every pair had lost probes on ten different routes, one took 17 s and 6 GB, and its reply had 870 MB. If there isn't the memory for a diagnosis, the reader's connection is reset.
+It isn't the worst, since a diagnosis grows with each route that was measured. When every pair had lost probes on ten different routes, one took about 20 s and 7 GB, and its reply had 1.3 GB. If there isn't the memory for a diagnosis, the reader's connection is reset.
 
 ## What's proved
 The proofs trust Stet's store, and its checks of signatures and tokens. They don't rule out a panic.
@@ -103,17 +125,21 @@ The proofs trust Stet's store, and its checks of signatures and tokens. They don
 
 **Of a report or a route that has been parsed:** it's added as it came, and nothing else is. A report is refused only for its times, an overlap with a different one or a lack of room, and a route only for a lack of room. Writing it to disk can still fail. Counting the pairs that have routes is only tested.
 
-**From the saved data to the diagnosis** (src/survey.stet and src/diagnosis.stet):
+**From the saved data to the diagnosis** (src/survey.stet, src/weighing.stet and src/diagnosis.stet):
 - Each report that ends after the window begins is counted once, and no other is. It counts toward a route only if that was in force for all of its span, and is set aside only if there was no route, or the route changed.
-- A path is lossy exactly when it lost more than the tolerance. One that lost every probe is lossy, and one that lost none isn't.
-- Each group of suspect or possible links has all the links that are on exactly the same paths, and no others.
-- A link is healthy exactly when it's on a healthy path, and so only if a probe crossed it and arrived. A link of any saved route, past or future, is unknown exactly when it's on no path.
+- Probes are weighed exactly as above, with no rounding or overflow. Bad ones always lost more than the tolerance, good ones never did, and with a margin of 0 they're always one or the other.
+- A path's recent probes are those of its own recent reports, and it's lossy, healthy or inconclusive exactly as above. One that lost more than the tolerance is lossy, `stale` or `too_close`.
+- Each group of suspect or possible links has all the links that are on exactly the same lossy paths and on no healthy one, and no others.
+- A link is healthy exactly when it's on a healthy path, and so only if a path across it has good probes and a recent report, and isn't lossy.
+- A link of any saved route, past or future, is exactly one of suspect, possible, healthy, uncleared and unknown. It's uncleared exactly when it's only on inconclusive paths, and unknown exactly when it's on no path.
 - The suspect and possible links are exactly those that are on a lossy path and on no healthy one, so each was on the route of a probe that was lost.
 - Every lossy path crosses a suspect or is unexplained, and it's unexplained only if all of its links were cleared.
+- Each suspect has a trend, which adds up the recent probes on its paths, and is `ongoing` or `ended` exactly when they're bad or good.
 
 **From the diagnosis to the reply** (src/replies.stet):
 - Each group has a line that names just its links, and ends with `indistinguishable` if there are several. No `suspect` or `possible` line says anything else.
-- The unknown links are listed, a `healthy` line has just the healthy ones, and each unexplained loss has a line.
+- The uncleared and unknown links are listed, and a `healthy` line has just the healthy ones.
+- Each lossy, `stale` or `too_close` path has a line, and so does each unexplained loss.
 
 **Of who may write:**
 - A client counts as one of the team only by giving one of its tokens, and a reader's command saves nothing.
@@ -124,12 +150,12 @@ The proofs trust Stet's store, and its checks of signatures and tokens. They don
 The proofs about finding a pair's reports need the store to begin a search at the right row. That's checked on every search, which panics if it's wrong. Nothing checks the data for overlaps as it's loaded, so that proof only covers data that had none before.
 
 ## What's only tested
-- Parsing, and passing the right report, route, client, key, time, window and tolerance to the proved code.
-- The rest of the replies: the numbers and pairs in a line, the order of the lines, the `lossy` lines, that the `healthy` line is there, and `ROUTES`.
-- That the choice of suspects is the greedy one. Greedy doesn't always find the fewest suspects, or the true ones.
+- Parsing, and passing the right report, route, client, key, time, window and options to the proved code.
+- The rest of the replies: the numbers and pairs in a line, the order of the lines, the `trend` lines, the route and `recent=` in a `lossy` line, that no other path has a `lossy` or `inconclusive` line, that the `healthy` line is there, and `ROUTES`.
+- That the choice of suspects is the greedy one, and how ties go. Greedy doesn't always find the fewest suspects, or the true ones.
 - The pair to measure.
 - That confirmed writes survive crashes and disk faults, and that old data is removed.
 - The limits on guessing tokens, and on the diagnoses that one client can hold.
 - That what a reader or a stranger is told doesn't depend on the team's tokens or the agents' key.
 
-src/survey.tests also compares each line of a diagnosis but `measure` with a plain version of the server, after random routes, reports and expiry.
+src/survey.tests also compares each line of a diagnosis but `measure` with a plain version of the server, after random routes, reports and expiry, and with various windows, margins and `--recent`.

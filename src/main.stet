@@ -31,8 +31,8 @@ data Options is cli.Cli {
   reports: net.Address,      // where agents send reports, over UDP
   data: cli.File?,           // the folder to save in (data by default)
   tolerance: Tolerance = 1,  // the percentage of probes that a healthy path may lose
-  margin: Margin = 2,        // how firm the evidence has to be, from 0 to 5
-  recent: Minutes = 5,       // for how many minutes a report is recent, from 1 to 60
+  margin: Margin = 2,        // how firm the evidence has to be
+  recent: Minutes = 5,       // for how many minutes a report is recent
 }
 
 fn serve(options: Options, report_key: keys.Key, tokens: access.Tokens) {
