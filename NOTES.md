@@ -1,9 +1,10 @@
 # Notes
 
 ## Open questions
-There are none. The owner has settled those that SPEC.md left open, as follows.
+- **How far does "always reported together" reach in `SITE`?** Its ticket asks for just the site's links, but a site can have part of a group. Rule 1 comes first, so a `suspect`, `possible` or `trend` line names the whole group. Otherwise a link would look like the only one that could be at fault. The rule is taken to be about those groups, so `healthy`, `uncleared` and `unknown` name only the site's own links, even if another link is on just the same paths.
 
 ### Decisions
+The owner has settled the questions that SPEC.md left open, as follows.
 - **Unhealthy loss** is more than 1% of a path's probes, unless `--tolerance` says otherwise.
 - **Clearing or blaming a link takes firm evidence.** The loss has to be under or over the tolerance by `--margin`, so by default it takes 400 probes to clear a link. Clearing also takes a report from the last `--recent` minutes, and the recent probes alone are enough to blame one.
 - **Evidence counts for 15 minutes,** or for 1 to 60 if the reader asks.
@@ -24,6 +25,8 @@ There are none. The owner has settled those that SPEC.md left open, as follows.
 6. A route or a report that was confirmed survives a crash, and a report counts once however often it arrives.
 7. Only the team can change a route, and only an agent can add a report.
 8. Every link of a saved route is exactly one of suspect, possible, healthy, uncleared and unknown.
+9. `SITE` gives each of the site's links the same verdict as `DIAGNOSE`.
+10. Every loss that `DIAGNOSE` lists for one of a site's pairs is listed by `SITE` too.
 
 ## Other rules
 - Giving a pair the route that it already has doesn't set any report aside. The same links in another order are a different route.
@@ -33,6 +36,6 @@ There are none. The owner has settled those that SPEC.md left open, as follows.
 - When groups tie, the suspect is the one that comes first, going through the lossy paths by their pairs' names and along each route. When suggestions tie, it's the first pair by name.
 - An `unexplained` line has the window's totals, even if only the path's recent probes are bad.
 - The unknown links are taken from all the routes that `ROUTES` would list, including past and future ones.
-- Two diagnoses are worked out at a time, and each name in the tokens can have two that are being worked out or read. Another waits up to 30 s for each of those, and then gets `ERR try_again`. A client that reads nothing of a reply for a minute is cut off.
+- Two diagnoses are worked out at a time, and each name in the tokens can have two that are being worked out or read. `SITE` counts as a diagnosis. Another waits up to 30 s for each of those, and then gets `ERR try_again`. A client that reads nothing of a reply for a minute is cut off.
 - A public address may give 30 wrong tokens, and then one every 2 seconds. Beyond that its `AUTH` gets `ERR try_again`. Tokens of 16 bytes or more aren't limited.
 - Old data is removed before the server starts to listen, and then once a minute. Until then it takes up room. That goes by the server's clock, and setting the clock back doesn't bring it back.
