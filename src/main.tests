@@ -70,6 +70,7 @@ test "a client who doesn't sign in is cut off" {
   with_server(() => {
     for (first_line, expected) in [
       ("ROUTES nyc lon", "ERR sign_in_first\n"),
+      ("SITE nyc", "ERR sign_in_first\n"),
       ("AUTH", "ERR sign_in_first\n"),
       ("AUTH ann", "ERR bad_token\n"),
       ("AUTH {agents_key}", "ERR bad_token\n"),
@@ -114,6 +115,7 @@ fn replies_to_outsiders(token: Str, key: Str) -> List<Text> {
     "WITHDRAW nyc lon now",
     "ROUTES nyc lon",
     "DIAGNOSE",
+    "SITE nyc",
     "HELP",
   ] {
     replies.push(send("reader-{key}", line))
@@ -647,6 +649,102 @@ test "reports that are set aside go by the plain tolerance" {
     add_losses("a b", just_now, 10, 900)
     add_losses("c d", just_now, 9, 900)
     expect_diagnosis(["unexplained a b lost=10/900 no_route", "unjudged c d lost=9/900 no_route"])
+  })
+}
+
+// ## One site
+
+fn expect_site(arguments: Str, lines: [Text]) {
+  expect send("team", "SITE {arguments}") == listing(lines)
+}
+
+// The offices a and b share a bad core link, c and d are fine, and e hasn't been measured.
+fn add_five_offices() {
+  for (office, trunk, lost) in [
+    ("a", "core", 300),
+    ("b", "core", 200),
+    ("c", "east", 0),
+    ("d", "east", 0),
+  ] {
+    add_route("{office} hq", "11:00", "{office}-up {trunk}")
+    add_losses("{office} hq", just_now, lost, 1_000)
+  }
+
+  add_route("hq e", "11:00", "west e-up")
+}
+
+test "an office that shares a fault is shown its own links, with the whole network's evidence" {
+  with_server(() => {
+    add_five_offices()
+    sign_in("reader", reader_token)
+    expect send(each("team", "reader"), "SITE a") == listing([
+      "suspect core paths=2",
+      "possible a-up paths=1",
+      "trend core lost=500/2000 ongoing",
+      "lossy a hq lost=300/1000 a-up,core",
+    ])
+  })
+}
+
+test "an office that's fine is shown just its healthy links, and those of a future route" {
+  with_server(() => {
+    add_five_offices()
+    expect_site("c", ["healthy c-up,east"])
+    add_route("c hq", "13:00", "c-up west e-up")
+    expect_site("c", ["healthy c-up,east", "unknown e-up,west"])
+  })
+}
+
+test "a site with no route is shown its losses, if they're in the window" {
+  with_server(() => {
+    add_five_offices()
+    add_losses("f hq", a_while_ago, 50, 100)
+    expect_site("f", ["unexplained f hq lost=50/100 no_route"])
+    expect send("team", "SITE f 5") == "OK 0"
+    expect_site("c", ["healthy c-up,east"])
+  })
+}
+
+test "a site that has part of a group is shown all of it, but only its own healthy links" {
+  with_server(() => {
+    for (pair, links, lost) in [
+      ("a hq", "core-1 core-2 a-1 a-2", 300),
+      ("b hq", "core-1 core-2", 200),
+      ("c hq", "c-1 c-2", 0),
+    ] {
+      add_route(pair, "11:00", links)
+      add_losses(pair, just_now, lost, 1_000)
+    }
+
+    add_route("hq d", "11:00", "core-2 a-1 c-1")
+    expect send("team", "WITHDRAW hq d {at("11:30")}") == "OK"
+    expect_site("d", [
+      "suspect core-1,core-2 paths=2 indistinguishable",
+      "possible a-1,a-2 paths=1 indistinguishable",
+      "trend core-1,core-2 lost=500/2000 ongoing",
+      "healthy c-1",
+    ])
+  })
+}
+
+test "a mistake in asking about a site leaves the connection open" {
+  with_server(() => {
+    add_five_offices()
+    for (command, expected) in [
+      ("SITE nowhere", "OK 0"),
+      ("SITE A", "OK 0"),
+      ("SITE 5", "OK 0"),
+      ("SITE", "ERR bad_arguments"),
+      ("SITE a 15 x", "ERR bad_arguments"),
+      ("SITE a,b", "ERR bad_name"),
+      ("SITE a,b 0", "ERR bad_name"),
+      ("SITE a 0", "ERR bad_window"),
+      ("SITE a 61", "ERR bad_window"),
+    ] {
+      expect send("team", command) == expected
+    }
+
+    expect_site("c 60", ["healthy c-up,east"])
   })
 }
 

@@ -19,4 +19,6 @@ fn is_name(text: Str) -> Bool {
     and text.bytes.all(c => c is 'a'..='z' | 'A'..='Z' | '0'..='9' | '-' | '_' | '.' | ':' | '/')
 }
 
+pub fn Pair.has(self, site: Site) -> Bool { @from == site or @to == site }
+
 pub fn Pair.words(self) -> Text { "{@from} {@to}" }

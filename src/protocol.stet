@@ -1,13 +1,16 @@
 // Parses what clients and agents send. README.md describes the protocol.
 import time
-import ./network { Name, Pair, Route }
+import ./network { Name, Pair, Route, Site }
 import ./rejection { Rejection }
 import ./reports { Probes, Report }
 import ./routes { Change, Span }
 
 const default_window = 15m
 
-pub type Command = change_route(Pair, Change) | list_routes(Pair) | diagnose(window: Duration)
+pub type Command =
+  | change_route(Pair, Change)
+  | list_routes(Pair)
+  | diagnose(site: Site?, window: Duration)  // With no site, it's for the whole network.
 
 // Returns the token in a connection's first line.
 pub fn parse_sign_in(line: [u8]) -> Text {
@@ -27,9 +30,11 @@ pub fn parse_command(line: [u8], now: Moment) -> Command {
     ["WITHDRAW", from, to, since] =>
       :change_route(parse_pair(from, to), Change { since: parse_since(since, now), route: [] })
     ["ROUTES", from, to] => :list_routes(parse_pair(from, to))
-    ["DIAGNOSE"] => :diagnose(default_window)
-    ["DIAGNOSE", minutes] => :diagnose(parse_window(minutes))
-    ["ROUTE" | "WITHDRAW" | "ROUTES" | "DIAGNOSE", ..] => fail Rejection.bad_arguments
+    ["DIAGNOSE"] => :diagnose(none, default_window)
+    ["DIAGNOSE", minutes] => :diagnose(none, parse_window(minutes))
+    ["SITE", name] => :diagnose(parse_name(name), default_window)
+    ["SITE", name, minutes] => :diagnose(parse_name(name), parse_window(minutes))
+    ["ROUTE" | "WITHDRAW" | "ROUTES" | "DIAGNOSE" | "SITE", ..] => fail Rejection.bad_arguments
     else => fail Rejection.unknown_command
   }
 }

@@ -18,6 +18,9 @@ test "a bad command is told what's wrong" {
     ("DIAGNOSE 0", :bad_window),
     ("DIAGNOSE 61", :bad_window),
     ("DIAGNOSE 9223372036854775807", :bad_window),
+    ("SITE a,b 0 x", :bad_arguments),
+    ("SITE {"a".repeat(65)}", :bad_name),
+    ("SITE a x", :bad_window),
     ("ROUTE nyc nyc now a", :same_site),
     ("ROUTE nyc lön now a", :bad_name),
     ("ROUTE nyc lon now a,b", :bad_name),

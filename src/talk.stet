@@ -7,6 +7,8 @@ import server/rules
 import server/saved_state
 import server/slots
 import ./access { Client }
+import ./excerpt
+import ./network { Site }
 import ./protocol { Command }
 import ./rejection { Rejection }
 import ./replies
@@ -64,7 +66,7 @@ fn respond(
   command: Command,
   criteria: Criteria,
 ) {
-  if command is not :diagnose(_) {
+  if command is not :diagnose(_, _) {
     return connection.send(run(client, command, criteria) + "\n")
   }
 
@@ -89,15 +91,19 @@ fn run(client: Client, command: Command, criteria: Criteria) -> Text {
       "OK"
     }
     :list_routes(pair) => replies.of_history(database.state().history(pair))
-    :diagnose(window) => diagnose(window, criteria) else fail Rejection.try_again
+    :diagnose(site, window) => diagnose(site, window, criteria) else fail Rejection.try_again
   }
 }
 
 // Reports are still collected while this runs. Returns none if the server is too busy.
-fn diagnose(window: Duration, criteria: Criteria) -> Text? {
+fn diagnose(site: Site?, window: Duration, criteria: Criteria) -> Text? {
   try slots.run_when_free("survey", () => max_surveys_at_once, 30s, () => {
     (state, now) = (database.state(), Clock.now())
-    cores.compute(() => replies.of_survey(survey.of(state, now, window, criteria)))
+    cores.compute(() => {
+      var found = survey.of(state, now, window, criteria)
+      if site is some(name) { found = excerpt.of(found, state, name) }
+      replies.of_survey(found)
+    })
   })
 }
 
