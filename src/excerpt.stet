@@ -1,4 +1,5 @@
 // Cuts the survey of the whole network down to what concerns one site.
+import ./advice
 import ./diagnosis { Diagnosis }
 import ./evidence { Evidence }
 import ./groups { Group }
@@ -8,7 +9,7 @@ import ./survey { Survey }
 import ./trend { Trend }
 
 // Nothing is judged again, so a group's `paths` are still positions in the whole survey's evidence.
-pub fn of(whole: Survey, state: State, site: Site) -> Survey {
+pub fn of(whole: Survey, state: State, now: Moment, site: Site) -> Survey {
   (found, links) = (whole.diagnosis, links_of(state, site))
   var suspects = List<Group>(), trends = List<Trend>()
   for at, group in found.suspects {
@@ -18,9 +19,12 @@ pub fn of(whole: Survey, state: State, site: Site) -> Survey {
     }
   }
 
+  paths = whole.evidence.paths.filter(path => path.pair.has(site))
+  var candidates = survey.unmeasured(state, paths, now)
+  candidates.retain(candidate => candidate.pair.has(site))
   Survey {
     evidence: Evidence {
-      paths: whole.evidence.paths.filter(path => path.pair.has(site)),
+      paths,
       unjudged: whole.evidence.unjudged.filter(item => item.pair.has(site)),
     },
     diagnosis: Diagnosis {
@@ -32,7 +36,7 @@ pub fn of(whole: Survey, state: State, site: Site) -> Survey {
       unexplained: found.unexplained.filter(path => path.pair.has(site)),
     },
     trends,
-    suggestion: none,
+    suggestion: advice.suggest(candidates, found),
   }
 }
 

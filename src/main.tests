@@ -695,6 +695,33 @@ test "an office that's fine is shown just its healthy links, and those of a futu
   })
 }
 
+test "the site at the end of every pair is shown the whole diagnosis" {
+  with_server(() => {
+    add_five_offices()
+    expect send("team", each("SITE hq", "DIAGNOSE")) == listing([
+      "suspect core paths=2",
+      "possible a-up paths=1",
+      "possible b-up paths=1",
+      "trend core lost=500/2000 ongoing",
+      "lossy a hq lost=300/1000 a-up,core",
+      "lossy b hq lost=200/1000 b-up,core",
+      "healthy c-up,d-up,east",
+      "unknown e-up,west",
+      "measure hq e explore",
+    ])
+  })
+}
+
+test "a site is told the best of its own pairs to measure, even if another site's is better" {
+  with_server(() => {
+    add_five_offices()
+    add_route("a d", "11:00", "a-up d-up")
+    expect send("team", "DIAGNOSE").ends_with("\nmeasure a d rule_out")
+    expect_site("e", ["unknown e-up,west", "measure hq e explore"])
+    expect_site("d", ["possible a-up paths=1", "healthy d-up,east", "measure a d rule_out"])
+  })
+}
+
 test "a site with no route is shown its losses, if they're in the window" {
   with_server(() => {
     add_five_offices()
@@ -717,12 +744,12 @@ test "a site that has part of a group is shown all of it, but only its own healt
     }
 
     add_route("hq d", "11:00", "core-2 a-1 c-1")
-    expect send("team", "WITHDRAW hq d {at("11:30")}") == "OK"
     expect_site("d", [
       "suspect core-1,core-2 paths=2 indistinguishable",
       "possible a-1,a-2 paths=1 indistinguishable",
       "trend core-1,core-2 lost=500/2000 ongoing",
       "healthy c-1",
+      "measure hq d separate",
     ])
   })
 }

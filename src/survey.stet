@@ -252,7 +252,7 @@ fn known_links(state: State) -> Set<Link> {
 }
 
 // The pairs whose present route has no conclusive measurement, even if an earlier one has.
-fn unmeasured(state: State, paths: [Path], now: Moment) -> List<Candidate> {
+pub fn unmeasured(state: State, paths: [Path], now: Moment) -> List<Candidate> {
   measured = Set.of(paths.filter_map(path => if path.is_conclusive() {
     Candidate { pair: path.pair, route: path.route }
   } else {

@@ -101,7 +101,7 @@ fn diagnose(site: Site?, window: Duration, criteria: Criteria) -> Text? {
     (state, now) = (database.state(), Clock.now())
     cores.compute(() => {
       var found = survey.of(state, now, window, criteria)
-      if site is some(name) { found = excerpt.of(found, state, name) }
+      if site is some(name) { found = excerpt.of(found, state, now, name) }
       replies.of_survey(found)
     })
   })
