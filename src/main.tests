@@ -429,13 +429,17 @@ test "whatever fails, a confirmed report is kept, and one that's sent again coun
   })
 }
 
+// Its diagnosis is too large to be sent unless the client reads it.
+fn add_large_network() {
+  for pair in 0..100 {
+    links = List.filled_by(32, i => "{pair}-{i}".pad_end(64, '_'))
+    add_route("hub site-{pair}", "11:00", links.join(" "))
+  }
+}
+
 test "however often a reader asks, at most two unread diagnoses are held, and others are served" {
   with_server(() => {
-    for pair in 0..100 {
-      links = List.filled_by(32, i => "{pair}-{i}".pad_end(64, '_'))
-      add_route("hub site-{pair}", "11:00", links.join(" "))
-    }
-
+    add_large_network()
     diagnosis = send("team", "DIAGNOSE")
     stalled = List.filled_by(each(2, 3, 10), i => "reader-{i}")
     for name in stalled { sign_in(name, reader_token) }
@@ -751,6 +755,23 @@ test "a site that has part of a group is shown all of it, but only its own healt
       "healthy c-1",
       "measure hq d separate",
     ])
+  })
+}
+
+test "a reader's unread replies to SITE and DIAGNOSE count toward the same limit of two" {
+  with_server(() => {
+    add_large_network()
+    diagnosis = send("team", "DIAGNOSE")
+    commands: List<Str> = ["SITE hub", "DIAGNOSE", "SITE hub"]
+    for i in 0..3 { sign_in("reader-{i}", reader_token) }
+    for i, command in commands { _ = write_bytes("reader-{i}", "{command}\n", 0s) }
+    expect send("team", "SITE hub") == diagnosis
+
+    wait(40s)
+    replies =
+      List.filled_by(3, i => copy write_bytes("reader-{i}", "", 1s).bytes().utf8_lossy().trim_end())
+    expect replies.count(reply => reply == diagnosis) == 2
+    expect replies.count(reply => reply == "ERR try_again") == 1
   })
 }
 

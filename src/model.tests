@@ -192,3 +192,23 @@ pub fn Model.diagnose(self, settings: Settings) -> List<Text> {
   if not unknown.is_empty() { lines.push("unknown {unknown.keys().sorted().join(",")}") }
   lines
 }
+
+// What's left of a diagnosis's lines, for one site.
+pub fn Model.cut_down(self, lines: [Text], site: Str) -> List<Text> {
+  own_routes = @listed.filter(change => change.pair.words().has(site))
+  own_links = Set.of(own_routes.flat_map(change => change.links))
+  var kept = List<Text>()
+  for line in lines {
+    words = line.words().list()
+    links = words[1].split(',').filter(link => own_links.has(link))
+    match words[0] {
+      "suspect" | "possible" | "trend" => if not links.is_empty() { kept.push(line) }
+      "healthy" | "uncleared" | "unknown" => if not links.is_empty() {
+        kept.push("{words[0]} {links.join(",")}")
+      }
+      else => if words[1..3].has(site) { kept.push(line) }
+    }
+  }
+
+  kept
+}

@@ -1,7 +1,8 @@
 // Compares the saved state, the survey and its reply with the plain version in model.tests.
 import random
+import ./excerpt
 import ./model { Model }
-import ./network { Pair }
+import ./network { Pair, Site }
 import ./replies
 import ./reports { Probes, Report }
 import ./routes { Change, Span }
@@ -60,13 +61,30 @@ fn Trial.wait(edit self) {
   @state.remove_expired_routes(@state.pairs_with_expired_routes(now), now)
 }
 
-fn Trial.compare(self, window: Int, criteria: Criteria) {
-  reply = replies.of_survey(of(@state, moment(@plain.now), 1m * window, criteria))
+fn expect_reply(found: Survey, expected: [Text]) {
+  reply = replies.of_survey(found)
   lines = reply.lines()
   expect lines[0] == "OK {lines.size - 1}"
   expect lines[1..].filter(line => not line.starts_with("measure ")).join("\n")
-    == @plain.diagnose(model.Settings { window, margin: criteria.margin, recent: criteria.recent })
-      .join("\n")
+    == expected.join("\n")
+}
+
+fn Trial.compare(self, window: Int, criteria: Criteria, site: Site) {
+  now = moment(@plain.now)
+  whole = of(@state, now, 1m * window, criteria)
+  lines =
+    @plain.diagnose(model.Settings { window, margin: criteria.margin, recent: criteria.recent })
+  expect_reply(whole, lines)
+
+  shown = excerpt.of(whole, @state, now, site)
+  expect_reply(shown, @plain.cut_down(lines, site))
+
+  // A site is told to measure only its own pairs, and the network's best if that's one of them.
+  if shown.suggestion is some(next) { expect next.pair.words().words().has(site) }
+  if whole.suggestion is none
+      or whole.suggestion is some(best) and best.pair.words().words().has(site) {
+    expect shown.suggestion == whole.suggestion
+  }
 }
 
 test "after any routes, reports and expiry, a reader is told what the plain version says" (
@@ -83,7 +101,8 @@ test "after any routes, reports and expiry, a reader is told what the plain vers
     for window in [1, 15, 60] {
       margin = trial.pick<weighing.Margin>([0, 1, 2, 2, 5])
       recent = trial.pick<weighing.Minutes>([1, 5, 14, 15, 60])
-      trial.compare(window, Criteria { tolerance: 1, margin, recent })
+      site = trial.pick<Site>(["x", "x-2", "y", "y-2", "X"])
+      trial.compare(window, Criteria { tolerance: 1, margin, recent }, site)
     }
   }
 }

@@ -92,12 +92,15 @@ def add_reports():
                 send_reports(agent, range(first, first + REPORTS_IN_FLIGHT), age)
 
 
-def check_diagnosis(_reader):
+def listing(command):
     stream = connect()
-    status, count = ask(stream, "DIAGNOSE 60").split()
+    status, count = ask(stream, command).split()
     assert status == "OK", count
-    lines = [stream.readline().strip() for _ in range(int(count))]
+    return [stream.readline().strip() for _ in range(int(count))]
 
+
+def check_diagnosis(_reader):
+    lines = listing("DIAGNOSE 60")
     expected = {f"suspect {name('trunk-0')} paths=100"} | {
         f"suspect {','.join(sorted(route(number)[1:]))} paths=1 indistinguishable"
         for number in range(100, PAIRS, 2)
@@ -108,6 +111,21 @@ def check_diagnosis(_reader):
     assert counts == {"lossy": sum(map(is_lossy, range(PAIRS))), "trend": len(expected) - 1}
     totals = f"lost={20_000 * REPORTS_PER_PAIR}/{40_000 * REPORTS_PER_PAIR}"
     assert f"trend {name('trunk-0')} {totals} ongoing" in lines
+
+
+def check_office():
+    trunk, *own = route(7)
+    lost, sent = 200 * REPORTS_PER_PAIR, 400 * REPORTS_PER_PAIR
+    assert listing(f"SITE {name('site-7')} 60") == [
+        f"suspect {trunk} paths=100",
+        f"possible {','.join(sorted(own))} paths=1 indistinguishable",
+        f"trend {trunk} lost={100 * lost}/{100 * sent} ongoing",
+        f"lossy {pair(7)} lost={lost}/{sent} {','.join(route(7))}",
+    ]
+
+
+def check_hub():
+    assert listing(f"SITE {name('hub')} 60") == listing("DIAGNOSE 60")
 
 
 def timed(title, work):
@@ -141,6 +159,8 @@ def main():
         timed("reports", add_reports)
         timed("one reader", lambda: check_diagnosis(0))
         timed("four readers", lambda: list(pool.map(check_diagnosis, range(4))))
+        timed("one office", check_office)
+        timed("the hub, and the whole network", check_hub)
 
 
 if __name__ == "__main__":
