@@ -1,15 +1,71 @@
 // Cuts the survey of the whole network down to what concerns one site.
 import ./advice
-import ./diagnosis { Diagnosis }
+import ./diagnosis { Diagnosis, is_in }
 import ./evidence { Evidence }
 import ./groups { Group }
-import ./network { Link, Site }
+import ./network { Link, Pair, Site }
 import ./state { State }
 import ./survey { Survey }
 import ./trend { Trend }
+import ./weighing { Criteria }
+
+spec fn is_pair_of(site: Site, pair: Pair) -> Bool { pair.from == site or pair.to == site }
+
+spec fn is_link_of(state: State, site: Site, link: Link) -> Bool {
+  any pair: Pair {
+    is_pair_of(site, pair) and state.history(pair).has_link(link)
+  }
+}
+
+spec fn is_group_of(state: State, site: Site, group: Group) -> Bool {
+  any link in group.links { is_link_of(state, site, link) }
+}
 
 // Nothing is judged again, so a group's `paths` are still positions in the whole survey's evidence.
 pub fn of(whole: Survey, state: State, now: Moment, site: Site) -> Survey {
+  spec ours = result.diagnosis
+  spec theirs = whole.diagnosis
+
+  // **The same verdicts.**
+  claim every link: Link {
+    if is_link_of(state, site, link) {
+      is_in(ours.suspects, link) == is_in(theirs.suspects, link)
+        and is_in(ours.possible, link) == is_in(theirs.possible, link)
+        and ours.healthy.has(link) == theirs.healthy.has(link)
+        and ours.uncleared.has(link) == theirs.uncleared.has(link)
+        and ours.unknown.has(link) == theirs.unknown.has(link)
+    }
+  }
+
+  // **The same losses,** of just the site's pairs.
+  claim result.evidence.paths == whole.evidence.paths.filter(path => is_pair_of(site, path.pair))
+  claim result.evidence.unjudged
+    == whole.evidence.unjudged.filter(item => is_pair_of(site, item.pair))
+  claim ours.unexplained == theirs.unexplained.filter(path => is_pair_of(site, path.pair))
+
+  // **Together.** Another site's link is shown only in a whole group that has one of this one's.
+  claim every group: Group {
+    ours.suspects.has(group) == (theirs.suspects.has(group) and is_group_of(state, site, group))
+  }
+
+  claim every group: Group {
+    ours.possible.has(group) == (theirs.possible.has(group) and is_group_of(state, site, group))
+  }
+
+  claim every link: Link {
+    if ours.healthy.has(link) or ours.uncleared.has(link) or ours.unknown.has(link) {
+      is_link_of(state, site, link)
+    }
+  }
+
+  // Each suspect keeps its own trend.
+  claim result.trends.size == ours.suspects.size
+  claim every at in 0..ours.suspects.size {
+    any from in 0..theirs.suspects.size {
+      ours.suspects[at] == theirs.suspects[from] and whole.trends.get(from) == result.trends[at]
+    }
+  }
+
   (found, links) = (whole.diagnosis, links_of(state, site))
   var suspects = List<Group>(), trends = List<Trend>()
   for at, group in found.suspects {
@@ -44,10 +100,46 @@ pub fn of(whole: Survey, state: State, now: Moment, site: Site) -> Survey {
 fn has_any(group: Group, links: Set<Link>) -> Bool { group.links.any(link => links.has(link)) }
 
 fn links_of(state: State, site: Site) -> Set<Link> {
+  claim every link: Link { result.has(link) == is_link_of(state, site, link) }
+
   var links = Set<Link>()
   for row in state.routes.all() {
+    invariant every link: Link {
+      links.has(link) == any pair: Pair {
+        not _rest.rows_left().has(pair)
+          and is_pair_of(site, pair)
+          and state.history(pair).has_link(link)
+      }
+    }
+
     if row.key().has(site) { row.value().add_links_to(edit links) }
   }
 
   links
+}
+
+// **No loss is hidden** by leaving suspects out, since a site's paths cross only its own links.
+pub proof fn each_loss_is_accounted_for(
+  state: State,
+  now: Moment,
+  window: Duration,
+  criteria: Criteria,
+  site: Site,
+  whole: Survey,
+  shown: Survey,
+) {
+  require identical(whole, survey.of(state, now, window, criteria))
+  require identical(shown, of(whole, state, now, site))
+  claim every path in shown.evidence.paths {
+    if path.is_lossy() {
+      shown.diagnosis.unexplained.has(path)
+        or any link in path.route { is_in(shown.diagnosis.suspects, link) }
+    }
+  }
+
+  prove every path in shown.evidence.paths {
+    every link in path.route { is_link_of(state, site, link) }
+  } by {
+    survey.path_is_on_a_saved_route(state, now, window, criteria, path)
+  }
 }

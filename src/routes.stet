@@ -59,6 +59,7 @@ pub fn History.route_at(self, time: Moment) -> Route {
   }
 
   claim if @changes.all(change => change.since > time) { result.is_empty() }
+  claim every link in result { @has_link(link) }
 
   at = @changes.find_last_where(change => change.since <= time) else return []
   @changes[at].route

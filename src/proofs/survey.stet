@@ -1,6 +1,8 @@
 // Leads from the totals in a survey's evidence back to single saved reports.
 part of survey
 
+import ../routes
+
 spec fn is_part_of(state: State, since: Moment, report: Report, total: Total) -> Bool {
   counts(state, since, report)
     and report.pair == total.pair()
@@ -86,4 +88,38 @@ proof fn verdict_is_borne_out(
         and evidence.place(state.history(path.pair), report.span) == :on(path.route)
     }
   }
+}
+
+pub proof fn path_is_on_a_saved_route(
+  state: State,
+  now: Moment,
+  window: Duration,
+  criteria: Criteria,
+  path: Path,
+) {
+  require of(state, now, window, criteria).evidence.paths.has(path)
+  claim every link in path.route { state.history(path.pair).has_link(link) }
+
+  found = gather(state, now - window, now, criteria)
+  prove found.has(:on(path))
+  right_path_is_on_a_saved_route(
+    path,
+    state.history(path.pair),
+    state.reports_ending_after(path.pair, now - window),
+    now,
+    criteria,
+  )
+}
+
+proof fn right_path_is_on_a_saved_route(
+  path: Path,
+  history: routes.History,
+  reports: [Report],
+  now: Moment,
+  criteria: Criteria,
+) {
+  require Total.on(path).is_right(history, reports, now, criteria)
+  claim every link in path.route { history.has_link(link) }
+
+  prove any report in reports { history.route_at(report.span.start) == path.route }
 }
