@@ -1,8 +1,6 @@
 // Leads from the totals in a survey's evidence back to single saved reports.
 part of survey
 
-import ../routes
-
 spec fn is_part_of(state: State, since: Moment, report: Report, total: Total) -> Bool {
   counts(state, since, report)
     and report.pair == total.pair()
@@ -100,26 +98,10 @@ pub proof fn path_is_on_a_saved_route(
   require of(state, now, window, criteria).evidence.paths.has(path)
   claim every link in path.route { state.history(path.pair).has_link(link) }
 
-  found = gather(state, now - window, now, criteria)
-  prove found.has(:on(path))
-  right_path_is_on_a_saved_route(
-    path,
+  prove Total.on(path).is_right(
     state.history(path.pair),
     state.reports_ending_after(path.pair, now - window),
     now,
     criteria,
   )
-}
-
-proof fn right_path_is_on_a_saved_route(
-  path: Path,
-  history: routes.History,
-  reports: [Report],
-  now: Moment,
-  criteria: Criteria,
-) {
-  require Total.on(path).is_right(history, reports, now, criteria)
-  claim every link in path.route { history.has_link(link) }
-
-  prove any report in reports { history.route_at(report.span.start) == path.route }
 }
