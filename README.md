@@ -78,6 +78,7 @@ Each is one line. A failed `AUTH`, an unknown command or five idle minutes close
 | `WITHDRAW from to since` | The pair has no known route from `since` on |
 | `ROUTES from to` | Replies `OK n`, and n lines with the pair's routes. A route or a withdrawal is forgotten two hours after the next one takes effect |
 | `DIAGNOSE [minutes]` | Replies `OK n`, and n of the lines below. Its *window* is the last 15 minutes' reports, or 1 to 60 if you say so |
+| `SITE name [minutes]` | The same, cut down to [what concerns one site](#one-site). Anyone who may use `DIAGNOSE` may use it, on the same terms |
 
 ### How a path is judged
 Let A be the tolerance's share of the probes sent, and D the margin times the square root of A. Probes are *bad* if more than A + D were lost, or all were. They're *good* if at most A − D were lost, and otherwise they're neither. So by default, 900 probes are good if up to 3 were lost, and bad if 16 or more were.
@@ -111,10 +112,29 @@ This has its limits:
 | `unknown LINKS` | No probe is known to have crossed these |
 | `measure FROM TO PURPOSE` | The most useful pair whose present route is unmeasured or inconclusive, if any would help. Best first, it would `separate` a group of suspects, `rule_out` possible links, `explore` unknown or uncleared ones or `confirm` a suspect |
 
+### One site
+A site's *pairs* are those that have it at either end. Its *links* are those on any route that `ROUTES` would list for those pairs, whether past, present or future. Names match exactly, including their case. `SITE` replies with these lines of the diagnosis, in the same order:
+- The `suspect`, `possible` and `trend` lines that have any of the site's links. Each names its whole group, even links that aren't the site's, since any of them could be at fault.
+- The `lossy`, `unexplained`, `unjudged` and `inconclusive` lines of the site's pairs.
+- The `healthy`, `uncleared` and `unknown` lines, with just the site's links, if there are any.
+- A `measure` line for the most useful of the site's own pairs, if any would help.
+
+The evidence is still the whole network's, so `paths=N` and a trend's totals show whether other sites share the trouble. In the example above, `SITE par` gives:
+
+    OK 4
+    suspect atlantic,lon-up paths=1 indistinguishable
+    trend atlantic,lon-up lost=60/500 ongoing
+    unknown par-up
+    measure par lon separate
+
+A site with no routes, and no reports in the window, gets `OK 0`. Too few or too many words get `ERR bad_arguments`, or else a bad name gets `ERR bad_name`, or else a bad window gets `ERR bad_window`.
+
 ### Limits
 There's room for 20,000 pairs with routes, 32 links in a route and 256 changes for each pair. A withdrawn pair gives up its room once its routes are forgotten. There's room for 1,500,000 reports, of which one pair may have 4,000. With all those pairs, links and reports, the longest names and one route for each pair, a diagnosis took 1.4 s. The server peaked at 1.3 GB with four readers at once, and took in about 50,000 reports a second. slow/full.sh runs that case.
 
 It isn't the worst, since a diagnosis grows with each route that was measured. When every pair had lost probes on ten different routes, one took about 20 s and 7 GB, and its reply had 1.3 GB. If there isn't the memory for a diagnosis, the reader's connection is reset.
+
+`SITE` works out the whole diagnosis first, so it takes about as long, however short its reply is. In that worst case, a site that was in every pair took 25 s and 8 GB.
 
 ## What's proved
 The proofs trust Stet's store, and its checks of signatures and tokens. They don't rule out a panic.
@@ -136,7 +156,12 @@ The proofs trust Stet's store, and its checks of signatures and tokens. They don
 - Every lossy path crosses a suspect or is unexplained, and it's unexplained only if all of its links were cleared.
 - Each suspect has a trend, which adds up the recent probes on its paths, and is `ongoing` or `ended` exactly when they're bad or good.
 
-**From the diagnosis to the reply** (src/replies.stet):
+**From the whole diagnosis to one site's** (src/excerpt.stet):
+- Each of the site's links has the same verdict in both.
+- The site's has all the paths and losses of its own pairs, unchanged, and no others. Each of its lossy paths crosses a suspect that's shown, or is unexplained.
+- It has just the groups that have any of the site's links, each of them whole, and each suspect keeps its trend. No other link that isn't the site's gets a verdict.
+
+**From either diagnosis to the reply** (src/replies.stet):
 - Each group has a line that names just its links, and ends with `indistinguishable` if there are several. No `suspect` or `possible` line says anything else.
 - The uncleared and unknown links are listed, and a `healthy` line has just the healthy ones.
 - Each lossy, `stale` or `too_close` path has a line, and so does each unexplained loss.
@@ -150,12 +175,12 @@ The proofs trust Stet's store, and its checks of signatures and tokens. They don
 The proofs about finding a pair's reports need the store to begin a search at the right row. That's checked on every search, which panics if it's wrong. Nothing checks the data for overlaps as it's loaded, so that proof only covers data that had none before.
 
 ## What's only tested
-- Parsing, and passing the right report, route, client, key, time, window and options to the proved code.
-- The rest of the replies: the numbers and pairs in a line, the order of the lines, the `trend` lines, the route and `recent=` in a `lossy` line, that no other path has a `lossy` or `inconclusive` line, that the `healthy` line is there, and `ROUTES`.
+- Parsing, and passing the right report, route, client, key, time, site, window and options to the proved code.
+- The rest of the replies: the numbers and pairs in a line, the order of the lines, the `trend` and `unjudged` lines, the route and `recent=` in a `lossy` line, that no other path has a `lossy` or `inconclusive` line, that the `healthy` line is there, and `ROUTES`.
 - That the choice of suspects is the greedy one, and how ties go. Greedy doesn't always find the fewest suspects, or the true ones.
 - The pair to measure.
 - That confirmed writes survive crashes and disk faults, and that old data is removed.
 - The limits on guessing tokens, and on the diagnoses that one client can hold.
 - That what a reader or a stranger is told doesn't depend on the team's tokens or the agents' key.
 
-src/survey.tests also compares each line of a diagnosis but `measure` with a plain version of the server, after random routes, reports and expiry, and with various windows, margins and `--recent`.
+src/survey.tests also compares each line of `DIAGNOSE` and `SITE` but `measure` with a plain version of the server, after random routes, reports and expiry, and with various windows, margins and `--recent`.
