@@ -141,12 +141,14 @@ The proofs trust Stet's store, and its checks of signatures and tokens. They don
 
 **Of every change to the saved data,** including any that's added later (src/state.stet):
 - A pair's reports never come to overlap, so one that's sent again isn't saved twice.
-- A report isn't altered or removed until an hour after its span ends. Forgetting old routes doesn't alter the route at any moment of such a report's span, and drops only the changes that had been replaced two hours before. Both go by the server's clock at the time of the change.
+- A report isn't altered or removed until an hour after its span ends, by the server's clock.
+- A route or a withdrawal isn't forgotten until two hours after a later one took effect, by the same clock. So forgetting it never changes the route of a report that still counts.
 
-**Of a report or a route that has been parsed:** it's added as it came, and nothing else is. A report is refused only for its times, an overlap with a different one or a lack of room, and a route only for a lack of room. Writing it to disk can still fail. Counting the pairs that have routes is only tested.
+**Of a report or a route that has been parsed:** it's added as it came, and nothing else is. A report is refused only for its times, an overlap with a different one or a lack of room, and a route only for a lack of room. Writing it to disk can still fail.
 
 **From the saved data to the diagnosis** (src/survey.stet, src/weighing.stet and src/diagnosis.stet):
-- Each report that ends after the window begins is counted once, and no other is. It counts toward a route only if that was in force for all of its span, and is set aside only if there was no route, or the route changed.
+- Each report that ends after the window begins is counted once, and no other is.
+- A report counts toward a route only if that was in force for all of its span, and is set aside only if there was no route, or the route changed. Telling whether a change of route falls inside the span is only tested.
 - Probes are weighed exactly as above, with no rounding or overflow. Bad ones always lost more than the tolerance, good ones never did, and with a margin of 0 they're always one or the other.
 - A path's recent probes are those of its own recent reports, and it's lossy, healthy or inconclusive exactly as above. One that lost more than the tolerance is lossy, `stale` or `too_close`.
 - Each group of suspect or possible links has all the links that are on exactly the same lossy paths and on no healthy one, and no others.
@@ -158,8 +160,9 @@ The proofs trust Stet's store, and its checks of signatures and tokens. They don
 
 **From the whole diagnosis to one site's** (src/excerpt.stet):
 - Each of the site's links has the same verdict in both.
-- The site's has all the paths and losses of its own pairs, unchanged, and no others. Each of its lossy paths crosses a suspect that's shown, or is unexplained.
-- It has just the groups that have any of the site's links, each of them whole, and each suspect keeps its trend. No other link that isn't the site's gets a verdict.
+- The paths and losses of the site's pairs are all kept, unchanged, and no others are. Each of its lossy paths crosses a suspect that's shown, or is unexplained.
+- A group of suspect or possible links is kept whole if it has any of the site's links, and is left out otherwise. Each suspect keeps its trend.
+- A link that isn't the site's gets a verdict only as part of such a group.
 
 **From either diagnosis to the reply** (src/replies.stet):
 - Each group has a line that names just its links, and ends with `indistinguishable` if there are several. No `suspect` or `possible` line says anything else.
@@ -168,7 +171,8 @@ The proofs trust Stet's store, and its checks of signatures and tokens. They don
 
 **Of who may write:**
 - A client counts as one of the team only by giving one of its tokens, and a reader's command saves nothing.
-- A report is saved only if it was parsed from a message whose signature was accepted. No other code adds a route or a report.
+- A report is saved only if it was parsed from a message whose signature was accepted.
+- The only other code that changes the saved data is the code that removes what's old. That it adds nothing isn't proved.
 - The code that saves a report or a route returns `OK` only if the store has confirmed a change. Sending that reply, and the errors in its place, is only tested.
 
 ## What's checked at run time
@@ -176,11 +180,14 @@ The proofs about finding a pair's reports need the store to begin a search at th
 
 ## What's only tested
 - Parsing, and passing the right report, route, client, key, time, site, window and options to the proved code.
-- The rest of the replies: the numbers and pairs in a line, the order of the lines, the `trend` and `unjudged` lines, the route and `recent=` in a `lossy` line, that no other path has a `lossy` or `inconclusive` line, that the `healthy` line is there, and `ROUTES`.
+- That a report is refused if it's too old, too long or too far ahead, and that the limits on room are kept. That includes counting the pairs that have routes.
+- The details of a line: its numbers and its pair, and the route and `recent=` in a `lossy` line.
+- The order of the lines, the `trend` and `unjudged` lines, that the `healthy` line is there, and the reply to `ROUTES`.
+- That a reply has no extra `lossy`, `unexplained`, `inconclusive`, `uncleared` or `unknown` line.
 - That the choice of suspects is the greedy one, and how ties go. Greedy doesn't always find the fewest suspects, or the true ones.
 - The pair to measure.
 - That confirmed writes survive crashes and disk faults, and that old data is removed.
 - The limits on guessing tokens, and on the diagnoses that one client can hold.
 - That what a reader or a stranger is told doesn't depend on the team's tokens or the agents' key.
 
-src/survey.tests also compares each line of `DIAGNOSE` and `SITE` but `measure` with a plain version of the server, after random routes, reports and expiry, and with various windows, margins and `--recent`.
+src/survey.tests also compares the replies to `DIAGNOSE` and `SITE`, apart from `measure`, with a plain version of the server, after random routes, reports and expiry, and with various windows, margins and `--recent`.
