@@ -1,7 +1,7 @@
 # Notes
 
 ## Open questions
-- **How far does "always reported together" reach in `SITE`?** Its ticket asks for just the site's links, but a site can have part of a group. Rule 1 comes first, so a `suspect`, `possible` or `trend` line names the whole group. Otherwise a link would look like the only one that could be at fault. The rule is taken to be about those groups, so `healthy`, `uncleared` and `unknown` name only the site's own links, even if another link is on just the same paths.
+None.
 
 ### Decisions
 The owner has settled the questions that SPEC.md left open, as follows.
@@ -15,6 +15,7 @@ The owner has settled the questions that SPEC.md left open, as follows.
 - **A diagnosis isn't capped,** however many lines it has.
 - **All agents share one key, and nothing is encrypted.** Any agent can report for any pair.
 - **Reports that are left ahead by a clock that's set back still count,** in every window and as recent, until the clock has passed them.
+- **In `SITE`, a `suspect`, `possible` or `trend` line names the whole group,** even if the site has only part of it. `healthy`, `uncleared` and `unknown` name only the site's links, even if another link is on just the same paths.
 
 ## Rules that must always hold
 1. Links that are used by exactly the same measured paths are always reported together. An inconclusive path never splits a group.
