@@ -14,7 +14,7 @@ from concurrent.futures import ThreadPoolExecutor
 from contextlib import contextmanager
 
 PAIRS, LINKS_PER_ROUTE, CLIENTS, REPORTS_IN_FLIGHT = 20_000, 32, 40, 100
-REPORTS_PER_PAIR = int(sys.argv[1]) if len(sys.argv) > 1 else 1
+REPORTS_PER_PAIR = int(sys.argv[1]) if __name__ == "__main__" and len(sys.argv) > 1 else 1
 KEY, TOKEN = "the-key-of-the-agents", "the-token-of-the-team"
 ADDRESS = ("127.0.0.1", int(os.environ["PORT"]))
 BEGAN = int(time.time())
@@ -61,13 +61,21 @@ def add_routes(client):
         assert reply == "OK", reply
 
 
-def send_reports(agent, numbers, age):
-    """Sends a report for each of these pairs, again and again until it's confirmed."""
-    start, end, waiting = timestamp(age + 1), timestamp(age), {}
-    for number in numbers:
-        message = f"REPORT {pair(number)} {start} {end} 400 {200 if is_lossy(number) else 400}"
+@contextmanager
+def connect_agent():
+    with socket.socket(type=socket.SOCK_DGRAM) as agent:
+        agent.connect(ADDRESS)
+        agent.settimeout(1)
+        yield agent
+
+
+def send_reports(agent, reports):
+    """Sends each (pair, start, end, sent, received), again and again until it's confirmed."""
+    waiting = {}
+    for sites, start, end, sent, received in reports:
+        message = f"REPORT {sites} {start} {end} {sent} {received}"
         signature = hmac.new(KEY.encode(), message.encode(), "sha256").hexdigest()
-        waiting[f"OK {pair(number)} {start}\n"] = f"{message} {signature}".encode()
+        waiting[f"OK {sites} {start}\n"] = f"{message} {signature}".encode()
 
     for _ in range(60):
         for datagram in waiting.values():
@@ -84,12 +92,14 @@ def send_reports(agent, numbers, age):
 
 
 def add_reports():
-    with socket.socket(type=socket.SOCK_DGRAM) as agent:
-        agent.connect(ADDRESS)
-        agent.settimeout(1)
+    with connect_agent() as agent:
         for age in range(REPORTS_PER_PAIR):
+            start, end = timestamp(age + 1), timestamp(age)
             for first in range(0, PAIRS, REPORTS_IN_FLIGHT):
-                send_reports(agent, range(first, first + REPORTS_IN_FLIGHT), age)
+                send_reports(agent, [
+                    (pair(number), start, end, 400, 200 if is_lossy(number) else 400)
+                    for number in range(first, first + REPORTS_IN_FLIGHT)
+                ])
 
 
 def listing(command):
@@ -144,7 +154,7 @@ def running_server(**settings):
         stderr=open("server.log", "w"),
     )
     try:
-        assert server.stdout.readline().startswith(b"listening")
+        assert server.stdout.readline().startswith(b"listening"), open("server.log").read()
         yield
         server.terminate()
         assert server.wait(30) == 0
