@@ -1,7 +1,9 @@
 import system
+import tasks
 import server/saved_state
 import ./network { Pair, Route }
-import ./routes { Change }
+import ./reports { Probes, Report }
+import ./routes { Change, Span }
 import ./samples
 
 with Fs, Disk, FileInfo, FileControl = system.FakeDisk.new()
@@ -44,5 +46,69 @@ test "the largest history fits in its share of one change" {
 
     sweep(now)
     expect database.state().history(longest_pair(0)).changes.size == 255
+  }
+}
+
+// ## Memory
+
+// The rows that it writes again are frozen. They don't count, since they take the place of others.
+fn sweep_within(megabytes: Int, now: Moment) {
+  tasks.isolated(
+    limits: tasks.Limits { memory: megabytes << 20 },
+    count_frozen: false,
+    () => sweep(now),
+  )
+}
+
+// Saves reports of a millisecond each, the first `expired` of which have expired an hour later.
+fn add_reports(pairs: Int, expired: Int, kept: Int) {
+  now = Clock.now()
+  for batch in List.filled_by(pairs, number => number).chunks(20) {
+    database.change(rules.no_caller(), (state, _) => {
+      for number in batch {
+        for i in -expired..kept {
+          span = Span { start: now + 1ms * i, end: now + 1ms * (i + 1) }
+          probes = Probes { sent: 10, received: 10 }
+          state.add_report(Report { pair: longest_pair(number), span, probes }, now)
+        }
+      }
+    })
+  }
+}
+
+test "removing reports takes little memory, however they're spread over the pairs" {
+  set_time_limit(120s)
+  (pairs, expired, kept) =
+    each((5, 4_000, 0), (20_000, 1, 0), (20_000, 0, 1), (10_000, 1, 2), (20, 1_001, 99))
+  with saved_state.Store = database.open_in("data") {
+    now = Clock.now()
+    add_reports(pairs, expired, kept)
+    _ = tasks.sleep(1h)
+    sweep_within(2, now + 1h)
+    state = database.state()
+    for number in 0..pairs {
+      expect state.reports_ending_after(longest_pair(number), now - 1h).size == kept
+    }
+  }
+}
+
+test "removing routes takes little memory, however many and however long the histories are" {
+  set_time_limit(120s)
+  (pairs, changes, links) = each((20, 256, 32), (2_000, 2, 32), (100, 256, 0), (50_000, 2, 0))
+  with saved_state.Store = database.open_in("data") {
+    (now, route) = (Clock.now(), Route.of(copy longest_route()[..links]) else panic("it's shorter"))
+    for batch in List.filled_by(pairs, number => number).chunks(20) {
+      database.change(rules.no_caller(), (state, _) => {
+        for number in batch {
+          for i in 0..changes {  // The first is obsolete.
+            state.change_route(longest_pair(number), Change { since: now - 4h + 2h * i, route })
+          }
+        }
+      })
+    }
+
+    sweep_within(8, now)
+    expect database.state().routes.all().map(row => row.value().changes.size)
+      == List.filled(pairs, changes - 1)
   }
 }
