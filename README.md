@@ -136,6 +136,8 @@ It isn't the worst, since a diagnosis grows with each route that was measured. W
 
 `SITE` works out the whole diagnosis first, so it takes about as long, however short its reply is. In that worst case, a site that was in every pair took 25 s and 8 GB.
 
+Old data is removed a batch at a time, which takes a few megabytes however much has expired. So a server that had ample memory for its data survives that data's expiry, running or stopped. slow/expiry.sh lets 1,274,400 reports expire together.
+
 ## What's proved
 The proofs trust Stet's store, and its checks of signatures and tokens. They don't rule out a panic.
 
@@ -186,7 +188,7 @@ The proofs about finding a pair's reports need the store to begin a search at th
 - That a reply has no extra `lossy`, `unexplained`, `inconclusive`, `uncleared` or `unknown` line.
 - That the choice of suspects is the greedy one, and how ties go. Greedy doesn't always find the fewest suspects, or the true ones.
 - The pair to measure.
-- That confirmed writes survive crashes and disk faults, and that old data is removed.
+- That confirmed writes survive crashes and disk faults, and that old data is removed, in little memory.
 - The limits on guessing tokens, and on the diagnoses that one client can hold.
 - That what a reader or a stranger is told doesn't depend on the team's tokens or the agents' key.
 

@@ -33,19 +33,42 @@ test "old routes are removed when many pairs have long histories" {
   }
 }
 
-test "the largest history fits in its share of one change" {
-  share = saved_state.Options {}.max_change_bytes / pairs_per_change
+test "each change is a small part of what the store allows, even with the largest histories" {
+  share = saved_state.Options {}.max_change_bytes / 50
   with saved_state.Store =
       database.open_in("data", saved_state.Options { max_change_bytes: share }) {
     (now, route) = (Clock.now(), longest_route())
+    for number in 0..5 {
+      database.change(rules.no_caller(), (state, _) => {
+        for i in 0..256 {
+          state.change_route(longest_pair(number), Change { since: now - 4h + 2h * i, route })
+        }
+      })
+    }
+
+    sweep(now)
+    for number in 0..5 {
+      expect database.state().history(longest_pair(number)).changes.size == 255
+    }
+  }
+}
+
+test "a sweep ends, and removes nothing, if the clock is set back once it has begun" {
+  with saved_state.Store = database.open_in("data") {
+    now = Clock.now()
+    add_reports(2, 1_500, 0)
     database.change(rules.no_caller(), (state, _) => {
-      for i in 0..256 {
-        state.change_route(longest_pair(0), Change { since: now - 4h + 2h * i, route })
+      for since in [now - 3h, now - 1h] {
+        state.change_route(longest_pair(0), Change { since, route: ["a"] })
       }
     })
 
-    sweep(now)
-    expect database.state().history(longest_pair(0)).changes.size == 255
+    sweep(now + 1h)
+    state = database.state()
+    expect state.history(longest_pair(0)).changes.size == 2
+    for number in 0..2 {
+      expect state.reports_ending_after(longest_pair(number), now - 1h).size == 1_500
+    }
   }
 }
 

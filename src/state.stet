@@ -250,9 +250,19 @@ pub fn State.reports_ending_after(self, pair: Pair, time: Moment) -> List<Report
 
 // ## Expiry
 
-pub fn State.expired_reports(self, now: Moment) -> List<ReportKey> {
-  @pairs_with_reports()
-    .flat_map(pair => @reports.all().under(pair).through((pair, now - reports.max_age)).keys())
+// Returns the first `limit` of those that come after `last`.
+pub fn State.expired_reports(self, now: Moment, limit: Int, last: ReportKey?) -> List<ReportKey> {
+  var keys = List<ReportKey>(), cut = last
+  while keys.size < limit {
+    var rows = @reports.all().after(cut)
+    first = rows.next() else break
+    (pair, end) = first.key()
+    expired = @reports.all().from((pair, end)).through((pair, now - reports.max_age))
+    keys.append(expired.limit(limit - keys.size).keys())
+    cut = (pair, end_of_time)
+  }
+
+  keys
 }
 
 // Each is tested again, since the clock may have been set back after it was found.
@@ -264,10 +274,18 @@ pub fn State.remove_expired_reports(edit self, keys: [ReportKey], now: Moment) {
   }
 }
 
-pub fn State.pairs_with_expired_routes(self, now: Moment) -> List<Pair> {
-  since = reports.earliest_start(now)
-  @routes.all()
-    .filter_map(row => if row.value().count_obsolete(since) > 0 { row.key() } else { none })
+// Returns those that come after `last`, until their histories have `limit` changes and links in
+// all.
+pub fn State.pairs_with_expired_routes(self, now: Moment, limit: Int, last: Pair?) -> List<Pair> {
+  var pairs = List<Pair>(), size = 0
+  for row in @routes.all().after(last) {
+    if row.value().count_obsolete(reports.earliest_start(now)) == 0 { continue }
+    pairs.push(row.key())
+    size += row.value().changes.sum(change => 1 + change.route.size)
+    if size >= limit { break }
+  }
+
+  pairs
 }
 
 pub fn State.remove_expired_routes(edit self, pairs: [Pair], now: Moment) {

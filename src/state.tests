@@ -71,8 +71,8 @@ test "expiry keeps the oldest report that can count, and the route that it needs
   state.add_report(report(0, -7_199, -3_599), now - 1m)
   state.add_report(report(1, -3_660, -3_600), now - 1m)
 
-  state.remove_expired_reports(state.expired_reports(now), now)
-  state.remove_expired_routes(state.pairs_with_expired_routes(now), now)
+  state.remove_expired_reports(state.expired_reports(now, 1_000, none), now)
+  state.remove_expired_routes(state.pairs_with_expired_routes(now, 1_000, none), now)
   expect state.pairs_with_reports() == [pair(0)]
   expect state.history(pair(0)).changes.map(change => change.route.join(" ")) == ["needed", "newer"]
 }
@@ -84,7 +84,7 @@ test "a pair whose route was withdrawn long ago gives up its room" {
 
   state.change_route(pair(0), Change { since: now - 3h, route: [] })
   expect state.change_route(pair(max_pairs), change) fails :too_many_pairs
-  state.remove_expired_routes(state.pairs_with_expired_routes(now), now)
+  state.remove_expired_routes(state.pairs_with_expired_routes(now, 1_000, none), now)
   state.change_route(pair(max_pairs), change)
   expect state.change_route(pair(0), change) fails :too_many_pairs
 }
@@ -92,7 +92,7 @@ test "a pair whose route was withdrawn long ago gives up its room" {
 test "a report that had expired is kept if the clock is set back before it's removed" {
   var state = State()
   state.add_report(report(0, -60, 0), now)
-  keys = state.expired_reports(now + 1h)
+  keys = state.expired_reports(now + 1h, 1_000, none)
   state.remove_expired_reports(keys, now)
   expect keys.size == 1 and state.reports.size() == 1
 }

@@ -57,8 +57,8 @@ fn Trial.wait(edit self) {
   @plain.now += @pick([0, 1, 1, 1, 14, 45])
   @plain.remove_old_data()
   now = moment(@plain.now)
-  @state.remove_expired_reports(@state.expired_reports(now), now)
-  @state.remove_expired_routes(@state.pairs_with_expired_routes(now), now)
+  @state.remove_expired_reports(@state.expired_reports(now, 1_000, none), now)
+  @state.remove_expired_routes(@state.pairs_with_expired_routes(now, 1_000, none), now)
 }
 
 fn expect_reply(found: Survey, expected: [Text]) {
