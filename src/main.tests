@@ -796,6 +796,52 @@ test "a mistake in asking about a site leaves the connection open" {
   })
 }
 
+// ## No room for reports
+
+// Sends reports of 0/5 that last half a second each, and whose 4,000th ends ten seconds before
+// noon.
+fn add_short_reports(pair: Str, first: Int, count: Int) {
+  beginning = (time.parse(at(just_now)) else panic("that's a time")) - 2_010s
+  for i in first..first + count {
+    message = "REPORT {pair} {beginning + 500ms * i} {beginning + 500ms * (i + 1)} 5 5"
+    expect send_datagram("agent", sign(message)).starts_with("OK")
+  }
+}
+
+test "readers are told of a pair that has no room for its next report, until it has" {
+  set_time_limit(120s)
+  with_server(() => {
+    add_route("a b", "11:00", "x")
+    add_route("c d", "11:00", "y")
+    add_losses("c d", just_now, 0, 400)
+    add_short_reports("a b", 0, 3_999)
+    expect_diagnosis(["healthy x,y"])
+
+    add_short_reports("a b", 3_999, 1)
+    expect_diagnosis(["full a b", "healthy x,y"])
+    expect report("a b", "12:00", "12:01", 0) == "ERR too_many_reports a b {at("12:00")}"
+    expect_diagnosis(["full a b", "healthy x,y"])
+    for site in ["a", "b"] { expect_site(site, ["full a b", "healthy x"]) }
+    expect_site("c", ["healthy y"])
+
+    scenarios.kill()
+    scenarios.start([])
+    sign_in("later")
+    expect send("later", "DIAGNOSE") == listing(["full a b", "healthy x,y"])
+
+    // Its reports are all outside the window by now, but none has expired.
+    move_clock(20m)
+    sign_in("outside")
+    expect send("outside", "SITE a") == listing(["full a b", "unknown x", "measure a b explore"])
+
+    move_clock(10m)
+    wait(1m)
+    sign_in("expired")
+    expect send("expired", "SITE a") == listing(["unknown x", "measure a b explore"])
+    add_report("a b", "12:29", "12:30", 0)
+  })
+}
+
 // ## Expiry
 
 test "old routes and reports are removed, but not the route that's in force" {

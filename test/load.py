@@ -15,6 +15,7 @@ from contextlib import contextmanager
 
 PAIRS, LINKS_PER_ROUTE, CLIENTS, REPORTS_IN_FLIGHT = 20_000, 32, 40, 100
 REPORTS_PER_PAIR = int(sys.argv[1]) if __name__ == "__main__" and len(sys.argv) > 1 else 1
+WARNINGS = ["full"] if PAIRS * REPORTS_PER_PAIR == 1_500_000 else []
 KEY, TOKEN = "the-key-of-the-agents", "the-token-of-the-team"
 ADDRESS = ("127.0.0.1", int(os.environ["PORT"]))
 BEGAN = int(time.time())
@@ -91,15 +92,17 @@ def send_reports(agent, reports):
     raise AssertionError("some reports were never confirmed")
 
 
-def add_reports():
+def add_reports(part=slice(None)):
+    """Sends all of the reports, or a part of them."""
+    positions = range(PAIRS * REPORTS_PER_PAIR)[part]
+    spans = [(timestamp(age + 1), timestamp(age)) for age in range(REPORTS_PER_PAIR)]
     with connect_agent() as agent:
-        for age in range(REPORTS_PER_PAIR):
-            start, end = timestamp(age + 1), timestamp(age)
-            for first in range(0, PAIRS, REPORTS_IN_FLIGHT):
-                send_reports(agent, [
-                    (pair(number), start, end, 400, 200 if is_lossy(number) else 400)
-                    for number in range(first, first + REPORTS_IN_FLIGHT)
-                ])
+        for first in range(0, len(positions), REPORTS_IN_FLIGHT):
+            batch = [divmod(at, PAIRS) for at in positions[first : first + REPORTS_IN_FLIGHT]]
+            send_reports(agent, [
+                (pair(number), *spans[age], 400, 200 if is_lossy(number) else 400)
+                for age, number in batch
+            ])
 
 
 def listing(command):
@@ -107,6 +110,12 @@ def listing(command):
     status, count = ask(stream, command).split()
     assert status == "OK", count
     return [stream.readline().strip() for _ in range(int(count))]
+
+
+def check_room(warnings):
+    lines = listing("DIAGNOSE 1")
+    assert [line for line in lines if line.startswith("full")] == lines[: len(warnings)] == warnings
+    assert listing("SITE nowhere") == warnings
 
 
 def check_diagnosis(_reader):
@@ -126,7 +135,7 @@ def check_diagnosis(_reader):
 def check_office():
     trunk, *own = route(7)
     lost, sent = 200 * REPORTS_PER_PAIR, 400 * REPORTS_PER_PAIR
-    assert listing(f"SITE {name('site-7')} 60") == [
+    assert listing(f"SITE {name('site-7')} 60") == WARNINGS + [
         f"suspect {trunk} paths=100",
         f"possible {','.join(sorted(own))} paths=1 indistinguishable",
         f"trend {trunk} lost={100 * lost}/{100 * sent} ongoing",
@@ -166,7 +175,10 @@ def main():
     with running_server(), ThreadPoolExecutor(CLIENTS) as pool:
         timed("routes", lambda: list(pool.map(add_routes, range(CLIENTS))))
         assert ask(connect(), "ROUTE one more now a") == "ERR too_many_pairs"
-        timed("reports", add_reports)
+        timed("reports", lambda: add_reports(slice(0, -1)))
+        check_room([])
+        add_reports(slice(-1, None))
+        check_room(WARNINGS)
         timed("one reader", lambda: check_diagnosis(0))
         timed("four readers", lambda: list(pool.map(check_diagnosis, range(4))))
         timed("one office", check_office)
