@@ -106,3 +106,59 @@ test "after any routes, reports and expiry, a reader is told what the plain vers
     }
   }
 }
+
+// ## Room for reports
+
+const noon = Moment.epoch() + 12h
+
+// The reports last a millisecond each, and the first one begins `age` before noon.
+fn fill(edit state: State, pair: Pair, count: Int, age: Duration) {
+  for i in 0..count {
+    span = Span { start: noon - age + 1ms * i, end: noon - age + 1ms * (i + 1) }
+    state.add_report(Report { pair, span, probes: Probes { sent: 5, received: 4 } }, span.end)
+  }
+}
+
+fn is_refused(state: State, pair: Pair) -> Bool {
+  var draft = copy state
+  fill(edit draft, pair, 1, 0s) catch :too_many_reports { return true }
+  false
+}
+
+// Only these lines of the reply may begin with "full", and they have to come first.
+fn expect_warnings(found: Survey, expected: [Text]) {
+  reply = replies.of_survey(found)
+  lines = reply.lines()
+  expect lines[0] == "OK {lines.size - 1}"
+  expect lines.filter(line => line.starts_with("full")).join("\n") == expected.join("\n")
+  expect lines[1..].first_items(expected.size).join("\n") == expected.join("\n")
+}
+
+test "readers are warned of just the pairs whose next report would be refused, by name" {
+  set_time_limit(120s)
+
+  // Some reports are outside a window, and some have expired but haven't been removed.
+  var nearly_full = State()
+  for at, age in [30m, 61m, 1m, 30m] { fill(edit nearly_full, pairs[at], 3_999, age) }
+  for pair in pairs[..2] {
+    nearly_full.change_route(pair, Change { since: noon - 3h, route: ["a"] })
+  }
+
+  for subset in 0..1 << pairs.size {
+    var state = copy nearly_full
+    for at, pair in reverse pairs {
+      if (subset >> at) % 2 == 1 { fill(edit state, pair, 1, 10s) }
+    }
+
+    refused = pairs.filter(pair => is_refused(state, pair)).map(pair => "full {pair.words()}")
+    expect refused.size == u8(subset).count_ones()
+    for window in [1m, 60m] {
+      whole = of(state, noon, window, Criteria { tolerance: 1, margin: 2, recent: 5 })
+      expect_warnings(whole, refused.sorted())
+      for site in ["x", "x-2", "y", "y-2", "X"] {
+        shown = excerpt.of(whole, state, noon, samples.name(site))
+        expect_warnings(shown, refused.sorted().filter(line => line.words().has(site)))
+      }
+    }
+  }
+}
