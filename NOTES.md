@@ -1,7 +1,7 @@
 # Notes
 
 ## Open questions
-None.
+- **Should `full` also cover a full disk, or short memory?** Rule 11 says "no room", but its ticket defines the lines by the two limits on reports alone, so that's what they go by. A report that the store can't save gets `ERR try_again` and is logged, but readers aren't told.
 
 ### Decisions
 The owner has settled the questions that SPEC.md left open, as follows.
@@ -28,6 +28,7 @@ The owner has settled the questions that SPEC.md left open, as follows.
 8. Every link of a saved route is exactly one of suspect, possible, healthy, uncleared and unknown.
 9. `SITE` gives each of the site's links the same verdict as `DIAGNOSE`.
 10. Every loss that `DIAGNOSE` lists for one of a site's pairs is listed by `SITE` too.
+11. Whenever there's no room for a pair's next report, `DIAGNOSE` says so, and so does `SITE` for either end.
 
 ## Other rules
 - Giving a pair the route that it already has doesn't set any report aside. The same links in another order are a different route.

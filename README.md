@@ -100,6 +100,8 @@ This has its limits:
 
 | Line | Meaning |
 |-|-|
+| `full` | The server has all 1,500,000 reports that it has room for, so every new one is refused, and the other lines may be out of date |
+| `full FROM TO` | The same for one pair, which has 4,000. These are in order of name. Both kinds count every report that takes up room, whatever the window, and neither changes a verdict |
 | `suspect LINKS paths=N` | These links are on the same N lossy paths, and on no healthy one. If there are several, the line ends with `indistinguishable`, and any of them could be at fault. The one that explains the most comes first |
 | `possible LINKS paths=N` | The same, but the suspects are enough to explain the losses without these. They may still be at fault |
 | `trend LINKS lost=N/M STATE` | One for each suspect, in their order, with the recent probes on its lossy paths. Its loss is `ongoing` if they're bad, `ended` if they're good, and otherwise `unclear`, as it is if there are none |
@@ -114,6 +116,7 @@ This has its limits:
 
 ### One site
 A site's *pairs* are those that have it at either end. Its *links* are those on any route that `ROUTES` would list for those pairs, whether past, present or future. Names match exactly, including their case. `SITE` replies with these lines of the diagnosis, in the same order:
+- The `full` line, and the `full FROM TO` lines of the site's pairs.
 - The `suspect`, `possible` and `trend` lines that have any of the site's links. Each names its whole group, even links that aren't the site's, since any of them could be at fault.
 - The `lossy`, `unexplained`, `unjudged` and `inconclusive` lines of the site's pairs.
 - The `healthy`, `uncleared` and `unknown` lines, with just the site's links, if there are any.
@@ -127,10 +130,12 @@ The evidence is still the whole network's, so `paths=N` and a trend's totals sho
     unknown par-up
     measure par lon separate
 
-A site with no routes, and no reports in the window, gets `OK 0`. Too few or too many words get `ERR bad_arguments`, or else a bad name gets `ERR bad_name`, or else a bad window gets `ERR bad_window`.
+A site with no routes, and no reports in the window, gets `OK 0`, unless there's a `full` line for it. Too few or too many words get `ERR bad_arguments`, or else a bad name gets `ERR bad_name`, or else a bad window gets `ERR bad_window`.
 
 ### Limits
-There's room for 20,000 pairs with routes, 32 links in a route and 256 changes for each pair. A withdrawn pair gives up its room once its routes are forgotten. There's room for 1,500,000 reports, of which one pair may have 4,000. With all those pairs, links and reports, the longest names and one route for each pair, a diagnosis took 1.4 s. The server peaked at 1.3 GB with four readers at once, and took in about 50,000 reports a second. slow/full.sh runs that case.
+There's room for 20,000 pairs with routes, 32 links in a route and 256 changes for each pair. A withdrawn pair gives up its room once its routes are forgotten. There's room for 1,500,000 reports, of which one pair may have 4,000. Beyond that a new report gets `ERR too_many_reports`, and readers get a `full` line, until an old one has expired and been removed.
+
+With all those pairs, links and reports, the longest names and one route for each pair, a diagnosis took 1.4 s. The server peaked at 1.3 GB with four readers at once, and took in about 50,000 reports a second. slow/full.sh runs that case.
 
 It isn't the worst, since a diagnosis grows with each route that was measured. When every pair had lost probes on ten different routes, one took about 20 s and 7 GB, and its reply had 1.3 GB. If there isn't the memory for a diagnosis, the reader's connection is reset.
 

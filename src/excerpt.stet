@@ -4,7 +4,7 @@ import ./diagnosis { Diagnosis, is_in }
 import ./evidence { Evidence }
 import ./groups { Group }
 import ./network { Link, Pair, Site }
-import ./state { State }
+import ./state { Shortage, State }
 import ./survey { Survey }
 import ./trend { Trend }
 import ./weighing { Criteria }
@@ -79,6 +79,10 @@ pub fn of(whole: Survey, state: State, now: Moment, site: Site) -> Survey {
   var candidates = survey.unmeasured(state, paths, now)
   candidates.retain(candidate => candidate.pair.has(site))
   Survey {
+    shortage: Shortage {
+      is_server_full: whole.shortage.is_server_full,
+      full_pairs: whole.shortage.full_pairs.filter(pair => pair.has(site)),
+    },
     evidence: Evidence {
       paths,
       unjudged: whole.evidence.unjudged.filter(item => item.pair.has(site)),

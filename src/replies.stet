@@ -82,7 +82,10 @@ fn lines_of(survey: Survey) -> List<Text> {
   }
 
   found = survey.diagnosis
-  var lines = found.suspects.map(group => "suspect {describe_group(group)}")
+  var lines = List<Text>()
+  if survey.shortage.is_server_full { lines.push("full") }
+  lines.append(survey.shortage.full_pairs.map(pair => "full {pair.words()}"))
+  lines.append(found.suspects.map(group => "suspect {describe_group(group)}"))
   lines.append(found.possible.map(group => "possible {describe_group(group)}"))
   lines.append(
     List.filled_by(

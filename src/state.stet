@@ -158,10 +158,7 @@ pub fn State.add_report(edit self, report: Report, now: Moment) {
     fail Rejection.overlap
   }
 
-  if @reports.size() >= max_reports or @reports.count_under(report.pair) >= max_reports_per_pair {
-    fail Rejection.too_many_reports
-  }
-
+  if @is_server_full() or @is_pair_full(report.pair) { fail Rejection.too_many_reports }
   @reports.insert((report.pair, report.span.end), ReportRow {
     start: report.span.start,
     probes: report.probes,
@@ -246,6 +243,24 @@ pub fn State.reports_ending_after(self, pair: Pair, time: Moment) -> List<Report
 
   rows = @rows_after((pair, time)).under(pair).to_list()
   rows.map(((key, row)) => report_from(key, row))
+}
+
+// ## Room for reports
+
+fn State.is_server_full(self) -> Bool { @reports.size() >= max_reports }
+
+fn State.is_pair_full(self, pair: Pair) -> Bool {
+  @reports.count_under(pair) >= max_reports_per_pair
+}
+
+// Where there's no room for another report. The pairs are in order.
+pub data Shortage { is_server_full: Bool, full_pairs: List<Pair> }
+
+pub fn State.shortage(self) -> Shortage {
+  Shortage {
+    is_server_full: @is_server_full(),
+    full_pairs: @pairs_with_reports().filter(pair => @is_pair_full(pair)),
+  }
 }
 
 // ## Expiry

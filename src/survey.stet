@@ -4,13 +4,14 @@ import ./diagnosis { Diagnosis, is_in }
 import ./evidence { Evidence, Path, Placement, Total, counted_total_exists }
 import ./network { Link, Pair }
 import ./reports { Report }
-import ./state { State }
+import ./state { Shortage, State }
 import ./trend { Trend }
 import ./weighing { Criteria }
 
 part proofs/survey
 
 pub data Survey {
+  shortage: Shortage,
   evidence: Evidence,
   diagnosis: Diagnosis,
   trends: List<Trend>,  // There's one for each suspect, in their order.
@@ -154,7 +155,7 @@ pub fn of(state: State, now: Moment, window: Duration, criteria: Criteria) -> Su
   diagnosis = diagnosis.diagnose(evidence.paths, known_links(state))
   trends = diagnosis.suspects.map(suspect => trend.of(suspect, evidence.paths, criteria))
   suggestion = advice.suggest(unmeasured(state, evidence.paths, now), diagnosis)
-  Survey { evidence, diagnosis, trends, suggestion }
+  Survey { shortage: state.shortage(), evidence, diagnosis, trends, suggestion }
 }
 
 fn gather(state: State, since: Moment, now: Moment, criteria: Criteria) -> Evidence {
