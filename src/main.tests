@@ -199,6 +199,74 @@ test "a route that can't be saved isn't confirmed" {
   })
 }
 
+// ## Calling off a change
+
+const tomorrow = "2030-01-02T12:00:00.000Z"
+
+test "the team can call off a planned change, and nothing else, and a kill doesn't bring it back" {
+  with_server(() => {
+    add_route("a b", "11:00", "x")
+    expect send("team", "ROUTE a b {tomorrow} y") == "OK"
+    sign_in("reader", reader_token)
+    for (client, command, expected) in [
+      ("reader", "CANCEL a b {tomorrow}", "ERR forbidden"),
+      ("reader", "CANCEL a b now", "ERR forbidden"),
+      ("team", "CANCEL a b", "ERR bad_arguments"),
+      ("team", "CANCEL a b {tomorrow} y", "ERR bad_arguments"),
+      ("team", "CANCEL a a soon", "ERR same_site"),
+      ("team", "CANCEL a b,c soon", "ERR bad_name"),
+      ("team", "CANCEL a b soon", "ERR bad_time"),
+      ("team", "CANCEL a b now", "ERR too_late"),
+      ("team", "CANCEL a b {at("11:00")}", "ERR too_late"),
+      ("team", "CANCEL b a {tomorrow}", "ERR no_such_change"),
+      ("team", "CANCEL a b 2030-01-02T12:00:01Z", "ERR no_such_change"),
+    ] {
+      expect send(client, command) == expected
+      expect_diagnosis(["unknown x,y", "measure a b explore"])
+    }
+
+    expect send("team", "CANCEL a b {tomorrow}") == "OK"
+    expect send("team", "CANCEL a b {tomorrow}") == "ERR no_such_change"
+    for client in ["team", "later"] {
+      if client == "later" {
+        scenarios.kill()
+        scenarios.start([])
+        sign_in(client)
+      }
+
+      expect send(client, "ROUTES a b") == listing(["route {at("11:00")} x"])
+      expect send(client, "DIAGNOSE") == listing(["unknown x", "measure a b explore"])
+    }
+  })
+}
+
+test "once a change is called off, its time passes without undoing a route that was given since" {
+  with_server(() => {
+    add_route("a b", "11:00", "x")
+    add_route("a b", "12:02", "y")
+    add_route("a b", "12:02", "x")
+    expect send("team", "CANCEL a b {at("12:02")}") == "OK"
+    add_route("a b", "12:00", "z")
+    move_clock(4m)
+    add_losses("a b", "12:04", 0, 400)
+    expect_diagnosis(["healthy z", "unknown x"])
+  })
+}
+
+test "calling off one of 255 planned changes makes room for a real one" {
+  with_server(() => {
+    add_route("a b", "11:00", "x")
+    expect send("team", "WITHDRAW a b {tomorrow}") == "OK"
+    for year in 2031..2031 + 254 {
+      expect send("team", "ROUTE a b {year}-01-01T00:00:00Z y") == "OK"
+    }
+
+    expect send("team", "ROUTE a b now z") == "ERR too_many_changes"
+    expect send("team", "CANCEL a b {tomorrow}") == "OK"
+    expect send("team", "ROUTE a b now z") == "OK"
+  })
+}
+
 // ## Reports
 
 test "a report that's sent again is confirmed again, and one that contradicts it is refused" {
