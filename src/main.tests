@@ -267,6 +267,56 @@ test "calling off one of 255 planned changes makes room for a real one" {
   })
 }
 
+// One of the times 12:00, 12:10, 12:20 and 12:30.
+type Slot = Int where 0 <= it <= 3
+type Step = route(Bool, Slot) | withdraw(Bool, Slot) | cancel(Bool, Slot) | ten_minutes_pass
+
+fn pair_for(is_outward: Bool) -> Text {
+  if is_outward { "a b" } else { "b a" }
+}
+
+test "a pair's routes are those that were given, less those called off before their time" (
+  steps: List<Step>,
+) {
+  with_server(() => {
+    var given = Map<(Text, Text), Text>(), now = 0  // the line for each pair and time
+    for number, step in steps {
+      match step {
+        :route(is_outward, slot) => {
+          (pair, since) = (pair_for(is_outward), at("12:{slot}0"))
+          expect send("team", "ROUTE {pair} {since} link-{number}") == "OK"
+          given[(pair, since)] = "route {since} link-{number}"
+        }
+        :withdraw(is_outward, slot) => {
+          (pair, since) = (pair_for(is_outward), at("12:{slot}0"))
+          expect send("team", "WITHDRAW {pair} {since}") == "OK"
+          given[(pair, since)] = "withdrawn {since}"
+        }
+        :cancel(is_outward, slot) => {
+          (pair, since) = (pair_for(is_outward), at("12:{slot}0"))
+          reply = send("team", "CANCEL {pair} {since}")
+          if slot <= now {
+            expect reply == "ERR too_late"
+          } else if given.swap_remove((pair, since)) is none {
+            expect reply == "ERR no_such_change"
+          } else {
+            expect reply == "OK"
+          }
+        }
+        :ten_minutes_pass => if now < 3 {
+          move_clock(10m)
+          now += 1
+        }
+      }
+
+      for pair in ["a b", "b a"] {
+        lines = given.keys().sorted().filter(key => key.0 == pair).map(key => given[key])
+        expect send("team", "ROUTES {pair}") == listing(lines).trim_end()
+      }
+    }
+  })
+}
+
 // ## Reports
 
 test "a report that's sent again is confirmed again, and one that contradicts it is refused" {
