@@ -29,9 +29,12 @@ The owner has settled the questions that SPEC.md left open, as follows.
 9. `SITE` gives each of the site's links the same verdict as `DIAGNOSE`.
 10. Every loss that `DIAGNOSE` lists for one of a site's pairs is listed by `SITE` too.
 11. Whenever there's no room for a pair's next report, `DIAGNOSE` says so, and so does `SITE` for either end.
+12. `CANCEL` removes only the change that it names, and never one that has taken effect.
 
 ## Other rules
 - Giving a pair the route that it already has doesn't set any report aside. The same links in another order are a different route.
+- Canceling a change doesn't bring back one that it had replaced, with the same `since`.
+- Whether a change has taken effect goes by the server's clock. If that's set back to before a change, the change is planned again, and can be canceled.
 - If a route changes and later changes back, the probes from both periods are added up as one path.
 - A report counts whole if its span ends inside the window, even if it began before. The same goes for being recent.
 - Agents' clocks are taken at their word. One that's wrong can put probes on the wrong side of a route change.

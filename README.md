@@ -76,6 +76,7 @@ Each is one line. A failed `AUTH`, an unknown command or five idle minutes close
 | `AUTH token` | Signs in, and has to come first |
 | `ROUTE from to since link…` | The pair uses these links from `since` on, which is `now` or any past or future time. It replaces any change that has the same `since`, and applies to reports that have already arrived too |
 | `WITHDRAW from to since` | The pair has no known route from `since` on |
+| `CANCEL from to since` | Calls off the pair's route or withdrawal that has exactly that `since`, as if it had never been given, and frees its room. A `since` that isn't ahead of the server's clock gets `ERR too_late`, or else one with no change gets `ERR no_such_change`. So does a repeat of a `CANCEL` that was saved |
 | `ROUTES from to` | Replies `OK n`, and n lines with the pair's routes. A route or a withdrawal is forgotten two hours after the next one takes effect |
 | `DIAGNOSE [minutes]` | Replies `OK n`, and n of the lines below. Its *window* is the last 15 minutes' reports, or 1 to 60 if you say so |
 | `SITE name [minutes]` | The same, cut down to [what concerns one site](#one-site). Anyone who may use `DIAGNOSE` may use it, on the same terms |
@@ -133,7 +134,7 @@ The evidence is still the whole network's, so `paths=N` and a trend's totals sho
 A site with no routes, and no reports in the window, gets `OK 0`, unless there's a `full` line for it. Too few or too many words get `ERR bad_arguments`, or else a bad name gets `ERR bad_name`, or else a bad window gets `ERR bad_window`.
 
 ### Limits
-There's room for 20,000 pairs with routes, 32 links in a route and 256 changes for each pair. A withdrawn pair gives up its room once its routes are forgotten. There's room for 1,500,000 reports, of which one pair may have 4,000. Beyond that a new report gets `ERR too_many_reports`, and readers get a `full` line, until an old one has expired and been removed.
+There's room for 20,000 pairs with routes, 32 links in a route and 256 changes for each pair. A withdrawn pair gives up its room once its routes are forgotten, and so does one whose only routes are canceled. There's room for 1,500,000 reports, of which one pair may have 4,000. Beyond that a new report gets `ERR too_many_reports`, and readers get a `full` line, until an old one has expired and been removed.
 
 With all those pairs, links and reports, the longest names and one route for each pair, a diagnosis took 1.4 s. The server peaked at 1.3 GB with four readers at once, and took in about 50,000 reports a second. slow/full.sh runs that case.
 

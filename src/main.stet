@@ -23,6 +23,7 @@ import ./weighing { Criteria, Margin, Minutes }
 // Routes and reports have one way in each. `run` refuses a client who isn't on the team, and
 // `respond` needs a message whose signature was checked.
 claim never uses state.State.change_route except [talk.run]
+claim never uses state.State.cancel_change except [talk.run]
 claim never uses state.State.add_report except [collector.respond]
 claim never uses saved_state.Database.change except [talk.run, collector.respond, expiry.sweep]
 

@@ -267,6 +267,30 @@ test "calling off one of 255 planned changes makes room for a real one" {
   })
 }
 
+test "of several who call off one change together, one does, and a new route is kept" {
+  with_server(() => {
+    add_route("a b", "13:00", "y")
+    for i in 0..3 { sign_in("team-{i}") }
+    cancel = "CANCEL a b {at("13:00")}"
+    commands = [cancel, cancel, "ROUTE a b {at("14:00")} z"]
+    replies = simulate(only: [], () => tasks.map_index(3, i => send("team-{i}", commands[i])))
+    expect replies.sorted() == ["ERR no_such_change", "OK", "OK"]
+    expect send("team", "ROUTES a b") == listing(["route {at("14:00")} z"])
+  })
+}
+
+test "whatever fails, a change that was confirmed as called off is gone, and the others are kept" {
+  with_server(() => {
+    add_route("a b", "11:00", "x")
+    expect send("team", "ROUTE a b {tomorrow} y") == "OK"
+    reply = simulate(() => send("team", "CANCEL a b {tomorrow}"))
+    sign_in("later")
+    (routes, kept) = (send("later", "ROUTES a b"), "route {at("11:00")} x")
+    expect routes == listing([kept])
+      or (routes == listing([kept, "route {tomorrow} y"]) and reply != "OK")
+  })
+}
+
 // One of the times 12:00, 12:10, 12:20 and 12:30.
 type Slot = Int where 0 <= it <= 3
 type Step = route(Bool, Slot) | withdraw(Bool, Slot) | cancel(Bool, Slot) | ten_minutes_pass

@@ -22,6 +22,15 @@ pub fn Model.change_route(edit self, change: Change) {
 }
 
 // Returns whether it's confirmed.
+pub fn Model.cancel(edit self, pair: Str, since: Int) -> Bool {
+  planned =
+    @changes.filter(change => change.pair == pair and change.since == since and since > @now)
+  @changes.retain(change => not planned.has(change))
+  @listed.retain(change => not planned.has(change))
+  not planned.is_empty()
+}
+
+// Returns whether it's confirmed.
 pub fn Model.add_report(edit self, report: Report) -> Bool {
   if report.end - report.start > 60 or not (@now - 60 < report.end <= @now + 1) { return false }
   for other in @reports {

@@ -9,6 +9,7 @@ const default_window = 15m
 
 pub type Command =
   | change_route(Pair, Change)
+  | cancel_change(Pair, since: Moment)
   | list_routes(Pair)
   | diagnose(site: Site?, window: Duration)  // With no site, it's for the whole network.
 
@@ -29,12 +30,14 @@ pub fn parse_command(line: [u8], now: Moment) -> Command {
     })
     ["WITHDRAW", from, to, since] =>
       :change_route(parse_pair(from, to), Change { since: parse_since(since, now), route: [] })
+    ["CANCEL", from, to, since] => :cancel_change(parse_pair(from, to), parse_since(since, now))
     ["ROUTES", from, to] => :list_routes(parse_pair(from, to))
     ["DIAGNOSE"] => :diagnose(none, default_window)
     ["DIAGNOSE", minutes] => :diagnose(none, parse_window(minutes))
     ["SITE", name] => :diagnose(parse_name(name), default_window)
     ["SITE", name, minutes] => :diagnose(parse_name(name), parse_window(minutes))
-    ["ROUTE" | "WITHDRAW" | "ROUTES" | "DIAGNOSE" | "SITE", ..] => fail Rejection.bad_arguments
+    ["ROUTE" | "WITHDRAW" | "CANCEL" | "ROUTES" | "DIAGNOSE" | "SITE", ..] =>
+      fail Rejection.bad_arguments
     else => fail Rejection.unknown_command
   }
 }

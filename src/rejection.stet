@@ -13,7 +13,9 @@ pub type Rejection =
   | route_too_long
   | too_many_pairs
   | too_many_changes  // One pair's route has changed too often.
-  | bad_span          // It doesn't end after it starts.
+  | too_late          // The time of a change that's to be canceled has come.
+  | no_such_change
+  | bad_span  // It doesn't end after it starts.
   | bad_counts
   | span_too_long
   | in_future

@@ -47,6 +47,20 @@ pub fn History.record(edit self, change: Change) {
   }
 }
 
+// Whether the two have the same changes, up to and including this time.
+pub spec fn History.has_same_past(self, time: Moment, other: History) -> Bool {
+  every change: Change {
+    if change.since <= time { @changes.has(change) == other.changes.has(change) }
+  }
+}
+
+// Calls off the change that's planned for `since`.
+pub fn History.cancel(edit self, since: Moment, now: Moment) {
+  if since <= now { fail Rejection.too_late }
+  at = @changes.find_where(change => change.since == since) else fail Rejection.no_such_change
+  _ = @changes.remove(at)
+}
+
 // Whether this is the last change to have taken effect by that time.
 spec fn History.is_in_force(self, change: Change, time: Moment) -> Bool {
   change.since <= time

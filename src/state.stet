@@ -62,12 +62,13 @@ spec fn State.keeps_reports(self, before: State, now: Moment) -> Bool {
   }
 }
 
-// The team may add to a history or correct it. A change that drops part of one leaves the route
-// as it was from two hours ago on, and drops only what had been replaced by then.
+// The team may add to a history, correct it, or call off what hasn't taken effect. Any other change
+// leaves the route as it was from two hours ago on, and drops only what had been replaced by then.
 spec fn State.keeps_routes(self, before: State, now: Moment) -> Bool {
   every pair: Pair {
     (ours, theirs) = (@history(pair), before.history(pair))
     ours.has_every_moment_of(theirs)
+      or ours.has_same_past(now, theirs)
       or (ours.agrees_from(now - 2h, theirs) and ours.keeps_changes_from(now - 2h, theirs))
   }
 }
@@ -113,6 +114,12 @@ pub fn State.change_route(edit self, pair: Pair, change: Change) {
   if needs_room and @count_pairs_with_routes() >= max_pairs { fail Rejection.too_many_pairs }
   history.record(change)
   @routes.put(pair, history)
+}
+
+pub fn State.cancel_change(edit self, pair: Pair, since: Moment, now: Moment) {
+  var history = @history(pair)
+  history.cancel(since, now)
+  if history.changes.is_empty() { @routes.remove(pair) } else { @routes.put(pair, history) }
 }
 
 // ## Reports

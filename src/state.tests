@@ -61,6 +61,19 @@ test "once there's no room for another pair, a known pair's route can still chan
   state.change_route(pair(0), Change { since: now + 1s, route: ["b"] })
 }
 
+test "a pair whose only route is called off gives up its room, and leaves nothing behind" {
+  var state = State()
+  change = Change { since: now, route: ["a"] }
+  for site in 1..max_pairs { state.change_route(pair(site), change) }
+
+  state.change_route(pair(0), Change { since: now + 24h, route: ["a"] })
+  expect state.change_route(pair(max_pairs), change) fails :too_many_pairs
+  state.cancel_change(pair(0), now + 24h, now)
+  expect not state.routes.has(pair(0))
+  state.change_route(pair(max_pairs), change)
+  expect state.change_route(pair(0), change) fails :too_many_pairs
+}
+
 test "expiry keeps the oldest report that can count, and the route that it needs" {
   var state = State()
   for (second, link) in [(-9_000, "older"), (-8_000, "needed"), (-3_599, "newer")] {

@@ -25,7 +25,7 @@ fn Trial.pick<T: Copy + Owned>(edit self, choices: [T]) -> T { choices[@rng.belo
 
 fn Trial.change_route(edit self) {
   pair = @pick(pairs)
-  since = @plain.now + @pick([-180, -121, -120, -119, -90, -60, -15, -1, 0, 30])
+  since = @plain.now + @pick([-180, -121, -120, -119, -90, -60, -15, -1, 0, 1, 30])
   route = samples.route(@pick<Text>(["", "a", "ab", "ba", "aba", "bcd", "cde", "cdfg", "eh", "i"]))
   @state.change_route(pair, Change { since: moment(since), route })
   @plain.change_route(model.Change {
@@ -33,6 +33,17 @@ fn Trial.change_route(edit self) {
     since,
     links: route.map(link => "{link}"),
   })
+}
+
+// It names one of the latest changes, though perhaps for another pair.
+fn Trial.cancel_change(edit self) {
+  if @plain.changes.is_empty() { return }
+  (pair, since) = (@pick(pairs), @pick(copy @plain.changes.last_items(4)).since)
+  if @plain.cancel(pair.words(), since) {
+    @state.cancel_change(pair, moment(since), moment(@plain.now))
+  } else {
+    expect @state.cancel_change(pair, moment(since), moment(@plain.now)) fails _
+  }
 }
 
 fn Trial.add_report(edit self) {
@@ -91,10 +102,11 @@ test "after any routes, reports and expiry, a reader is told what the plain vers
   seed: u64,
 ) {
   var trial = Trial { rng: random.new(seed) }
-  for _ in 0..60 {
-    match trial.rng.below(10) {
+  for _ in 0..72 {
+    match trial.rng.below(12) {
       0 => trial.wait()
       1..=3 => trial.change_route()
+      4 | 5 => trial.cancel_change()
       else => trial.add_report()
     }
 

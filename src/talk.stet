@@ -81,13 +81,26 @@ fn respond(
 
 fn run(client: Client, command: Command, criteria: Criteria) -> Text {
   claim if not client.is_on_team { saved_state.Database.change never called }
-  claim if succeeds and command is :change_route(_, _) { saved_state.Database.change returned _ }
+  claim if succeeds and command is :change_route(_, _) | :cancel_change(_, _) {
+    saved_state.Database.change returned _
+  }
 
   match command {
     :change_route(pair, change) => {
       if not client.is_on_team { fail Rejection.forbidden }
       database.change(rules.no_caller(), (state, _) => state.change_route(pair, change))
       Log.line("{client.name} changed the route of {pair.words()}, from {change.since} on")
+      "OK"
+    }
+    :cancel_change(pair, since) => {
+      if not client.is_on_team { fail Rejection.forbidden }
+
+      // `tx.now` is in whole milliseconds, so a change may have taken effect since then.
+      database.change(
+        rules.no_caller(),
+        (state, tx) => state.cancel_change(pair, since, max(tx.now, Clock.now())),
+      )
+      Log.line("{client.name} canceled the change to the route of {pair.words()} at {since}")
       "OK"
     }
     :list_routes(pair) => replies.of_history(database.state().history(pair))
