@@ -711,6 +711,42 @@ test "a trend adds up the lossy paths alone, and is unclear until they have enou
   })
 }
 
+// Two offices share a core link, and the busier one has recovered.
+fn add_recovered_office() {
+  for office in ["a", "b"] { add_route("{office} hq", "11:00", "{office}-up core") }
+  add_losses("b hq", a_while_ago, 3_000, 10_000)
+  add_losses("b hq", just_now, 0, 10_000)
+}
+
+test "an office that's losing every probe isn't told that the loss has ended" {
+  with_server(() => {
+    add_recovered_office()
+    add_losses("a hq", just_now, 60, 60)
+    expect_site("a", [
+      "suspect core paths=2",
+      "possible a-up paths=1",
+      "trend core lost=60/10060 unclear",
+      "lossy a hq lost=60/60 a-up,core",
+    ])
+  })
+}
+
+test "a loss has ended once its total is good, and no path's recent probes are bad" {
+  (lost, sent, trend) =
+    each((0, 0, "0/10000 ended"), (6, 300, "6/10300 ended"), (7, 300, "7/10300 unclear"))
+  with_server(() => {
+    add_recovered_office()
+    add_losses("a hq", a_while_ago, 60, 60)
+    if sent > 0 { add_losses("a hq", just_now, lost, sent) }
+    expect_site("a", [
+      "suspect core paths=2",
+      "possible a-up paths=1",
+      "trend core lost={trend}",
+      "lossy a hq lost={60 + lost}/{60 + sent} a-up,core",
+    ])
+  })
+}
+
 test "a report that's set aside isn't a path's recent evidence" {
   with_server(() => {
     add_route("a b", "11:00", "x")
