@@ -128,9 +128,10 @@ fn paths_through(link: Text, totals: [Total]) -> List<Total> {
 
 fn trend(paths: [Total], settings: Settings) -> Text {
   (lost, sent) = (paths.sum(path => path.recent_lost), paths.sum(path => path.recent_sent))
+  is_one_bad = paths.any(path => weigh(path.recent_lost, path.recent_sent, settings) == "bad")
   state = match weigh(lost, sent, settings) {
     "bad" => "ongoing"
-    "good" => "ended"
+    "good" if not is_one_bad => "ended"
     else => "unclear"
   }
 

@@ -63,6 +63,18 @@ pub fn of(state: State, now: Moment, window: Duration, criteria: Criteria) -> Su
     result.trends[at].is_right(result.diagnosis.suspects[at], result.evidence.paths, criteria)
   }
 
+  // **No false all-clear.** A loss hasn't ended while any path across the suspect has bad recent
+  // probes.
+  claim every at in 0..result.diagnosis.suspects.size {
+    every path in result.evidence.paths {
+      if path.recent is some(recent)
+          and criteria.finds_bad(recent)
+          and result.trends[at].status is :ended {
+        every link in result.diagnosis.suspects[at].links { not path.route.has(link) }
+      }
+    }
+  }
+
   // **No false comfort.** A link is healthy only if a probe crossed it and arrived.
   claim every link in result.diagnosis.healthy {
     any report: Report {

@@ -13,7 +13,10 @@ pub data Trend { recent: Probes?, status: Status }
 pub spec fn Trend.is_right(self, suspect: Group, paths: [Path], criteria: Criteria) -> Bool {
   adds_up(@recent, suspect.paths, paths)
     and (@status is :ongoing) == (@recent is some(probes) and criteria.finds_bad(probes))
-    and (@status is :ended) == (@recent is some(probes) and criteria.finds_good(probes))
+    and (@status is :ended)
+      == (@recent is some(probes) and criteria.finds_good(probes) and not any at in suspect.paths {
+        paths.get(at)?.recent is some(own) and criteria.finds_bad(own)
+      })
 }
 
 spec fn adds_up(total: Probes?, positions: [Size], paths: [Path]) -> Bool {
