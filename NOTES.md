@@ -30,6 +30,7 @@ The owner has settled the questions that SPEC.md left open, as follows.
 10. Every loss that `DIAGNOSE` lists for one of a site's pairs is listed by `SITE` too.
 11. Whenever there's no room for a pair's next report, `DIAGNOSE` says so, and so does `SITE` for either end.
 12. `CANCEL` removes only the change that it names, and never one that has taken effect.
+13. A loss is never called `ended` while one of the suspect's paths has bad recent probes.
 
 ## Other rules
 - Giving a pair the route that it already has doesn't set any report aside. The same links in another order are a different route.

@@ -96,6 +96,7 @@ This has its limits:
 - A tolerance of 0 has no margin, so one lost probe is bad, and one that arrived is good.
 - Agents must report more often than `--recent`, or their paths go stale between reports.
 - A brand-new fault can still be missed, until it has lost enough probes to outweigh the recent ones from before it.
+- A mended suspect can stay `ongoing` if its paths cross another that's still losing.
 
 ### The lines of a diagnosis
 
@@ -105,7 +106,7 @@ This has its limits:
 | `full FROM TO` | The same for one pair, which has 4,000. These are in order of name. Both kinds count every report that takes up room, whatever the window, and neither changes a verdict |
 | `suspect LINKS paths=N` | These links are on the same N lossy paths, and on no healthy one. If there are several, the line ends with `indistinguishable`, and any of them could be at fault. The one that explains the most comes first |
 | `possible LINKS paths=N` | The same, but the suspects are enough to explain the losses without these. They may still be at fault |
-| `trend LINKS lost=N/M STATE` | One for each suspect, in their order, with the recent probes on its lossy paths. Its loss is `ongoing` if they're bad, `ended` if they're good, and otherwise `unclear`, as it is if there are none |
+| `trend LINKS lost=N/M STATE` | One for each suspect, in their order, with the recent probes on its lossy paths. Its loss is `ongoing` if they're bad, `ended` if they're good and no one path's are bad, and otherwise `unclear`, as it is if there are none |
 | `lossy FROM TO lost=N/M LINKS` | A lossy path, its totals for the window, and its route. If only its recent probes are bad, the line ends with `recent=N/M` |
 | `unexplained FROM TO lost=N/M WHY` | Losses that can't be laid on any link. `links_cleared` means that all of the path's links are on healthy paths, `no_route` that no route was in force, and `route_changed` that it changed during the report. Those two go by the plain tolerance, with no margin |
 | `unjudged FROM TO lost=N/M WHY` | Reports within the tolerance that cleared nothing, because of `no_route` or `route_changed` |
@@ -164,7 +165,7 @@ The proofs trust Stet's store, and its checks of signatures and tokens. They don
 - A link of any saved route, past or future, is exactly one of suspect, possible, healthy, uncleared and unknown. It's uncleared exactly when it's only on inconclusive paths, and unknown exactly when it's on no path.
 - The suspect and possible links are exactly those that are on a lossy path and on no healthy one, so each was on the route of a probe that was lost.
 - Every lossy path crosses a suspect or is unexplained, and it's unexplained only if all of its links were cleared.
-- Each suspect has a trend, which adds up the recent probes on its paths, and is `ongoing` or `ended` exactly when they're bad or good.
+- Each suspect has a trend, which adds up the recent probes on its paths, and is `ongoing` exactly when they're bad. It's `ended` exactly when they're good and no one path's are bad, so never while a path across the suspect has bad recent probes.
 
 **From the whole diagnosis to one site's** (src/excerpt.stet):
 - Each of the site's links has the same verdict in both.

@@ -33,9 +33,13 @@ pub fn of(suspect: Group, paths: [Path], criteria: Criteria) -> Trend {
   }
 
   total = recent else return Trend { recent, status: :unclear }
+
+  // A busy path that has recovered can outweigh one that hasn't.
+  is_one_bad =
+    suspect.paths.any(at => paths[at].recent is some(own) and criteria.weigh(own) is :bad)
   status: Status = match criteria.weigh(total) {
     :bad => :ongoing
-    :good => :ended
+    :good => if is_one_bad { :unclear } else { :ended }
     :neither => :unclear
   }
 
