@@ -974,6 +974,38 @@ test "a mistake in asking about a site leaves the connection open" {
   })
 }
 
+// ## Measuring after a fault is mended
+
+fn add_mended_fault() {
+  for (pair, links) in [("a b", "x y"), ("c d", "w x"), ("e f", "z")] {
+    add_route(pair, "11:00", links)
+  }
+
+  add_losses("a b", a_while_ago, 100, 600)
+}
+
+test "once a loss has ended, nobody is told to measure across part of its suspect" {
+  with_server(() => {
+    add_mended_fault()
+    add_losses("a b", just_now, 0, 400)
+    suspect: List<Text> = ["suspect x,y paths=1 indistinguishable", "trend x,y lost=0/400 ended"]
+    expect_diagnosis(
+      suspect + ["lossy a b lost=100/1000 x,y", "unknown w,z", "measure e f explore"]
+    )
+    expect_site("c", suspect + ["unknown w"])
+  })
+}
+
+test "a suspect is worth separating only while its recent loss is over the plain tolerance" {
+  (lost, sent, advice) =
+    each((0, 0, "e f explore"), (3, 300, "e f explore"), (4, 300, "c d separate"))
+  with_server(() => {
+    add_mended_fault()
+    if sent > 0 { add_losses("a b", just_now, lost, sent) }
+    expect send("team", "DIAGNOSE").ends_with("\nmeasure {advice}")
+  })
+}
+
 // ## No room for reports
 
 // Sends reports of 0/5 that last half a second each, and whose 4,000th ends ten seconds before
