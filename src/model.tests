@@ -222,3 +222,16 @@ pub fn Model.cut_down(self, lines: [Text], site: Str) -> List<Text> {
 
   kept
 }
+
+// Whether the pair's present route has some, but not all, of a quiet suspect's links.
+pub fn Model.splits_a_quiet_suspect(self, lines: [Text], pair: Str) -> Bool {
+  change = @change_at(pair, @now) else return false
+  for line in lines {
+    ["trend", group, fraction, _] = line.words().list()[..] else continue
+    counts = fraction.trim_prefix("lost=").split('/').filter_map(word => word.to_int())
+    is_crossed = group.split(',').map(link => change.links.has(link))
+    if counts[0] * 100 <= counts[1] and is_crossed.has(true) and is_crossed.has(false) { return true }
+  }
+
+  false
+}

@@ -80,6 +80,10 @@ fn expect_reply(found: Survey, expected: [Text]) {
     == expected.join("\n")
 }
 
+fn best_of(candidates: [Candidate], whole: Survey) -> Suggestion? {
+  advice.suggest(candidates, whole.diagnosis)
+}
+
 fn Trial.compare(self, window: Int, criteria: Criteria, site: Site) {
   now = moment(@plain.now)
   whole = of(@state, now, 1m * window, criteria)
@@ -89,6 +93,12 @@ fn Trial.compare(self, window: Int, criteria: Criteria, site: Site) {
 
   shown = excerpt.of(whole, @state, now, site)
   expect_reply(shown, @plain.cut_down(lines, site))
+
+  // The pair to measure is the best of those that split no quiet suspect.
+  allowed = unmeasured(@state, whole.evidence.paths, now)
+    .filter(candidate => not @plain.splits_a_quiet_suspect(lines, candidate.pair.words()))
+  expect whole.suggestion == best_of(allowed, whole)
+  expect shown.suggestion == best_of(allowed.filter(candidate => candidate.pair.has(site)), whole)
 
   // A site is told to measure only its own pairs, and the network's best if that's one of them.
   if shown.suggestion is some(next) { expect next.pair.words().words().has(site) }
