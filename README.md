@@ -96,6 +96,7 @@ This has its limits:
 - A tolerance of 0 has no margin, so one lost probe is bad, and one that arrived is good.
 - Agents must report more often than `--recent`, or their paths go stale between reports.
 - A brand-new fault can still be missed, until it has lost enough probes to outweigh the recent ones from before it.
+- Probes sent after a loss has stopped still clear a link, even the one that failed. `measure` doesn't ask for them across part of a quiet suspect, but an agent may send them anyway.
 - A mended suspect can stay `ongoing` if its paths cross another that's still losing.
 
 ### The lines of a diagnosis
@@ -114,7 +115,9 @@ This has its limits:
 | `healthy LINKS` | These are on a healthy path |
 | `uncleared LINKS` | These are only on inconclusive paths |
 | `unknown LINKS` | No probe is known to have crossed these |
-| `measure FROM TO PURPOSE` | The most useful pair whose present route is unmeasured or inconclusive, if any would help. Best first, it would `separate` a group of suspects, `rule_out` possible links, `explore` unknown or uncleared ones or `confirm` a suspect |
+| `measure FROM TO PURPOSE` | The most useful pair whose present route is unmeasured or inconclusive, if any would help. Best first, it would `separate` a group of suspects, `rule_out` possible links, `explore` unknown or uncleared ones or `confirm` a suspect. It's never one whose present route has some, but not all, of a quiet suspect's links |
+
+A suspect is *quiet* if its trend has no probes, or lost no more than the plain tolerance. It may have been mended, and then measuring part of it would clear that part and leave the blame on the rest, whichever link had failed.
 
 ### One site
 A site's *pairs* are those that have it at either end. Its *links* are those on any route that `ROUTES` would list for those pairs, whether past, present or future. Names match exactly, including their case. `SITE` replies with these lines of the diagnosis, in the same order:

@@ -1,6 +1,7 @@
 // Chooses the pair that would be the most useful to measure next.
 import ./diagnosis { Diagnosis }
 import ./network { Link, Pair, Route }
+import ./trend { Trend }
 
 // What a measurement would be for. One with a higher priority is always preferred.
 pub table Purpose | priority: Int {
@@ -15,11 +16,12 @@ pub data Candidate { pair: Pair, route: Route }
 // `score` compares suggestions that have the same purpose.
 pub data Suggestion { pair: Pair, purpose: Purpose, score: Int }
 
-// The earlier candidate wins a tie. Returns none if they cross only healthy links.
-pub fn suggest(candidates: [Candidate], found: Diagnosis) -> Suggestion? {
+// `trends` has one for each suspect. The earlier candidate wins a tie. Returns none if none of them
+// would help.
+pub fn suggest(candidates: [Candidate], found: Diagnosis, trends: [Trend]) -> Suggestion? {
   doubts = Doubts.of(found)
   candidates
-    .filter_map(candidate => assess(candidate, found, doubts))
+    .filter_map(candidate => assess(candidate, found, trends, doubts))
     .max_by(suggestion => (suggestion.purpose.priority, suggestion.score))
 }
 
@@ -36,7 +38,7 @@ fn Doubts.of(found: Diagnosis) -> Doubts {
   doubts
 }
 
-fn assess(candidate: Candidate, found: Diagnosis, doubts: Doubts) -> Suggestion? {
+fn assess(candidate: Candidate, found: Diagnosis, trends: [Trend], doubts: Doubts) -> Suggestion? {
   (pair, links) = (candidate.pair, Set.of(candidate.route))
   possible = links.count(link => doubts.possible.has(link))
   unknown = links.count(link => found.unknown.has(link) or found.uncleared.has(link))
@@ -44,6 +46,14 @@ fn assess(candidate: Candidate, found: Diagnosis, doubts: Doubts) -> Suggestion?
   var crossed_by_group = Map<Size, Int>()
   for link in links {
     if doubts.suspects.get(link) is some(at) { crossed_by_group.increment(at) }
+  }
+
+  // A quiet suspect may have been mended. Then the links that were measured would be cleared, even
+  // the one that failed, and the others would be left with the blame.
+  if crossed_by_group.any(
+    (at, crossed) => trends[at].is_quiet and crossed < found.suspects[at].links.size
+  ) {
+    return none
   }
 
   var separated = 0  // How many pairs of suspects it would tell apart.

@@ -1,4 +1,5 @@
 import ./evidence { Path }
+import ./weighing { Criteria }
 import ./samples { healthy, inconclusive, lossy, name, route }
 
 // Returns the route that's suggested and why, or "nothing".
@@ -9,7 +10,9 @@ fn advice_for(paths: [Path], routes: [Str]) -> Text {
   })
 
   found = diagnosis.diagnose(paths, Set.of(route("abcdefgh")))
-  suggestion = suggest(candidates, found) else return "nothing"
+  criteria = Criteria { tolerance: 1, margin: 2, recent: 5 }
+  trends = found.suspects.map(suspect => trend.of(suspect, paths, criteria))
+  suggestion = suggest(candidates, found, trends) else return "nothing"
   "{suggestion.pair.to} {suggestion.purpose.name}"
 }
 
@@ -25,6 +28,13 @@ test "a route can't separate suspects if another suspect would make it lossy any
   paths = [lossy("ab"), lossy("c")]
   expect advice_for(paths, ["ac", "h"]) == "h explore"
   expect advice_for(paths, ["ac"]) == "ac confirm"
+}
+
+test "a route may cross all of a quiet suspect or none, but never part, whatever else it's good for" {
+  paths = [Path { ..lossy("ab"), recent: none }, lossy("cd"), lossy("e")]
+  expect advice_for(paths, ["a", "aa", "ac", "ea", "ae", "ah"]) == "nothing"
+  expect advice_for(paths, ["ac", "ab"]) == "ab confirm"
+  expect advice_for(paths, ["a", "ab", "c"]) == "c separate"
 }
 
 test "with nothing to separate, possible links come before unknown ones" {

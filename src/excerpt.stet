@@ -96,7 +96,7 @@ pub fn of(whole: Survey, state: State, now: Moment, site: Site) -> Survey {
       unexplained: found.unexplained.filter(path => path.pair.has(site)),
     },
     trends,
-    suggestion: advice.suggest(candidates, found),
+    suggestion: advice.suggest(candidates, found, whole.trends),
   }
 }
 

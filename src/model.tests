@@ -230,7 +230,9 @@ pub fn Model.splits_a_quiet_suspect(self, lines: [Text], pair: Str) -> Bool {
     ["trend", group, fraction, _] = line.words().list()[..] else continue
     counts = fraction.trim_prefix("lost=").split('/').filter_map(word => word.to_int())
     is_crossed = group.split(',').map(link => change.links.has(link))
-    if counts[0] * 100 <= counts[1] and is_crossed.has(true) and is_crossed.has(false) { return true }
+    if counts[0] * 100 <= counts[1] and is_crossed.has(true) and is_crossed.has(false) {
+      return true
+    }
   }
 
   false

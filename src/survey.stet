@@ -166,7 +166,7 @@ pub fn of(state: State, now: Moment, window: Duration, criteria: Criteria) -> Su
 
   diagnosis = diagnosis.diagnose(evidence.paths, known_links(state))
   trends = diagnosis.suspects.map(suspect => trend.of(suspect, evidence.paths, criteria))
-  suggestion = advice.suggest(unmeasured(state, evidence.paths, now), diagnosis)
+  suggestion = advice.suggest(unmeasured(state, evidence.paths, now), diagnosis, trends)
   Survey { shortage: state.shortage(), evidence, diagnosis, trends, suggestion }
 }
 

@@ -80,8 +80,10 @@ fn expect_reply(found: Survey, expected: [Text]) {
     == expected.join("\n")
 }
 
+// What would be suggested if no suspect were quiet.
 fn best_of(candidates: [Candidate], whole: Survey) -> Suggestion? {
-  advice.suggest(candidates, whole.diagnosis)
+  trends = whole.trends.map(each_trend => Trend { ..each_trend, is_quiet: false })
+  advice.suggest(candidates, whole.diagnosis, trends)
 }
 
 fn Trial.compare(self, window: Int, criteria: Criteria, site: Site) {

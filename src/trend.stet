@@ -6,8 +6,9 @@ import ./weighing { Criteria }
 
 pub type Status = ongoing | ended | unclear
 
-// `recent` is none if none of the suspect's paths has a recent report.
-pub data Trend { recent: Probes?, status: Status }
+// `recent` is none if none of the suspect's paths has a recent report. A suspect is quiet if so, or
+// if those probes lost no more than the plain tolerance.
+pub data Trend { recent: Probes?, status: Status, is_quiet: Bool }
 
 // Whether it adds up the recent probes on the suspect's paths, and its status is what they show.
 pub spec fn Trend.is_right(self, suspect: Group, paths: [Path], criteria: Criteria) -> Bool {
@@ -32,7 +33,7 @@ pub fn of(suspect: Group, paths: [Path], criteria: Criteria) -> Trend {
     if paths[at].recent is some(probes) { recent = probes.added_to(recent) }
   }
 
-  total = recent else return Trend { recent, status: :unclear }
+  total = recent else return Trend { recent, status: :unclear, is_quiet: true }
 
   // A busy path that has recovered can outweigh one that hasn't.
   is_one_bad =
@@ -43,5 +44,5 @@ pub fn of(suspect: Group, paths: [Path], criteria: Criteria) -> Trend {
     :neither => :unclear
   }
 
-  Trend { recent, status }
+  Trend { recent, status, is_quiet: not total.is_over(criteria.tolerance) }
 }
