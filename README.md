@@ -154,11 +154,14 @@ The proofs trust Stet's store, and its checks of signatures and tokens. They don
 **Of every change to the saved data,** including any that's added later (src/state.stet):
 - A pair's reports never come to overlap, so one that's sent again isn't saved twice.
 - A report isn't altered or removed until an hour after its span ends, by the server's clock.
-- A route or a withdrawal isn't forgotten until two hours after a later one took effect, by the same clock. So forgetting it never changes the route of a report that still counts.
+- A route or a withdrawal that has taken effect isn't forgotten until two hours after a later one did, by the same clock. So forgetting it never changes the route of a report that still counts. The code that removes what's old never drops a planned one.
 
 **Of a report or a route that has been parsed:** it's added as it came, and nothing else is. A report is refused only for its times, an overlap with a different one or a lack of room, and a route only for a lack of room. Writing it to disk can still fail.
 
+**Of a `CANCEL` that has been parsed:** it removes the change that it names and no other, and it succeeds exactly when that's saved and is still ahead. It's `too_late` exactly when `since` isn't ahead, and it never alters the route at any time up to the present.
+
 **From the saved data to the diagnosis** (src/survey.stet, src/weighing.stet and src/diagnosis.stet):
+- The server is called full exactly when it has 1,500,000 reports or more, and a pair exactly when it has 4,000 or more. Whenever a report is refused with `too_many_reports`, one of those is so.
 - Each report that ends after the window begins is counted once, and no other is.
 - A report counts toward a route only if that was in force for all of its span, and is set aside only if there was no route, or the route changed. Telling whether a change of route falls inside the span is only tested.
 - Probes are weighed exactly as above, with no rounding or overflow. Bad ones always lost more than the tolerance, good ones never did, and with a margin of 0 they're always one or the other.
@@ -171,12 +174,14 @@ The proofs trust Stet's store, and its checks of signatures and tokens. They don
 - Each suspect has a trend, which adds up the recent probes on its paths, and is `ongoing` exactly when they're bad. It's `ended` exactly when they're good and no one path's are bad, so never while a path across the suspect has bad recent probes.
 
 **From the whole diagnosis to one site's** (src/excerpt.stet):
+- It says that the server is full if the whole diagnosis does, and has just the site's full pairs.
 - Each of the site's links has the same verdict in both.
 - The paths and losses of the site's pairs are all kept, unchanged, and no others are. Each of its lossy paths crosses a suspect that's shown, or is unexplained.
 - A group of suspect or possible links is kept whole if it has any of the site's links, and is left out otherwise. Each suspect keeps its trend.
 - A link that isn't the site's gets a verdict only as part of such a group.
 
 **From either diagnosis to the reply** (src/replies.stet):
+- A full server has a `full` line, and so does each full pair.
 - Each group has a line that names just its links, and ends with `indistinguishable` if there are several. No `suspect` or `possible` line says anything else.
 - The uncleared and unknown links are listed, and a `healthy` line has just the healthy ones.
 - Each lossy, `stale` or `too_close` path has a line, and so does each unexplained loss.
@@ -185,21 +190,21 @@ The proofs trust Stet's store, and its checks of signatures and tokens. They don
 - A client counts as one of the team only by giving one of its tokens, and a reader's command saves nothing.
 - A report is saved only if it was parsed from a message whose signature was accepted.
 - The only other code that changes the saved data is the code that removes what's old. That it adds nothing isn't proved.
-- The code that saves a report or a route returns `OK` only if the store has confirmed a change. Sending that reply, and the errors in its place, is only tested.
+- The code that saves a report, a route or a `CANCEL` returns `OK` only if the store has confirmed a change. Sending that reply, and the errors in its place, is only tested.
 
 ## What's checked at run time
 The proofs about finding a pair's reports need the store to begin a search at the right row. That's checked on every search, which panics if it's wrong. Nothing checks the data for overlaps as it's loaded, so that proof only covers data that had none before.
 
 ## What's only tested
 - Parsing, and passing the right report, route, client, key, time, site, window and options to the proved code.
-- That a report is refused if it's too old, too long or too far ahead, and that the limits on room are kept. That includes counting the pairs that have routes.
+- That a report is refused if it's too old, too long or too far ahead, and that the limits on room are kept. That includes counting the pairs that have routes, and the room that `CANCEL` frees.
 - The details of a line: its numbers and its pair, and the route and `recent=` in a `lossy` line.
 - The order of the lines, the `trend` and `unjudged` lines, that the `healthy` line is there, and the reply to `ROUTES`.
-- That a reply has no extra `lossy`, `unexplained`, `inconclusive`, `uncleared` or `unknown` line.
+- That a reply has no extra `full`, `lossy`, `unexplained`, `inconclusive`, `uncleared` or `unknown` line.
 - That the choice of suspects is the greedy one, and how ties go. Greedy doesn't always find the fewest suspects, or the true ones.
-- The pair to measure.
+- The pair to measure, and which suspects are quiet.
 - That confirmed writes survive crashes and disk faults, and that old data is removed, in little memory.
 - The limits on guessing tokens, and on the diagnoses that one client can hold.
 - That what a reader or a stranger is told doesn't depend on the team's tokens or the agents' key.
 
-src/survey.tests also compares the replies to `DIAGNOSE` and `SITE`, apart from `measure`, with a plain version of the server, after random routes, reports and expiry, and with various windows, margins and `--recent`.
+src/survey.tests also compares the replies to `DIAGNOSE` and `SITE`, apart from `measure`, with a plain version of the server, after random routes, cancellations, reports and expiry, and with various windows, margins and `--recent`. It checks that `measure` splits no suspect that the plain version finds quiet.

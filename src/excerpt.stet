@@ -26,6 +26,11 @@ pub fn of(whole: Survey, state: State, now: Moment, site: Site) -> Survey {
   spec ours = result.diagnosis
   spec theirs = whole.diagnosis
 
+  // **The same warnings,** of the whole server and of just the site's pairs.
+  claim result.shortage.is_server_full == whole.shortage.is_server_full
+  claim result.shortage.full_pairs
+    == whole.shortage.full_pairs.filter(pair => is_pair_of(site, pair))
+
   // **The same verdicts.**
   claim every link: Link {
     if is_link_of(state, site, link) {

@@ -38,6 +38,10 @@ pub fn of_survey(survey: Survey) -> Text {
 fn lines_of(survey: Survey) -> List<Text> {
   spec told = survey.diagnosis
 
+  // **No refusal is hidden.**
+  claim not survey.shortage.is_server_full or result.has("full")
+  claim every pair in survey.shortage.full_pairs { result.has("full {pair.from} {pair.to}") }
+
   // **Together.** Each group has a line, and no line has part of one.
   claim every group in told.suspects { result.has("suspect {describe_group(group)}") }
   claim every group in told.possible { result.has("possible {describe_group(group)}") }

@@ -56,6 +56,11 @@ pub spec fn History.has_same_past(self, time: Moment, other: History) -> Bool {
 
 // Calls off the change that's planned for `since`.
 pub fn History.cancel(edit self, since: Moment, now: Moment) {
+  claim every change: Change {
+    @changes.has(change)
+      == ((old @changes).has(change) and not (succeeds and change.since == since))
+  }
+
   if since <= now { fail Rejection.too_late }
   at = @changes.find_where(change => change.since == since) else fail Rejection.no_such_change
   _ = @changes.remove(at)

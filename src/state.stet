@@ -117,6 +117,26 @@ pub fn State.change_route(edit self, pair: Pair, change: Change) {
 }
 
 pub fn State.cancel_change(edit self, pair: Pair, since: Moment, now: Moment) {
+  claim (fails Rejection(:too_late)) == (since <= now)
+  claim succeeds
+    == (since > now and (old self).history(pair).changes.any(change => change.since == since))
+
+  // It removes the change that it names, and no other.
+  claim every other: Pair {
+    every change: Change {
+      is_named = succeeds and other == pair and change.since == since
+      @history(other).changes.has(change)
+        == ((old self).history(other).changes.has(change) and not is_named)
+    }
+  }
+
+  // No probe that has been sent is ever put on another route.
+  claim every time: Moment {
+    if time <= now {
+      @history(pair).route_at(time) == (old self).history(pair).route_at(time)
+    }
+  }
+
   var history = @history(pair)
   history.cancel(since, now)
   if history.changes.is_empty() { @routes.remove(pair) } else { @routes.put(pair, history) }
@@ -157,6 +177,11 @@ pub fn State.add_report(edit self, report: Report, now: Moment) {
   claim if @is_valid() and fails Rejection(:too_many_reports) {
     not @has_report(report)
       and (@reports.count_in(:all) >= 1_500_000 or @reports.count_in(:under(report.pair)) >= 4_000)
+  }
+
+  // **No refusal is hidden.**
+  claim if (old self).shortage() returns told {
+    if fails Rejection(:too_many_reports) { told.covers(report.pair) }
   }
 
   report.check_times(now)
@@ -218,6 +243,10 @@ fn State.rows_after(self, cut: ReportKey) -> store.Iter<ReportKey, ReportRow> {
 }
 
 pub fn State.pairs_with_reports(self) -> List<Pair> {
+  claim every key: ReportKey {
+    if @reports.row(key) is not none { result.has(key.0) }
+  }
+
   claim every report: Report {
     if @has_report(report) { result.has(report.pair) }
   }
@@ -263,7 +292,20 @@ fn State.is_pair_full(self, pair: Pair) -> Bool {
 // Where there's no room for another report. The pairs are in order.
 pub data Shortage { is_server_full: Bool, full_pairs: List<Pair> }
 
+pub spec fn Shortage.covers(self, pair: Pair) -> Bool { @is_server_full or @full_pairs.has(pair) }
+
 pub fn State.shortage(self) -> Shortage {
+  claim result.is_server_full == (@reports.count_in(:all) >= 1_500_000)
+  claim every pair: Pair {
+    result.full_pairs.has(pair) == (@reports.count_in(:under(pair)) >= 4_000)
+  }
+
+  prove every pair: Pair {
+    if @reports.count_in(:under(pair)) > 0 {
+      any key: ReportKey { key.0 == pair and @reports.row(key) is not none }
+    }
+  }
+
   Shortage {
     is_server_full: @is_server_full(),
     full_pairs: @pairs_with_reports().filter(pair => @is_pair_full(pair)),

@@ -56,6 +56,7 @@ spec fn is_firm_and_recent(
 
 // Uses the reports whose spans ended within the last `window`.
 pub fn of(state: State, now: Moment, window: Duration, criteria: Criteria) -> Survey {
+  claim result.shortage == state.shortage()
   claim result.evidence == gather(state, now - window, now, criteria)
   claim identical(result.diagnosis, diagnosis.diagnose(result.evidence.paths, known_links(state)))
   claim result.trends.size == result.diagnosis.suspects.size
@@ -164,8 +165,32 @@ pub fn of(state: State, now: Moment, window: Duration, criteria: Criteria) -> Su
     counted_total_exists(evidence, report.pair, placement_of(state, report))
   }
 
+  prove every path in evidence.paths {
+    path.verdict == criteria.judge(path.probes, path.recent)
+  } by {
+    prove evidence.has(:on(path))
+  }
+
   diagnosis = diagnosis.diagnose(evidence.paths, known_links(state))
   trends = diagnosis.suspects.map(suspect => trend.of(suspect, evidence.paths, criteria))
+  prove every at in 0..diagnosis.suspects.size {
+    every path in evidence.paths {
+      if path.recent is some(recent)
+          and criteria.finds_bad(recent)
+          and trends[at].status is :ended {
+        every link in diagnosis.suspects[at].links { not path.route.has(link) }
+      }
+    }
+  } by {
+    bad_path_avoids_ended_suspect(
+      evidence.paths,
+      diagnosis.suspects[at],
+      trends[at],
+      criteria,
+      path,
+    )
+  }
+
   suggestion = advice.suggest(unmeasured(state, evidence.paths, now), diagnosis, trends)
   Survey { shortage: state.shortage(), evidence, diagnosis, trends, suggestion }
 }
