@@ -76,7 +76,7 @@ Each is one line. A failed `AUTH`, an unknown command or five idle minutes close
 | `AUTH token` | Signs in, and has to come first |
 | `ROUTE from to since link…` | The pair uses these links from `since` on, which is `now` or any past or future time. It replaces any change that has the same `since`, and applies to reports that have already arrived too |
 | `WITHDRAW from to since` | The pair has no known route from `since` on |
-| `CANCEL from to since` | Calls off the pair's route or withdrawal that has exactly that `since`, as if it had never been given, and frees its room. A `since` that isn't ahead of the server's clock gets `ERR too_late`, or else one with no change gets `ERR no_such_change`. So does a repeat of a `CANCEL` that was saved |
+| `CANCEL from to since` | Calls off the pair's route or withdrawal that has exactly that `since`, as if it had never been given, and frees its room under both limits on routes. It's for the team only, and its words are checked as for `WITHDRAW`. Then a `since` that isn't ahead of the server's clock gets `ERR too_late`, or else one with no change gets `ERR no_such_change`, as it does if you send again a `CANCEL` that was saved |
 | `ROUTES from to` | Replies `OK n`, and n lines with the pair's routes. A route or a withdrawal is forgotten two hours after the next one takes effect |
 | `DIAGNOSE [minutes]` | Replies `OK n`, and n of the lines below. Its *window* is the last 15 minutes' reports, or 1 to 60 if you say so |
 | `SITE name [minutes]` | The same, cut down to [what concerns one site](#one-site). Anyone who may use `DIAGNOSE` may use it, on the same terms |
@@ -107,7 +107,7 @@ This has its limits:
 | `full FROM TO` | The same for one pair, which has 4,000. These are in order of name. Both kinds count every report that takes up room, whatever the window, and neither changes a verdict |
 | `suspect LINKS paths=N` | These links are on the same N lossy paths, and on no healthy one. If there are several, the line ends with `indistinguishable`, and any of them could be at fault. The one that explains the most comes first |
 | `possible LINKS paths=N` | The same, but the suspects are enough to explain the losses without these. They may still be at fault |
-| `trend LINKS lost=N/M STATE` | One for each suspect, in their order, with the recent probes on its lossy paths. Its loss is `ongoing` if they're bad, `ended` if they're good and no one path's are bad, and otherwise `unclear`, as it is if there are none |
+| `trend LINKS lost=N/M STATE` | One for each suspect, in their order, with the recent probes on its lossy paths. Its loss is `ongoing` if they're bad, `ended` if they're good and none of those paths has bad recent probes, and otherwise `unclear`, as it is if there are none |
 | `lossy FROM TO lost=N/M LINKS` | A lossy path, its totals for the window, and its route. If only its recent probes are bad, the line ends with `recent=N/M` |
 | `unexplained FROM TO lost=N/M WHY` | Losses that can't be laid on any link. `links_cleared` means that all of the path's links are on healthy paths, `no_route` that no route was in force, and `route_changed` that it changed during the report. Those two go by the plain tolerance, with no margin |
 | `unjudged FROM TO lost=N/M WHY` | Reports within the tolerance that cleared nothing, because of `no_route` or `route_changed` |
@@ -171,7 +171,7 @@ The proofs trust Stet's store, and its checks of signatures and tokens. They don
 - A link of any saved route, past or future, is exactly one of suspect, possible, healthy, uncleared and unknown. It's uncleared exactly when it's only on inconclusive paths, and unknown exactly when it's on no path.
 - The suspect and possible links are exactly those that are on a lossy path and on no healthy one, so each was on the route of a probe that was lost.
 - Every lossy path crosses a suspect or is unexplained, and it's unexplained only if all of its links were cleared.
-- Each suspect has a trend, which adds up the recent probes on its paths, and is `ongoing` exactly when they're bad. It's `ended` exactly when they're good and no one path's are bad, so never while a path across the suspect has bad recent probes.
+- Each suspect has a trend, which adds up the recent probes on its paths, and is `ongoing` exactly when they're bad. It's `ended` exactly when they're good and none of its paths has bad recent probes, and so never while any path across it has.
 
 **From the whole diagnosis to one site's** (src/excerpt.stet):
 - It says that the server is full if the whole diagnosis does, and has just the site's full pairs.

@@ -130,7 +130,7 @@ pub fn State.cancel_change(edit self, pair: Pair, since: Moment, now: Moment) {
     }
   }
 
-  // No probe that has been sent is ever put on another route.
+  // The route stays as it was, at every time up to the present.
   claim every time: Moment {
     if time <= now {
       @history(pair).route_at(time) == (old self).history(pair).route_at(time)
