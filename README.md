@@ -138,7 +138,7 @@ The evidence is still the whole network's, so `paths=N` and a trend's totals sho
 A site with no routes, and no reports in the window, gets `OK 0`, unless there's a `full` line for it. Too few or too many words get `ERR bad_arguments`, or else a bad name gets `ERR bad_name`, or else a bad window gets `ERR bad_window`.
 
 ### Limits
-There's room for 20,000 pairs with routes, 32 links in a route and 256 changes for each pair. A withdrawn pair gives up its room once its routes are forgotten, and so does one whose only routes are canceled. There's room for 1,500,000 reports, of which one pair may have 4,000. Beyond that a new report gets `ERR too_many_reports`, and readers get a `full` line, until an old one has expired and been removed.
+There's room for 20,000 pairs with routes, 32 links in a route and 256 changes for each pair. A withdrawn pair gives up its room once its routes are forgotten, and so does one whose only routes are canceled. There's room for 1,500,000 reports, of which one pair may have 4,000. Beyond that a new report gets `ERR too_many_reports`, and readers get a `full` line, until an old one has expired and been removed. That line goes by those two limits alone, so readers aren't told of a full disk or short memory.
 
 With all those pairs, links and reports, the longest names and one route for each pair, a diagnosis took 1.4 s. The server peaked at 1.3 GB with four readers at once, and took in about 50,000 reports a second. slow/full.sh runs that case.
 
