@@ -6,6 +6,7 @@ import time
 import server/scenarios {
   checkpoint, move_clock, send_sigterm, set_disk_fault, udp_connect_to, wait, write_bytes,
 }
+import ./routes { Span }
 
 with scenarios
 
@@ -14,7 +15,18 @@ const team_token = "the-token-of-the-team"
 const reader_token = "the-token-of-a-reader"
 
 // Returns a time on the day of the tests, as in `at("11:59")`.
-fn at(clock: Str) -> Text { "2030-01-01T{clock}:00.000Z" }
+fn at(clock: Str) -> Moment {
+  time.parse("2030-01-01T{clock}:00Z") else panic("that's a time")
+}
+
+// So a reply that's compared with such a time has to spell it this way.
+expect "{at("11:59")}" == "2030-01-01T11:59:00.000Z"
+
+fn between(start: Str, end: Str) -> Span { Span { start: at(start), end: at(end) } }
+
+// By default, both of these are in the window, but only the first is recent.
+const just_now = between("11:59", "12:00")
+const a_while_ago = between("11:49", "11:50")
 
 fn arguments(options: Str) -> List<Text> {
   "--listen 127.0.0.1:8090 --reports 127.0.0.1:8091 {options}".words().map(word => "{word}")
@@ -30,8 +42,7 @@ fn with_options(options: Str, scenario: fn()) {
   settings = arguments(options)
     + ["REPORT_KEY={agents_key}", "TEAM_TOKENS=ann:{team_token}", "READER_TOKENS=bo:{reader_token}"]
   scenarios.run(main, settings: settings.map(setting => setting[..]), () => {
-    noon = time.parse(at("12:00")) else panic("that's a time")
-    move_clock(noon - Clock.now())
+    move_clock(at("12:00") - Clock.now())
     sign_in("team")
     scenario()
   })
@@ -57,9 +68,26 @@ fn sign(message: Str, key: Str = agents_key) -> Text {
   "{message} {codec.hex(sha256.hmac(key, message).to_send())}"
 }
 
-// Reports on 100 probes, as in `report("nyc lon", "11:58", "11:59", 97)`.
-fn report(pair: Str, start: Str, end: Str, received: Int, agent: Str = "agent") -> Text {
-  send_datagram(agent, sign("REPORT {pair} {at(start)} {at(end)} 100 {received}"))
+// The message that an agent signs.
+fn report(pair: Str, span: Span, lost: Int, sent: Int) -> Text {
+  "REPORT {pair} {span.start} {span.end} {sent} {sent - lost}"
+}
+
+fn send_report(pair: Str, span: Span, lost: Int, sent: Int, agent: Str = "agent") -> Text {
+  send_datagram(agent, sign(report(pair, span, lost, sent)))
+}
+
+fn add_report(pair: Str, span: Span, lost: Int, sent: Int) {
+  expect send_report(pair, span, lost, sent) == "OK {pair} {span.start}"
+}
+
+// Adds some of a run of reports of 0/5 that last half a second each, and whose 4,000th ends ten
+// seconds before noon.
+fn add_short_reports(pair: Str, first: Int, count: Int) {
+  for i in first..first + count {
+    start = at("12:00") - 2_010s + 500ms * i
+    add_report(pair, Span { start, end: start + 500ms }, 0, 5)
+  }
 }
 
 fn listing(lines: [Text]) -> Text { "OK {lines.size}\n{lines.join("\n")}" }
@@ -98,7 +126,7 @@ fn replies_to_outsiders(token: Str, key: Str) -> List<Text> {
   scenarios.kill()
   scenarios.start(["TEAM_TOKENS=ann:{token}", "REPORT_KEY={key}"])
   since = checkpoint()
-  message = "REPORT nyc lon {at("11:58")} {at("11:59")} 100 90"
+  message = report("nyc lon", between("11:58", "11:59"), 10, 100)
   sign_in("team-{key}", token)
   expect send("team-{key}", "ROUTE nyc lon {at("11:00")} a") == "OK"
   expect send_datagram("agent", sign(message, key)).starts_with("OK")
@@ -248,7 +276,7 @@ test "once a change is called off, its time passes without undoing a route that 
     expect send("team", "CANCEL a b {at("12:02")}") == "OK"
     add_route("a b", "12:00", "z")
     move_clock(4m)
-    add_losses("a b", "12:04", 0, 400)
+    add_report("a b", between("12:03", "12:04"), 0, 400)
     expect_diagnosis(["healthy z", "unknown x"])
   })
 }
@@ -303,7 +331,7 @@ test "a pair's routes are those that were given, less those called off before th
   steps: List<Step>,
 ) {
   with_server(() => {
-    var given = Map<(Text, Text), Text>(), now = 0  // the line for each pair and time
+    var given = Map<(Text, Moment), Text>(), now = 0  // the line for each pair and time
     for number, step in steps {
       match step {
         :route(is_outward, slot) => {
@@ -346,17 +374,19 @@ test "a pair's routes are those that were given, less those called off before th
 test "a report that's sent again is confirmed again, and one that contradicts it is refused" {
   with_server(() => {
     for _ in 0..2 {
-      expect report("nyc lon", "11:58", "11:59", 90) == "OK nyc lon {at("11:58")}"
+      expect send_report("nyc lon", between("11:58", "11:59"), 10, 100)
+        == "OK nyc lon {at("11:58")}"
     }
 
-    expect report("nyc lon", "11:58", "11:59", 91) == "ERR overlap nyc lon {at("11:58")}"
-    expect report("nyc lon", "11:59", "12:00", 101) == "ERR bad_counts"
+    expect send_report("nyc lon", between("11:58", "11:59"), 9, 100)
+      == "ERR overlap nyc lon {at("11:58")}"
+    expect send_report("nyc lon", just_now, -1, 100) == "ERR bad_counts"
   })
 }
 
 test "a report isn't accepted without the agents' signature" {
   with_server(() => {
-    message = "REPORT nyc lon {at("11:58")} {at("11:59")} 100 100"
+    message = report("nyc lon", between("11:58", "11:59"), 0, 100)
     altered = sign(message).replace(" 100 100 ", " 100 0 ")
     for forgery in [
       message,
@@ -368,14 +398,15 @@ test "a report isn't accepted without the agents' signature" {
     }
 
     // This would overlap a forgery that had been saved.
-    expect report("nyc lon", "11:58", "11:59", 50).starts_with("OK")
+    expect send_report("nyc lon", between("11:58", "11:59"), 50, 100).starts_with("OK")
   })
 }
 
 test "a report that can't be saved isn't confirmed" {
   with_server(() => {
     set_disk_fault(:full)
-    expect report("nyc lon", "11:58", "11:59", 90) == "ERR try_again nyc lon {at("11:58")}"
+    expect send_report("nyc lon", between("11:58", "11:59"), 10, 100)
+      == "ERR try_again nyc lon {at("11:58")}"
     expect send("team", "DIAGNOSE") == "OK 0"
   })
 }
@@ -397,7 +428,10 @@ test "of several reports that cover the same time and arrive together, one is ac
   with_server(() => {
     replies = simulate(
       only: [],
-      () => tasks.map_index(3, i => report("nyc lon", "11:5{i}", "11:5{i + 3}", 90, "agent-{i}")),
+      () => tasks.map_index(
+        3,
+        i => send_report("nyc lon", between("11:5{i}", "11:5{i + 3}"), 10, 100, "agent-{i}"),
+      ),
     )
     expect replies.count(reply => reply.starts_with("OK")) == 1
     expect replies.count(reply => reply.starts_with("ERR overlap")) == 2
@@ -410,10 +444,6 @@ fn add_route(pair: Str, since: Str, links: Str) {
   expect send("team", "ROUTE {pair} {at(since)} {links}") == "OK"
 }
 
-fn add_report(pair: Str, start: Str, end: Str, received: Int) {
-  expect report(pair, start, end, received) == "OK {pair} {at(start)}"
-}
-
 test "a reader is told the suspects, what's unexplained, and what's known of each other link" {
   with_options(lenient, () => {
     sign_in("reader", reader_token)
@@ -424,15 +454,15 @@ test "a reader is told the suspects, what's unexplained, and what's known of eac
     add_route("nyc bos", "11:00", "nyc-up bos-up")
     add_route("bos nyc", "11:00", "bos-up nyc-up")
     add_route("lon par", "11:00", "lon-up tunnel par-up")
-    for (pair, received) in [
-      ("nyc lon", 88),
-      ("nyc par", 0),
-      ("nyc bos", 99),
-      ("bos nyc", 98),
+    for (pair, lost) in [
+      ("nyc lon", 12),
+      ("nyc par", 100),
+      ("nyc bos", 1),
+      ("bos nyc", 2),
       ("rio nyc", 50),
-      ("nyc rio", 100),
+      ("nyc rio", 0),
     ] {
-      add_report(pair, "11:58", "11:59", received)
+      add_report(pair, between("11:58", "11:59"), lost, 100)
     }
 
     expect send("reader", "DIAGNOSE") == listing([
@@ -457,7 +487,7 @@ test "possible links that can't be told apart share a line, as suspects do" {
   with_server(() => {
     add_route("nyc lon", "11:00", "sea lon-2 lon-1")
     add_route("nyc par", "11:00", "sea")
-    for pair in ["nyc lon", "nyc par"] { add_report(pair, "11:58", "11:59", 80) }
+    for pair in ["nyc lon", "nyc par"] { add_report(pair, between("11:58", "11:59"), 20, 100) }
     expect send("team", "DIAGNOSE") == listing([
       "suspect sea paths=2",
       "possible lon-1,lon-2 paths=1 indistinguishable",
@@ -471,7 +501,7 @@ test "possible links that can't be told apart share a line, as suspects do" {
 test "a report counts at once, even if its agent's clock is ahead of the server's" {
   with_server(() => {
     add_route("nyc lon", "11:00", "a")
-    add_report("nyc lon", "12:00", "12:01", 80)
+    add_report("nyc lon", between("12:00", "12:01"), 20, 100)
     expect send("team", "DIAGNOSE") == listing([
       "suspect a paths=1",
       "trend a lost=20/100 ongoing",
@@ -494,7 +524,7 @@ test "a report that arrives after a route has changed is judged against the old 
   with_options(lenient, () => {
     add_route("nyc lon", "11:00", "old")
     add_route("nyc lon", "11:55", "new")
-    add_report("nyc lon", "11:54", "11:55", 100)
+    add_report("nyc lon", between("11:54", "11:55"), 0, 100)
     expect send("team", "DIAGNOSE")
       == listing(["healthy old", "unknown new", "measure nyc lon explore"])
   })
@@ -502,7 +532,7 @@ test "a report that arrives after a route has changed is judged against the old 
 
 test "a route that's supplied late, or corrected, applies to the reports that came before it" {
   with_server(() => {
-    add_report("nyc lon", "11:54", "11:56", 80)
+    add_report("nyc lon", between("11:54", "11:56"), 20, 100)
     add_route("nyc lon", "11:00", "a")
     expect send("team", "DIAGNOSE") == listing([
       "suspect a paths=1",
@@ -522,8 +552,8 @@ test "a route that's supplied late, or corrected, applies to the reports that ca
 test "a link is unknown again once its reports are older than the window" {
   with_options(lenient, () => {
     add_route("nyc lon", "11:00", "a")
-    add_report("nyc lon", "11:40", "11:45", 90)
-    add_report("nyc lon", "11:45", "11:58", 100)
+    add_report("nyc lon", between("11:40", "11:45"), 10, 100)
+    add_report("nyc lon", between("11:45", "11:58"), 0, 100)
     expect send("team", "DIAGNOSE 2") == listing(["unknown a", "measure nyc lon explore"])
     expect send("team", "DIAGNOSE") == listing(["healthy a"])
     expect send("team", "DIAGNOSE 60") == listing([
@@ -537,7 +567,7 @@ test "a link is unknown again once its reports are older than the window" {
 test "the pair to measure is chosen by the routes in force now, and not once it's measured" {
   with_options(lenient, () => {
     add_route("nyc lon", "11:00", "a b")
-    add_report("nyc lon", "11:58", "11:59", 80)
+    add_report("nyc lon", between("11:58", "11:59"), 20, 100)
     add_route("nyc ams", "13:00", "a")
     add_route("nyc bos", "11:00", "a")
     expect send("team", "WITHDRAW nyc bos now") == "OK"
@@ -550,7 +580,7 @@ test "the pair to measure is chosen by the routes in force now, and not once it'
       "measure nyc par separate",
     ])
 
-    add_report("nyc par", "11:59", "12:00", 100)
+    add_report("nyc par", just_now, 0, 100)
     expect send("team", "DIAGNOSE")
       == listing(["suspect a paths=1", "trend a lost=20/100 ongoing", loss, "healthy b"])
   })
@@ -558,15 +588,20 @@ test "the pair to measure is chosen by the routes in force now, and not once it'
 
 test "whatever fails, a confirmed report is kept, and one that's sent again counts once" {
   with_server(() => {
-    replies =
-      simulate(() => tasks.map_index(2, i => report("nyc lon", "11:58", "11:59", 90, "agent-{i}")))
+    replies = simulate(
+      () => tasks.map_index(
+        2,
+        i => send_report("nyc lon", between("11:58", "11:59"), 10, 100, "agent-{i}"),
+      )
+    )
     counted_once = listing(["unexplained nyc lon lost=10/100 no_route"])
     sign_in("later")
     if replies.any(reply => reply.starts_with("OK")) {
       expect send("later", "DIAGNOSE 60") == counted_once
     }
 
-    expect report("nyc lon", "11:58", "11:59", 90, "later-agent").starts_with("OK")
+    expect send_report("nyc lon", between("11:58", "11:59"), 10, 100, "later-agent")
+      .starts_with("OK")
     expect send("later", "DIAGNOSE 60") == counted_once
   })
 }
@@ -598,23 +633,12 @@ test "however often a reader asks, at most two unread diagnoses are held, and ot
 
 // ## Firm, recent evidence
 
-// When a new report ends, and when an old one does.
-const just_now = "12:00"
-const a_while_ago = "11:50"
-
-// Reports on the minute up to `end`.
-fn add_losses(pair: Str, end: Str, lost: Int, sent: Int) {
-  start = (time.parse(at(end)) else panic("that's a time")) - 1m
-  message = "REPORT {pair} {start} {at(end)} {sent} {sent - lost}"
-  expect send_datagram("agent", sign(message)) == "OK {pair} {start}"
-}
-
 fn expect_diagnosis(lines: [Text]) { expect send("team", "DIAGNOSE") == listing(lines) }
 
 // Three offices share a core link, and two of them are losing probes.
 fn add_offices() {
   for office in ["a", "b", "c"] { add_route("{office} hq", "11:00", "{office}-up core") }
-  for pair in ["b hq", "c hq"] { add_losses(pair, just_now, 300, 1_000) }
+  for pair in ["b hq", "c hq"] { add_report(pair, just_now, 300, 1_000) }
 }
 
 const core_is_blamed: List<Text> = [
@@ -629,7 +653,7 @@ const core_is_blamed: List<Text> = [
 test "one lucky probe doesn't clear a link" {
   with_server(() => {
     add_offices()
-    add_losses("a hq", just_now, 0, 1)
+    add_report("a hq", just_now, 0, 1)
     expect_diagnosis(core_is_blamed + ["uncleared a-up", "measure a hq confirm"])
   })
 }
@@ -637,7 +661,7 @@ test "one lucky probe doesn't clear a link" {
 test "an agent that went quiet clears nothing, unless --recent reaches back to its report" {
   with_server(() => {
     add_offices()
-    add_losses("a hq", a_while_ago, 0, 1_000)
+    add_report("a hq", a_while_ago, 0, 1_000)
     expect_diagnosis(
       core_is_blamed
         + ["inconclusive a hq lost=0/1000 stale", "uncleared a-up", "measure a hq confirm"]
@@ -660,7 +684,7 @@ test "an agent that went quiet clears nothing, unless --recent reaches back to i
 test "by default, a report is recent for five minutes" {
   with_server(() => {
     add_route("a b", "11:00", "x")
-    add_losses("a b", just_now, 0, 400)
+    add_report("a b", just_now, 0, 400)
     move_clock(295s)
     expect_diagnosis(["healthy x"])
     move_clock(5s)
@@ -671,8 +695,8 @@ test "by default, a report is recent for five minutes" {
 test "a fault that has just begun is blamed, however good the window was before it" {
   with_server(() => {
     add_route("a b", "11:00", "x")
-    add_losses("a b", a_while_ago, 0, 9_000)
-    add_losses("a b", just_now, 30, 300)
+    add_report("a b", a_while_ago, 0, 9_000)
+    add_report("a b", just_now, 30, 300)
     expect_diagnosis([
       "suspect x paths=1",
       "trend x lost=30/300 ongoing",
@@ -684,11 +708,11 @@ test "a fault that has just begun is blamed, however good the window was before 
 test "a fault that was mended is still a suspect, but its trend says that it has ended" {
   with_server(() => {
     add_route("a b", "11:00", "x y")
-    add_losses("a b", a_while_ago, 100, 600)
+    add_report("a b", a_while_ago, 100, 600)
     suspect = "suspect x,y paths=1 indistinguishable"
     expect_diagnosis([suspect, "trend x,y lost=0/0 unclear", "lossy a b lost=100/600 x,y"])
 
-    add_losses("a b", just_now, 0, 400)
+    add_report("a b", just_now, 0, 400)
     expect_diagnosis([suspect, "trend x,y lost=0/400 ended", "lossy a b lost=100/1000 x,y"])
   })
 }
@@ -697,10 +721,10 @@ test "a trend adds up the lossy paths alone, and is unclear until they have enou
   with_server(() => {
     for pair in ["a b", "c d", "e f"] {
       add_route(pair, "11:00", "x")
-      add_losses(pair, just_now, 0, 199)
+      add_report(pair, just_now, 0, 199)
     }
 
-    for pair in ["a b", "c d"] { add_losses(pair, a_while_ago, 100, 600) }
+    for pair in ["a b", "c d"] { add_report(pair, a_while_ago, 100, 600) }
     expect_diagnosis([
       "suspect x paths=2",
       "trend x lost=0/398 unclear",
@@ -714,14 +738,14 @@ test "a trend adds up the lossy paths alone, and is unclear until they have enou
 // Two offices share a core link, and the busier one has recovered.
 fn add_recovered_office() {
   for office in ["a", "b"] { add_route("{office} hq", "11:00", "{office}-up core") }
-  add_losses("b hq", a_while_ago, 3_000, 10_000)
-  add_losses("b hq", just_now, 0, 10_000)
+  add_report("b hq", a_while_ago, 3_000, 10_000)
+  add_report("b hq", just_now, 0, 10_000)
 }
 
 test "an office that's losing every probe isn't told that the loss has ended" {
   with_server(() => {
     add_recovered_office()
-    add_losses("a hq", just_now, 60, 60)
+    add_report("a hq", just_now, 60, 60)
     expect_site("a", [
       "suspect core paths=2",
       "possible a-up paths=1",
@@ -736,8 +760,8 @@ test "a loss has ended once its total is good, and no path's recent probes are b
     each((0, 0, "0/10000 ended"), (6, 300, "6/10300 ended"), (7, 300, "7/10300 unclear"))
   with_server(() => {
     add_recovered_office()
-    add_losses("a hq", a_while_ago, 60, 60)
-    if sent > 0 { add_losses("a hq", just_now, lost, sent) }
+    add_report("a hq", a_while_ago, 60, 60)
+    if sent > 0 { add_report("a hq", just_now, lost, sent) }
     expect_site("a", [
       "suspect core paths=2",
       "possible a-up paths=1",
@@ -750,9 +774,9 @@ test "a loss has ended once its total is good, and no path's recent probes are b
 test "a report that's set aside isn't a path's recent evidence" {
   with_server(() => {
     add_route("a b", "11:00", "x")
-    add_losses("a b", a_while_ago, 0, 400)
+    add_report("a b", a_while_ago, 0, 400)
     expect send("team", "ROUTE a b 2030-01-01T11:59:30Z y") == "OK"
-    add_losses("a b", just_now, 0, 400)
+    add_report("a b", just_now, 0, 400)
     expect_diagnosis([
       "unjudged a b lost=0/400 route_changed",
       "inconclusive a b lost=0/400 stale",
@@ -767,7 +791,7 @@ test "a report that's set aside isn't a path's recent evidence" {
 fn expect_of_one_report(lost: Int, sent: Int, lines: [Text], options: Str = "") {
   with_options(options, () => {
     add_route("a b", "11:00", "x")
-    add_losses("a b", just_now, lost, sent)
+    add_report("a b", just_now, lost, sent)
     expect_diagnosis(lines)
   })
 }
@@ -806,8 +830,8 @@ test "too few probes don't split a group, until there are more" {
   with_server(() => {
     add_route("a b", "11:00", "x y")
     add_route("c d", "11:00", "y z")
-    add_losses("a b", just_now, 100, 600)
-    add_losses("c d", just_now, 0, 100)
+    add_report("a b", just_now, 100, 600)
+    add_report("c d", just_now, 0, 100)
     expect_diagnosis([
       "suspect x,y paths=1 indistinguishable",
       "trend x,y lost=100/600 ongoing",
@@ -816,7 +840,7 @@ test "too few probes don't split a group, until there are more" {
       "measure c d separate",
     ])
 
-    add_losses("c d", "11:59", 0, 300)
+    add_report("c d", between("11:58", "11:59"), 0, 300)
     expect_diagnosis([
       "suspect x paths=1",
       "trend x lost=100/600 ongoing",
@@ -828,8 +852,8 @@ test "too few probes don't split a group, until there are more" {
 
 test "reports that are set aside go by the plain tolerance" {
   with_server(() => {
-    add_losses("a b", just_now, 10, 900)
-    add_losses("c d", just_now, 9, 900)
+    add_report("a b", just_now, 10, 900)
+    add_report("c d", just_now, 9, 900)
     expect_diagnosis(["unexplained a b lost=10/900 no_route", "unjudged c d lost=9/900 no_route"])
   })
 }
@@ -849,7 +873,7 @@ fn add_five_offices() {
     ("d", "east", 0),
   ] {
     add_route("{office} hq", "11:00", "{office}-up {trunk}")
-    add_losses("{office} hq", just_now, lost, 1_000)
+    add_report("{office} hq", just_now, lost, 1_000)
   }
 
   add_route("hq e", "11:00", "west e-up")
@@ -907,7 +931,7 @@ test "a site is told the best of its own pairs to measure, even if another site'
 test "a site with no route is shown its losses, if they're in the window" {
   with_server(() => {
     add_five_offices()
-    add_losses("f hq", a_while_ago, 50, 100)
+    add_report("f hq", a_while_ago, 50, 100)
     expect_site("f", ["unexplained f hq lost=50/100 no_route"])
     expect send("team", "SITE f 5") == "OK 0"
     expect_site("c", ["healthy c-up,east"])
@@ -922,7 +946,7 @@ test "a site that has part of a group is shown all of it, but only its own healt
       ("c hq", "c-1 c-2", 0),
     ] {
       add_route(pair, "11:00", links)
-      add_losses(pair, just_now, lost, 1_000)
+      add_report(pair, just_now, lost, 1_000)
     }
 
     add_route("hq d", "11:00", "core-2 a-1 c-1")
@@ -981,13 +1005,13 @@ fn add_mended_fault() {
     add_route(pair, "11:00", links)
   }
 
-  add_losses("a b", a_while_ago, 100, 600)
+  add_report("a b", a_while_ago, 100, 600)
 }
 
 test "once a loss has ended, nobody is told to measure across part of its suspect" {
   with_server(() => {
     add_mended_fault()
-    add_losses("a b", just_now, 0, 400)
+    add_report("a b", just_now, 0, 400)
     suspect: List<Text> = ["suspect x,y paths=1 indistinguishable", "trend x,y lost=0/400 ended"]
     expect_diagnosis(
       suspect + ["lossy a b lost=100/1000 x,y", "unknown w,z", "measure e f explore"]
@@ -1001,35 +1025,26 @@ test "a suspect is worth separating only while its recent loss is over the plain
     each((0, 0, "e f explore"), (3, 300, "e f explore"), (4, 300, "c d separate"))
   with_server(() => {
     add_mended_fault()
-    if sent > 0 { add_losses("a b", just_now, lost, sent) }
+    if sent > 0 { add_report("a b", just_now, lost, sent) }
     expect send("team", "DIAGNOSE").ends_with("\nmeasure {advice}")
   })
 }
 
 // ## No room for reports
 
-// Sends reports of 0/5 that last half a second each, and whose 4,000th ends ten seconds before
-// noon.
-fn add_short_reports(pair: Str, first: Int, count: Int) {
-  beginning = (time.parse(at(just_now)) else panic("that's a time")) - 2_010s
-  for i in first..first + count {
-    message = "REPORT {pair} {beginning + 500ms * i} {beginning + 500ms * (i + 1)} 5 5"
-    expect send_datagram("agent", sign(message)).starts_with("OK")
-  }
-}
-
 test "readers are told of a pair that has no room for its next report, until it has" {
   set_time_limit(120s)
   with_server(() => {
     add_route("a b", "11:00", "x")
     add_route("c d", "11:00", "y")
-    add_losses("c d", just_now, 0, 400)
+    add_report("c d", just_now, 0, 400)
     add_short_reports("a b", 0, 3_999)
     expect_diagnosis(["healthy x,y"])
 
     add_short_reports("a b", 3_999, 1)
     expect_diagnosis(["full a b", "healthy x,y"])
-    expect report("a b", "12:00", "12:01", 0) == "ERR too_many_reports a b {at("12:00")}"
+    expect send_report("a b", between("12:00", "12:01"), 100, 100)
+      == "ERR too_many_reports a b {at("12:00")}"
     expect_diagnosis(["full a b", "healthy x,y"])
     for site in ["a", "b"] { expect_site(site, ["full a b", "healthy x"]) }
     expect_site("c", ["healthy y"])
@@ -1048,7 +1063,7 @@ test "readers are told of a pair that has no room for its next report, until it 
     wait(1m)
     sign_in("expired")
     expect send("expired", "SITE a") == listing(["unknown x", "measure a b explore"])
-    add_report("a b", "12:29", "12:30", 0)
+    add_report("a b", between("12:29", "12:30"), 100, 100)
   })
 }
 
@@ -1058,12 +1073,12 @@ test "old routes and reports are removed, but not the route that's in force" {
   with_server(() => {
     add_route("nyc lon", "08:00", "old")
     add_route("nyc lon", "09:00", "current")
-    add_report("nyc lon", "10:59", "11:01", 80)
+    add_report("nyc lon", between("10:59", "11:01"), 20, 100)
     wait(130s)
     expect send("team", "ROUTES nyc lon") == listing(["route {at("09:00")} current"])
 
     // This would overlap the first report, if that were still there.
-    add_report("nyc lon", "11:00", "11:30", 100)
+    add_report("nyc lon", between("11:00", "11:30"), 0, 100)
   })
 }
 
@@ -1073,7 +1088,7 @@ test "the oldest report that still counts keeps its route, when an older one is 
     add_route("nyc lon", "09:00", "old")
     add_route("nyc lon", "10:04", "old")
     add_route("nyc lon", "11:03", "new")
-    add_report("nyc lon", "10:03", "11:03", 80)
+    add_report("nyc lon", between("10:03", "11:03"), 20, 100)
     wait(130s)
     expect send("team", "DIAGNOSE 60") == listing([
       "suspect old paths=1",
@@ -1091,7 +1106,7 @@ test "an old withdrawal still ends a route that's backdated to before it" {
     expect send("team", "WITHDRAW nyc lon {at("09:00")}") == "OK"
     wait(130s)
     add_route("nyc lon", "08:00", "a")
-    add_report("nyc lon", "12:00", "12:01", 100)
+    add_report("nyc lon", between("12:00", "12:01"), 0, 100)
     expect send("team", "DIAGNOSE")
       == listing(["unjudged nyc lon lost=0/100 no_route", "unknown a"])
   })
@@ -1122,16 +1137,11 @@ test "times keep their microseconds through a power loss" {
 
 test "reports that expired while the server was down leave room for new ones" {
   with_server(() => {
-    first = time.parse(at("11:59")) else panic("that's a time")
-    for i in 0..4_000 {
-      message = "REPORT nyc lon {first + 1ms * i} {first + 1ms * (i + 1)} 100 100"
-      expect send_datagram("agent", sign(message)).starts_with("OK")
-    }
-
+    add_short_reports("nyc lon", 0, 4_000)
     scenarios.kill()
     wait(1h)
     scenarios.start([])
-    add_report("nyc lon", "12:59", "13:00", 80)
+    add_report("nyc lon", between("12:59", "13:00"), 20, 100)
   })
 }
 
@@ -1139,7 +1149,7 @@ test "however the server stopped, nothing that has expired is left when it first
   with_server(() => {
     add_route("nyc lon", "10:00", "old")
     add_route("nyc lon", "11:00", "current")
-    add_report("nyc lon", "11:58", "11:59", 80)
+    add_report("nyc lon", between("11:58", "11:59"), 20, 100)
     match each(0..3) {
       0 => scenarios.kill()
       1 => scenarios.power_loss()
@@ -1150,7 +1160,7 @@ test "however the server stopped, nothing that has expired is left when it first
     scenarios.start([])
 
     // This would overlap the first report, if that were still there.
-    add_report("nyc lon", "11:58", "12:30", 100)
+    add_report("nyc lon", between("11:58", "12:30"), 0, 100)
     sign_in("later")
     expect send("later", "ROUTES nyc lon") == listing(["route {at("11:00")} current"])
   })
