@@ -58,6 +58,19 @@ fn sign_in(connection: Str, token: Str = team_token) {
   expect send(connection, "AUTH {token}") == "OK"
 }
 
+// Gives "team" a new connection, after a crash, a fault or five idle minutes may have closed it.
+fn reconnect() {
+  scenarios.close("team")
+  sign_in("team")
+}
+
+// Starts the server again, with any settings that are to change, and reconnects "team". If it's
+// still running, it's stopped with SIGTERM first.
+fn restart(settings: [Text] = []) {
+  scenarios.start(settings)
+  reconnect()
+}
+
 // Sends a datagram from the named agent. Returns the reply, which is empty if there wasn't one.
 fn send_datagram(agent: Str, message: Str) -> Text {
   udp_connect_to(agent, 8091)
@@ -90,7 +103,24 @@ fn add_short_reports(pair: Str, first: Int, count: Int) {
   }
 }
 
-fn listing(lines: [Text]) -> Text { "OK {lines.size}\n{lines.join("\n")}" }
+fn add_route(pair: Str, since: Moment, links: Str) {
+  expect send("team", "ROUTE {pair} {since} {links}") == "OK"
+}
+
+fn withdraw(pair: Str, since: Moment) { expect send("team", "WITHDRAW {pair} {since}") == "OK" }
+
+// The reply that has these lines.
+fn listing(lines: [Text]) -> Text { "OK {lines.size}" + lines.map(line => "\n{line}").join("") }
+
+fn expect_listing(connection: Str, command: Str, lines: [Text]) {
+  expect send(connection, command) == listing(lines)
+}
+
+fn expect_routes(pair: Str, lines: [Text]) { expect_listing("team", "ROUTES {pair}", lines) }
+
+fn expect_diagnosis(lines: [Text]) { expect_listing("team", "DIAGNOSE", lines) }
+
+fn expect_site(words: Str, lines: [Text]) { expect_listing("team", "SITE {words}", lines) }
 
 // ## Signing in
 
@@ -107,17 +137,17 @@ test "a client who doesn't sign in is cut off" {
       expect reply.bytes() == expected and reply.is_closed()
     }
 
-    expect send("team", "ROUTES nyc lon") == "OK 0"
+    expect_routes("nyc lon", [])
   })
 }
 
 test "a reader can see routes, but not change them" {
   with_server(() => {
-    expect send("team", "ROUTE nyc lon {at("11:00")} a") == "OK"
+    add_route("nyc lon", at("11:00"), "a")
     sign_in("reader", reader_token)
     expect send("reader", "ROUTE nyc lon now b") == "ERR forbidden"
     expect send("reader", "WITHDRAW nyc lon now") == "ERR forbidden"
-    expect send("reader", "ROUTES nyc lon") == listing(["route {at("11:00")} a"])
+    expect_listing("reader", "ROUTES nyc lon", ["route {at("11:00")} a"])
   })
 }
 
@@ -166,13 +196,16 @@ test "no reply to an outsider depends on the team's token or the agents' key" {
 
 test "a pair's routes are listed in order of time, however they were given" {
   with_server(() => {
-    expect send("team", "WITHDRAW nyc lon {at("13:00")}") == "OK"
-    expect send("team", "ROUTE nyc lon {at("11:00")} typo") == "OK"
-    expect send("team", "ROUTE nyc lon {at("11:30")} a c") == "OK"
+    withdraw("nyc lon", at("13:00"))
+    add_route("nyc lon", at("11:00"), "typo")
+    add_route("nyc lon", at("11:30"), "a c")
     expect send("team", "ROUTE nyc lon 2030-01-01T12:00:00+01:00 a b") == "OK"
-    expect send("team", "ROUTES nyc lon")
-      == listing(["route {at("11:00")} a b", "route {at("11:30")} a c", "withdrawn {at("13:00")}"])
-    expect send("team", "ROUTES lon nyc") == "OK 0"
+    expect_routes("nyc lon", [
+      "route {at("11:00")} a b",
+      "route {at("11:30")} a c",
+      "withdrawn {at("13:00")}",
+    ])
+    expect_routes("lon nyc", [])
   })
 }
 
@@ -182,8 +215,8 @@ test "a line that isn't a command closes the connection, and the lines after it 
     reply = write_bytes("team", "HELLO\nROUTE nyc lon now a\n", 1s)
     expect reply.bytes() == "ERR unknown_command\n"
     expect reply.is_closed()
-    sign_in("other")
-    expect send("other", "ROUTES nyc lon") == "OK 0"
+    reconnect()
+    expect_routes("nyc lon", [])
   })
 }
 
@@ -193,7 +226,7 @@ test "a route that's cut off partway isn't saved" {
     _ = write_bytes("dropped", "ROUTE nyc lon now a b", 1s)
     scenarios.close("dropped")
     wait(1s)
-    expect send("team", "ROUTES nyc lon") == "OK 0"
+    expect_routes("nyc lon", [])
   })
 }
 
@@ -205,16 +238,15 @@ test "changes that are made to one pair at the same time are all kept" {
       () => tasks.map_index(3, i => send("team-{i}", "ROUTE nyc lon {at("11:0{i}")} link-{i}")),
     )
     expect replies == ["OK", "OK", "OK"]
-    expect send("team", "ROUTES nyc lon")
-      == listing(List.filled_by(3, i => "route {at("11:0{i}")} link-{i}"))
+    expect_routes("nyc lon", List.filled_by(3, i => "route {at("11:0{i}")} link-{i}"))
   })
 }
 
 test "whatever fails, a confirmed route is kept" {
   with_server(() => {
     reply = simulate(() => send("team", "ROUTE nyc lon {at("11:00")} a b"))
-    sign_in("later")
-    routes = send("later", "ROUTES nyc lon")
+    reconnect()
+    routes = send("team", "ROUTES nyc lon")
     expect routes == listing(["route {at("11:00")} a b"]) or (routes == "OK 0" and reply != "OK")
   })
 }
@@ -223,18 +255,18 @@ test "a route that can't be saved isn't confirmed" {
   with_server(() => {
     set_disk_fault(:full)
     expect send("team", "ROUTE nyc lon now a") == "ERR try_again"
-    expect send("team", "ROUTES nyc lon") == "OK 0"
+    expect_routes("nyc lon", [])
   })
 }
 
 // ## Calling off a change
 
-const tomorrow = "2030-01-02T12:00:00.000Z"
+const tomorrow = at("12:00") + 24h
 
 test "the team can call off a planned change, and nothing else, and a kill doesn't bring it back" {
   with_server(() => {
-    add_route("a b", "11:00", "x")
-    expect send("team", "ROUTE a b {tomorrow} y") == "OK"
+    add_route("a b", at("11:00"), "x")
+    add_route("a b", tomorrow, "y")
     sign_in("reader", reader_token)
     for (client, command, expected) in [
       ("reader", "CANCEL a b {tomorrow}", "ERR forbidden"),
@@ -255,26 +287,25 @@ test "the team can call off a planned change, and nothing else, and a kill doesn
 
     expect send("team", "CANCEL a b {tomorrow}") == "OK"
     expect send("team", "CANCEL a b {tomorrow}") == "ERR no_such_change"
-    for client in ["team", "later"] {
-      if client == "later" {
+    for is_after_kill in [false, true] {
+      if is_after_kill {
         scenarios.kill()
-        scenarios.start([])
-        sign_in(client)
+        restart()
       }
 
-      expect send(client, "ROUTES a b") == listing(["route {at("11:00")} x"])
-      expect send(client, "DIAGNOSE") == listing(["unknown x", "measure a b explore"])
+      expect_routes("a b", ["route {at("11:00")} x"])
+      expect_diagnosis(["unknown x", "measure a b explore"])
     }
   })
 }
 
 test "once a change is called off, its time passes without undoing a route that was given since" {
   with_server(() => {
-    add_route("a b", "11:00", "x")
-    add_route("a b", "12:02", "y")
-    add_route("a b", "12:02", "x")
+    add_route("a b", at("11:00"), "x")
+    add_route("a b", at("12:02"), "y")
+    add_route("a b", at("12:02"), "x")
     expect send("team", "CANCEL a b {at("12:02")}") == "OK"
-    add_route("a b", "12:00", "z")
+    add_route("a b", at("12:00"), "z")
     move_clock(4m)
     add_report("a b", between("12:03", "12:04"), 0, 400)
     expect_diagnosis(["healthy z", "unknown x"])
@@ -283,8 +314,8 @@ test "once a change is called off, its time passes without undoing a route that 
 
 test "calling off one of 255 planned changes makes room for a real one" {
   with_server(() => {
-    add_route("a b", "11:00", "x")
-    expect send("team", "WITHDRAW a b {tomorrow}") == "OK"
+    add_route("a b", at("11:00"), "x")
+    withdraw("a b", tomorrow)
     for year in 2031..2031 + 254 {
       expect send("team", "ROUTE a b {year}-01-01T00:00:00Z y") == "OK"
     }
@@ -297,23 +328,23 @@ test "calling off one of 255 planned changes makes room for a real one" {
 
 test "of several who call off one change together, one does, and a new route is kept" {
   with_server(() => {
-    add_route("a b", "13:00", "y")
+    add_route("a b", at("13:00"), "y")
     for i in 0..3 { sign_in("team-{i}") }
     cancel = "CANCEL a b {at("13:00")}"
     commands = [cancel, cancel, "ROUTE a b {at("14:00")} z"]
     replies = simulate(only: [], () => tasks.map_index(3, i => send("team-{i}", commands[i])))
     expect replies.sorted() == ["ERR no_such_change", "OK", "OK"]
-    expect send("team", "ROUTES a b") == listing(["route {at("14:00")} z"])
+    expect_routes("a b", ["route {at("14:00")} z"])
   })
 }
 
 test "whatever fails, a change that was confirmed as called off is gone, and the others are kept" {
   with_server(() => {
-    add_route("a b", "11:00", "x")
-    expect send("team", "ROUTE a b {tomorrow} y") == "OK"
+    add_route("a b", at("11:00"), "x")
+    add_route("a b", tomorrow, "y")
     reply = simulate(() => send("team", "CANCEL a b {tomorrow}"))
-    sign_in("later")
-    (routes, kept) = (send("later", "ROUTES a b"), "route {at("11:00")} x")
+    reconnect()
+    (routes, kept) = (send("team", "ROUTES a b"), "route {at("11:00")} x")
     expect routes == listing([kept])
       or (routes == listing([kept, "route {tomorrow} y"]) and reply != "OK")
   })
@@ -336,12 +367,12 @@ test "a pair's routes are those that were given, less those called off before th
       match step {
         :route(is_outward, slot) => {
           (pair, since) = (pair_for(is_outward), at("12:{slot}0"))
-          expect send("team", "ROUTE {pair} {since} link-{number}") == "OK"
+          add_route(pair, since, "link-{number}")
           given[(pair, since)] = "route {since} link-{number}"
         }
         :withdraw(is_outward, slot) => {
           (pair, since) = (pair_for(is_outward), at("12:{slot}0"))
-          expect send("team", "WITHDRAW {pair} {since}") == "OK"
+          withdraw(pair, since)
           given[(pair, since)] = "withdrawn {since}"
         }
         :cancel(is_outward, slot) => {
@@ -363,7 +394,7 @@ test "a pair's routes are those that were given, less those called off before th
 
       for pair in ["a b", "b a"] {
         lines = given.keys().sorted().filter(key => key.0 == pair).map(key => given[key])
-        expect send("team", "ROUTES {pair}") == listing(lines).trim_end()
+        expect_routes(pair, lines)
       }
     }
   })
@@ -407,7 +438,7 @@ test "a report that can't be saved isn't confirmed" {
     set_disk_fault(:full)
     expect send_report("nyc lon", between("11:58", "11:59"), 10, 100)
       == "ERR try_again nyc lon {at("11:58")}"
-    expect send("team", "DIAGNOSE") == "OK 0"
+    expect_diagnosis([])
   })
 }
 
@@ -440,20 +471,16 @@ test "of several reports that cover the same time and arrive together, one is ac
 
 // ## Diagnosis
 
-fn add_route(pair: Str, since: Str, links: Str) {
-  expect send("team", "ROUTE {pair} {at(since)} {links}") == "OK"
-}
-
 test "a reader is told the suspects, what's unexplained, and what's known of each other link" {
   with_options(lenient, () => {
     sign_in("reader", reader_token)
-    expect send("reader", "DIAGNOSE") == "OK 0"
+    expect_listing("reader", "DIAGNOSE", [])
 
-    add_route("nyc lon", "11:00", "nyc-up sea-2 sea-1 lon-up")
-    add_route("nyc par", "11:00", "nyc-up sea-2 sea-1 par-up")
-    add_route("nyc bos", "11:00", "nyc-up bos-up")
-    add_route("bos nyc", "11:00", "bos-up nyc-up")
-    add_route("lon par", "11:00", "lon-up tunnel par-up")
+    add_route("nyc lon", at("11:00"), "nyc-up sea-2 sea-1 lon-up")
+    add_route("nyc par", at("11:00"), "nyc-up sea-2 sea-1 par-up")
+    add_route("nyc bos", at("11:00"), "nyc-up bos-up")
+    add_route("bos nyc", at("11:00"), "bos-up nyc-up")
+    add_route("lon par", at("11:00"), "lon-up tunnel par-up")
     for (pair, lost) in [
       ("nyc lon", 12),
       ("nyc par", 100),
@@ -465,7 +492,7 @@ test "a reader is told the suspects, what's unexplained, and what's known of eac
       add_report(pair, between("11:58", "11:59"), lost, 100)
     }
 
-    expect send("reader", "DIAGNOSE") == listing([
+    expect_listing("reader", "DIAGNOSE", [
       "suspect sea-1,sea-2 paths=2 indistinguishable",
       "possible lon-up paths=1",
       "possible par-up paths=1",
@@ -485,10 +512,10 @@ test "a reader is told the suspects, what's unexplained, and what's known of eac
 
 test "possible links that can't be told apart share a line, as suspects do" {
   with_server(() => {
-    add_route("nyc lon", "11:00", "sea lon-2 lon-1")
-    add_route("nyc par", "11:00", "sea")
+    add_route("nyc lon", at("11:00"), "sea lon-2 lon-1")
+    add_route("nyc par", at("11:00"), "sea")
     for pair in ["nyc lon", "nyc par"] { add_report(pair, between("11:58", "11:59"), 20, 100) }
-    expect send("team", "DIAGNOSE") == listing([
+    expect_diagnosis([
       "suspect sea paths=2",
       "possible lon-1,lon-2 paths=1 indistinguishable",
       "trend sea lost=40/200 ongoing",
@@ -500,9 +527,9 @@ test "possible links that can't be told apart share a line, as suspects do" {
 
 test "a report counts at once, even if its agent's clock is ahead of the server's" {
   with_server(() => {
-    add_route("nyc lon", "11:00", "a")
+    add_route("nyc lon", at("11:00"), "a")
     add_report("nyc lon", between("12:00", "12:01"), 20, 100)
-    expect send("team", "DIAGNOSE") == listing([
+    expect_diagnosis([
       "suspect a paths=1",
       "trend a lost=20/100 ongoing",
       "lossy nyc lon lost=20/100 a",
@@ -512,36 +539,35 @@ test "a report counts at once, even if its agent's clock is ahead of the server'
 
 test "the links of past and future routes are unknown too" {
   with_server(() => {
-    add_route("nyc lon", "11:00", "past")
-    expect send("team", "WITHDRAW nyc lon {at("11:30")}") == "OK"
-    add_route("nyc lon", "13:00", "future")
+    add_route("nyc lon", at("11:00"), "past")
+    withdraw("nyc lon", at("11:30"))
+    add_route("nyc lon", at("13:00"), "future")
     expect send("team", "ROUTE nyc par 9999-12-31T23:59:59Z distant") == "OK"
-    expect send("team", "DIAGNOSE") == listing(["unknown distant,future,past"])
+    expect_diagnosis(["unknown distant,future,past"])
   })
 }
 
 test "a report that arrives after a route has changed is judged against the old route" {
   with_options(lenient, () => {
-    add_route("nyc lon", "11:00", "old")
-    add_route("nyc lon", "11:55", "new")
+    add_route("nyc lon", at("11:00"), "old")
+    add_route("nyc lon", at("11:55"), "new")
     add_report("nyc lon", between("11:54", "11:55"), 0, 100)
-    expect send("team", "DIAGNOSE")
-      == listing(["healthy old", "unknown new", "measure nyc lon explore"])
+    expect_diagnosis(["healthy old", "unknown new", "measure nyc lon explore"])
   })
 }
 
 test "a route that's supplied late, or corrected, applies to the reports that came before it" {
   with_server(() => {
     add_report("nyc lon", between("11:54", "11:56"), 20, 100)
-    add_route("nyc lon", "11:00", "a")
-    expect send("team", "DIAGNOSE") == listing([
+    add_route("nyc lon", at("11:00"), "a")
+    expect_diagnosis([
       "suspect a paths=1",
       "trend a lost=20/100 ongoing",
       "lossy nyc lon lost=20/100 a",
     ])
 
-    add_route("nyc lon", "11:55", "b")
-    expect send("team", "DIAGNOSE") == listing([
+    add_route("nyc lon", at("11:55"), "b")
+    expect_diagnosis([
       "unexplained nyc lon lost=20/100 route_changed",
       "unknown a,b",
       "measure nyc lon explore",
@@ -551,12 +577,12 @@ test "a route that's supplied late, or corrected, applies to the reports that ca
 
 test "a link is unknown again once its reports are older than the window" {
   with_options(lenient, () => {
-    add_route("nyc lon", "11:00", "a")
+    add_route("nyc lon", at("11:00"), "a")
     add_report("nyc lon", between("11:40", "11:45"), 10, 100)
     add_report("nyc lon", between("11:45", "11:58"), 0, 100)
-    expect send("team", "DIAGNOSE 2") == listing(["unknown a", "measure nyc lon explore"])
-    expect send("team", "DIAGNOSE") == listing(["healthy a"])
-    expect send("team", "DIAGNOSE 60") == listing([
+    expect_listing("team", "DIAGNOSE 2", ["unknown a", "measure nyc lon explore"])
+    expect_diagnosis(["healthy a"])
+    expect_listing("team", "DIAGNOSE 60", [
       "suspect a paths=1",
       "trend a lost=10/200 ongoing",
       "lossy nyc lon lost=10/200 a",
@@ -566,14 +592,14 @@ test "a link is unknown again once its reports are older than the window" {
 
 test "the pair to measure is chosen by the routes in force now, and not once it's measured" {
   with_options(lenient, () => {
-    add_route("nyc lon", "11:00", "a b")
+    add_route("nyc lon", at("11:00"), "a b")
     add_report("nyc lon", between("11:58", "11:59"), 20, 100)
-    add_route("nyc ams", "13:00", "a")
-    add_route("nyc bos", "11:00", "a")
+    add_route("nyc ams", at("13:00"), "a")
+    add_route("nyc bos", at("11:00"), "a")
     expect send("team", "WITHDRAW nyc bos now") == "OK"
-    add_route("nyc par", "11:00", "b")
+    add_route("nyc par", at("11:00"), "b")
     loss = "lossy nyc lon lost=20/100 a,b"
-    expect send("team", "DIAGNOSE") == listing([
+    expect_diagnosis([
       "suspect a,b paths=1 indistinguishable",
       "trend a,b lost=20/100 ongoing",
       loss,
@@ -581,8 +607,7 @@ test "the pair to measure is chosen by the routes in force now, and not once it'
     ])
 
     add_report("nyc par", just_now, 0, 100)
-    expect send("team", "DIAGNOSE")
-      == listing(["suspect a paths=1", "trend a lost=20/100 ongoing", loss, "healthy b"])
+    expect_diagnosis(["suspect a paths=1", "trend a lost=20/100 ongoing", loss, "healthy b"])
   })
 }
 
@@ -594,50 +619,55 @@ test "whatever fails, a confirmed report is kept, and one that's sent again coun
         i => send_report("nyc lon", between("11:58", "11:59"), 10, 100, "agent-{i}"),
       )
     )
-    counted_once = listing(["unexplained nyc lon lost=10/100 no_route"])
-    sign_in("later")
+    counted_once = "unexplained nyc lon lost=10/100 no_route"
+    reconnect()
     if replies.any(reply => reply.starts_with("OK")) {
-      expect send("later", "DIAGNOSE 60") == counted_once
+      expect_listing("team", "DIAGNOSE 60", [counted_once])
     }
 
     expect send_report("nyc lon", between("11:58", "11:59"), 10, 100, "later-agent")
       .starts_with("OK")
-    expect send("later", "DIAGNOSE 60") == counted_once
+    expect_listing("team", "DIAGNOSE 60", [counted_once])
   })
 }
 
-// Its diagnosis is too large to be sent unless the client reads it.
-fn add_large_network() {
-  for pair in 0..100 {
-    links = List.filled_by(32, i => "{pair}-{i}".pad_end(64, '_'))
-    add_route("hub site-{pair}", "11:00", links.join(" "))
-  }
-}
-
-test "however often a reader asks, at most two unread diagnoses are held, and others are served" {
+// One reader sends each command on a connection of its own, and leaves the replies unread. Each
+// command has to ask for the whole diagnosis, as `SITE hub` does.
+fn expect_two_unread_replies_at_most(commands: [Str]) {
   with_server(() => {
-    add_large_network()
+    // This network's diagnosis is too large to be sent unless the client reads it.
+    for pair in 0..100 {
+      links = List.filled_by(32, i => "{pair}-{i}".pad_end(64, '_'))
+      add_route("hub site-{pair}", at("11:00"), links.join(" "))
+    }
+
     diagnosis = send("team", "DIAGNOSE")
-    stalled = List.filled_by(each(2, 3, 10), i => "reader-{i}")
+    stalled = List.filled_by(commands.size, i => "reader-{i}")
     for name in stalled { sign_in(name, reader_token) }
-    for name in stalled { _ = write_bytes(name, "DIAGNOSE\n", 0s) }
-    expect send("team", "DIAGNOSE") == diagnosis
+    for i, name in stalled { _ = write_bytes(name, "{commands[i]}\n", 0s) }
+    expect send("team", commands[0]) == diagnosis
 
     wait(40s)
     replies = stalled.map(name => copy write_bytes(name, "", 1s).bytes().utf8_lossy().trim_end())
     expect replies.count(reply => reply == diagnosis) == 2
     expect replies.count(reply => reply == "ERR try_again") == stalled.size - 2
-    for name in stalled { expect send(name, "DIAGNOSE") == diagnosis }
+    for i, name in stalled { expect send(name, commands[i]) == diagnosis }
   })
+}
+
+test "however often a reader asks, at most two unread diagnoses are held, and others are served" {
+  expect_two_unread_replies_at_most(List.filled<Str>(each(2, 3, 10), "DIAGNOSE"))
+}
+
+test "a reader's unread replies to SITE and DIAGNOSE count toward the same limit of two" {
+  expect_two_unread_replies_at_most(["SITE hub", "DIAGNOSE", "SITE hub"])
 }
 
 // ## Firm, recent evidence
 
-fn expect_diagnosis(lines: [Text]) { expect send("team", "DIAGNOSE") == listing(lines) }
-
 // Three offices share a core link, and two of them are losing probes.
 fn add_offices() {
-  for office in ["a", "b", "c"] { add_route("{office} hq", "11:00", "{office}-up core") }
+  for office in ["a", "b", "c"] { add_route("{office} hq", at("11:00"), "{office}-up core") }
   for pair in ["b hq", "c hq"] { add_report(pair, just_now, 300, 1_000) }
 }
 
@@ -667,9 +697,8 @@ test "an agent that went quiet clears nothing, unless --recent reaches back to i
         + ["inconclusive a hq lost=0/1000 stale", "uncleared a-up", "measure a hq confirm"]
     )
 
-    scenarios.start(arguments(each("--recent 12", lenient)))
-    sign_in("later")
-    expect send("later", "DIAGNOSE") == listing([
+    restart(arguments(each("--recent 12", lenient)))
+    expect_diagnosis([
       "suspect b-up paths=1",
       "suspect c-up paths=1",
       "trend b-up lost=300/1000 ongoing",
@@ -683,7 +712,7 @@ test "an agent that went quiet clears nothing, unless --recent reaches back to i
 
 test "by default, a report is recent for five minutes" {
   with_server(() => {
-    add_route("a b", "11:00", "x")
+    add_route("a b", at("11:00"), "x")
     add_report("a b", just_now, 0, 400)
     move_clock(295s)
     expect_diagnosis(["healthy x"])
@@ -694,7 +723,7 @@ test "by default, a report is recent for five minutes" {
 
 test "a fault that has just begun is blamed, however good the window was before it" {
   with_server(() => {
-    add_route("a b", "11:00", "x")
+    add_route("a b", at("11:00"), "x")
     add_report("a b", a_while_ago, 0, 9_000)
     add_report("a b", just_now, 30, 300)
     expect_diagnosis([
@@ -707,7 +736,7 @@ test "a fault that has just begun is blamed, however good the window was before 
 
 test "a fault that was mended is still a suspect, but its trend says that it has ended" {
   with_server(() => {
-    add_route("a b", "11:00", "x y")
+    add_route("a b", at("11:00"), "x y")
     add_report("a b", a_while_ago, 100, 600)
     suspect = "suspect x,y paths=1 indistinguishable"
     expect_diagnosis([suspect, "trend x,y lost=0/0 unclear", "lossy a b lost=100/600 x,y"])
@@ -720,7 +749,7 @@ test "a fault that was mended is still a suspect, but its trend says that it has
 test "a trend adds up the lossy paths alone, and is unclear until they have enough probes" {
   with_server(() => {
     for pair in ["a b", "c d", "e f"] {
-      add_route(pair, "11:00", "x")
+      add_route(pair, at("11:00"), "x")
       add_report(pair, just_now, 0, 199)
     }
 
@@ -737,7 +766,7 @@ test "a trend adds up the lossy paths alone, and is unclear until they have enou
 
 // Two offices share a core link, and the busier one has recovered.
 fn add_recovered_office() {
-  for office in ["a", "b"] { add_route("{office} hq", "11:00", "{office}-up core") }
+  for office in ["a", "b"] { add_route("{office} hq", at("11:00"), "{office}-up core") }
   add_report("b hq", a_while_ago, 3_000, 10_000)
   add_report("b hq", just_now, 0, 10_000)
 }
@@ -773,7 +802,7 @@ test "a loss has ended once its total is good, and no path's recent probes are b
 
 test "a report that's set aside isn't a path's recent evidence" {
   with_server(() => {
-    add_route("a b", "11:00", "x")
+    add_route("a b", at("11:00"), "x")
     add_report("a b", a_while_ago, 0, 400)
     expect send("team", "ROUTE a b 2030-01-01T11:59:30Z y") == "OK"
     add_report("a b", just_now, 0, 400)
@@ -790,7 +819,7 @@ test "a report that's set aside isn't a path's recent evidence" {
 // Expects these lines from a new server, whose only path has just this report.
 fn expect_of_one_report(lost: Int, sent: Int, lines: [Text], options: Str = "") {
   with_options(options, () => {
-    add_route("a b", "11:00", "x")
+    add_route("a b", at("11:00"), "x")
     add_report("a b", just_now, lost, sent)
     expect_diagnosis(lines)
   })
@@ -828,8 +857,8 @@ test "a loss that's beyond the margin, or of every probe, blames a link" {
 
 test "too few probes don't split a group, until there are more" {
   with_server(() => {
-    add_route("a b", "11:00", "x y")
-    add_route("c d", "11:00", "y z")
+    add_route("a b", at("11:00"), "x y")
+    add_route("c d", at("11:00"), "y z")
     add_report("a b", just_now, 100, 600)
     add_report("c d", just_now, 0, 100)
     expect_diagnosis([
@@ -860,10 +889,6 @@ test "reports that are set aside go by the plain tolerance" {
 
 // ## One site
 
-fn expect_site(arguments: Str, lines: [Text]) {
-  expect send("team", "SITE {arguments}") == listing(lines)
-}
-
 // The offices a and b share a bad core link, c and d are fine, and e hasn't been measured.
 fn add_five_offices() {
   for (office, trunk, lost) in [
@@ -872,18 +897,18 @@ fn add_five_offices() {
     ("c", "east", 0),
     ("d", "east", 0),
   ] {
-    add_route("{office} hq", "11:00", "{office}-up {trunk}")
+    add_route("{office} hq", at("11:00"), "{office}-up {trunk}")
     add_report("{office} hq", just_now, lost, 1_000)
   }
 
-  add_route("hq e", "11:00", "west e-up")
+  add_route("hq e", at("11:00"), "west e-up")
 }
 
 test "an office that shares a fault is shown its own links, with the whole network's evidence" {
   with_server(() => {
     add_five_offices()
     sign_in("reader", reader_token)
-    expect send(each("team", "reader"), "SITE a") == listing([
+    expect_listing(each("team", "reader"), "SITE a", [
       "suspect core paths=2",
       "possible a-up paths=1",
       "trend core lost=500/2000 ongoing",
@@ -896,7 +921,7 @@ test "an office that's fine is shown just its healthy links, and those of a futu
   with_server(() => {
     add_five_offices()
     expect_site("c", ["healthy c-up,east"])
-    add_route("c hq", "13:00", "c-up west e-up")
+    add_route("c hq", at("13:00"), "c-up west e-up")
     expect_site("c", ["healthy c-up,east", "unknown e-up,west"])
   })
 }
@@ -904,7 +929,7 @@ test "an office that's fine is shown just its healthy links, and those of a futu
 test "the site at the end of every pair is shown the whole diagnosis" {
   with_server(() => {
     add_five_offices()
-    expect send("team", each("SITE hq", "DIAGNOSE")) == listing([
+    expect_listing("team", each("SITE hq", "DIAGNOSE"), [
       "suspect core paths=2",
       "possible a-up paths=1",
       "possible b-up paths=1",
@@ -921,7 +946,7 @@ test "the site at the end of every pair is shown the whole diagnosis" {
 test "a site is told the best of its own pairs to measure, even if another site's is better" {
   with_server(() => {
     add_five_offices()
-    add_route("a d", "11:00", "a-up d-up")
+    add_route("a d", at("11:00"), "a-up d-up")
     expect send("team", "DIAGNOSE").ends_with("\nmeasure a d rule_out")
     expect_site("e", ["unknown e-up,west", "measure hq e explore"])
     expect_site("d", ["possible a-up paths=1", "healthy d-up,east", "measure a d rule_out"])
@@ -933,7 +958,7 @@ test "a site with no route is shown its losses, if they're in the window" {
     add_five_offices()
     add_report("f hq", a_while_ago, 50, 100)
     expect_site("f", ["unexplained f hq lost=50/100 no_route"])
-    expect send("team", "SITE f 5") == "OK 0"
+    expect_site("f 5", [])
     expect_site("c", ["healthy c-up,east"])
   })
 }
@@ -945,11 +970,11 @@ test "a site that has part of a group is shown all of it, but only its own healt
       ("b hq", "core-1 core-2", 200),
       ("c hq", "c-1 c-2", 0),
     ] {
-      add_route(pair, "11:00", links)
+      add_route(pair, at("11:00"), links)
       add_report(pair, just_now, lost, 1_000)
     }
 
-    add_route("hq d", "11:00", "core-2 a-1 c-1")
+    add_route("hq d", at("11:00"), "core-2 a-1 c-1")
     expect_site("d", [
       "suspect core-1,core-2 paths=2 indistinguishable",
       "possible a-1,a-2 paths=1 indistinguishable",
@@ -957,23 +982,6 @@ test "a site that has part of a group is shown all of it, but only its own healt
       "healthy c-1",
       "measure hq d separate",
     ])
-  })
-}
-
-test "a reader's unread replies to SITE and DIAGNOSE count toward the same limit of two" {
-  with_server(() => {
-    add_large_network()
-    diagnosis = send("team", "DIAGNOSE")
-    commands: List<Str> = ["SITE hub", "DIAGNOSE", "SITE hub"]
-    for i in 0..3 { sign_in("reader-{i}", reader_token) }
-    for i, command in commands { _ = write_bytes("reader-{i}", "{command}\n", 0s) }
-    expect send("team", "SITE hub") == diagnosis
-
-    wait(40s)
-    replies =
-      List.filled_by(3, i => copy write_bytes("reader-{i}", "", 1s).bytes().utf8_lossy().trim_end())
-    expect replies.count(reply => reply == diagnosis) == 2
-    expect replies.count(reply => reply == "ERR try_again") == 1
   })
 }
 
@@ -1002,7 +1010,7 @@ test "a mistake in asking about a site leaves the connection open" {
 
 fn add_mended_fault() {
   for (pair, links) in [("a b", "x y"), ("c d", "w x"), ("e f", "z")] {
-    add_route(pair, "11:00", links)
+    add_route(pair, at("11:00"), links)
   }
 
   add_report("a b", a_while_ago, 100, 600)
@@ -1035,8 +1043,8 @@ test "a suspect is worth separating only while its recent loss is over the plain
 test "readers are told of a pair that has no room for its next report, until it has" {
   set_time_limit(120s)
   with_server(() => {
-    add_route("a b", "11:00", "x")
-    add_route("c d", "11:00", "y")
+    add_route("a b", at("11:00"), "x")
+    add_route("c d", at("11:00"), "y")
     add_report("c d", just_now, 0, 400)
     add_short_reports("a b", 0, 3_999)
     expect_diagnosis(["healthy x,y"])
@@ -1050,19 +1058,18 @@ test "readers are told of a pair that has no room for its next report, until it 
     expect_site("c", ["healthy y"])
 
     scenarios.kill()
-    scenarios.start([])
-    sign_in("later")
-    expect send("later", "DIAGNOSE") == listing(["full a b", "healthy x,y"])
+    restart()
+    expect_diagnosis(["full a b", "healthy x,y"])
 
     // Its reports are all outside the window by now, but none has expired.
     move_clock(20m)
-    sign_in("outside")
-    expect send("outside", "SITE a") == listing(["full a b", "unknown x", "measure a b explore"])
+    reconnect()
+    expect send("team", "SITE a") == listing(["full a b", "unknown x", "measure a b explore"])
 
     move_clock(10m)
     wait(1m)
-    sign_in("expired")
-    expect send("expired", "SITE a") == listing(["unknown x", "measure a b explore"])
+    reconnect()
+    expect send("team", "SITE a") == listing(["unknown x", "measure a b explore"])
     add_report("a b", between("12:29", "12:30"), 100, 100)
   })
 }
@@ -1071,11 +1078,11 @@ test "readers are told of a pair that has no room for its next report, until it 
 
 test "old routes and reports are removed, but not the route that's in force" {
   with_server(() => {
-    add_route("nyc lon", "08:00", "old")
-    add_route("nyc lon", "09:00", "current")
+    add_route("nyc lon", at("08:00"), "old")
+    add_route("nyc lon", at("09:00"), "current")
     add_report("nyc lon", between("10:59", "11:01"), 20, 100)
     wait(130s)
-    expect send("team", "ROUTES nyc lon") == listing(["route {at("09:00")} current"])
+    expect_routes("nyc lon", ["route {at("09:00")} current"])
 
     // This would overlap the first report, if that were still there.
     add_report("nyc lon", between("11:00", "11:30"), 0, 100)
@@ -1084,13 +1091,13 @@ test "old routes and reports are removed, but not the route that's in force" {
 
 test "the oldest report that still counts keeps its route, when an older one is removed" {
   with_server(() => {
-    add_route("nyc lon", "08:00", "removed")
-    add_route("nyc lon", "09:00", "old")
-    add_route("nyc lon", "10:04", "old")
-    add_route("nyc lon", "11:03", "new")
+    add_route("nyc lon", at("08:00"), "removed")
+    add_route("nyc lon", at("09:00"), "old")
+    add_route("nyc lon", at("10:04"), "old")
+    add_route("nyc lon", at("11:03"), "new")
     add_report("nyc lon", between("10:03", "11:03"), 20, 100)
     wait(130s)
-    expect send("team", "DIAGNOSE 60") == listing([
+    expect_listing("team", "DIAGNOSE 60", [
       "suspect old paths=1",
       "trend old lost=0/0 unclear",
       "lossy nyc lon lost=20/100 old",
@@ -1102,13 +1109,12 @@ test "the oldest report that still counts keeps its route, when an older one is 
 
 test "an old withdrawal still ends a route that's backdated to before it" {
   with_server(() => {
-    add_route("nyc lon", "08:00", "typo")
-    expect send("team", "WITHDRAW nyc lon {at("09:00")}") == "OK"
+    add_route("nyc lon", at("08:00"), "typo")
+    withdraw("nyc lon", at("09:00"))
     wait(130s)
-    add_route("nyc lon", "08:00", "a")
+    add_route("nyc lon", at("08:00"), "a")
     add_report("nyc lon", between("12:00", "12:01"), 0, 100)
-    expect send("team", "DIAGNOSE")
-      == listing(["unjudged nyc lon lost=0/100 no_route", "unknown a"])
+    expect_diagnosis(["unjudged nyc lon lost=0/100 no_route", "unknown a"])
   })
 }
 
@@ -1124,9 +1130,8 @@ test "times keep their microseconds through a power loss" {
     }
 
     scenarios.power_loss()
-    scenarios.start([])
-    sign_in("later")
-    expect send("later", "DIAGNOSE") == listing([
+    restart()
+    expect_diagnosis([
       "suspect link-1 paths=1",
       "trend link-1 lost=20/100 ongoing",
       "lossy nyc lon lost=20/100 link-1",
@@ -1140,15 +1145,15 @@ test "reports that expired while the server was down leave room for new ones" {
     add_short_reports("nyc lon", 0, 4_000)
     scenarios.kill()
     wait(1h)
-    scenarios.start([])
+    scenarios.start([])  // `restart` would sign in, and the report has to get the first reply.
     add_report("nyc lon", between("12:59", "13:00"), 20, 100)
   })
 }
 
 test "however the server stopped, nothing that has expired is left when it first replies" {
   with_server(() => {
-    add_route("nyc lon", "10:00", "old")
-    add_route("nyc lon", "11:00", "current")
+    add_route("nyc lon", at("10:00"), "old")
+    add_route("nyc lon", at("11:00"), "current")
     add_report("nyc lon", between("11:58", "11:59"), 20, 100)
     match each(0..3) {
       0 => scenarios.kill()
@@ -1157,18 +1162,18 @@ test "however the server stopped, nothing that has expired is left when it first
     }
 
     wait(1h)
-    scenarios.start([])
+    scenarios.start([])  // `restart` would sign in, and the report has to get the first reply.
 
     // This would overlap the first report, if that were still there.
     add_report("nyc lon", between("11:58", "12:30"), 0, 100)
-    sign_in("later")
-    expect send("later", "ROUTES nyc lon") == listing(["route {at("11:00")} current"])
+    reconnect()
+    expect_routes("nyc lon", ["route {at("11:00")} current"])
   })
 }
 
 test "a shutdown doesn't wait for an idle client" {
   with_server(() => {
-    expect send("team", "ROUTES nyc lon") == "OK 0"
+    expect_routes("nyc lon", [])
     since = checkpoint()
     send_sigterm()
     expect since.exit_codes() == [0] and checkpoint().at - since.at < 1000
