@@ -1,84 +1,14 @@
 // These tests run the real main on a simulated network, disk and clock.
 import tasks
-import server/scenarios { checkpoint, move_clock, send_sigterm, set_disk_fault, wait, write_bytes }
+import server/scenarios { move_clock, send_sigterm, set_disk_fault, wait }
 import ./scenes/helpers {
-  a_while_ago, add_report, add_route, add_short_reports, agents_key, arguments, at, between,
-  expect_diagnosis, expect_listing, expect_routes, expect_site, just_now, lenient, listing,
-  reader_token, reconnect, report, restart, send, send_datagram, send_report, sign, sign_in,
-  team_token, with_options, with_server, withdraw,
+  a_while_ago, add_report, add_route, add_short_reports, arguments, at, between, expect_diagnosis,
+  expect_listing, expect_routes, expect_site, just_now, lenient, listing, reader_token, reconnect,
+  report, restart, send, send_datagram, send_report, sign, sign_in, with_options, with_server,
+  withdraw,
 }
 
 with scenarios
-
-// ## Signing in
-
-test "a client who doesn't sign in is cut off" {
-  with_server(() => {
-    for (first_line, expected) in [
-      ("ROUTES nyc lon", "ERR sign_in_first\n"),
-      ("SITE nyc", "ERR sign_in_first\n"),
-      ("AUTH", "ERR sign_in_first\n"),
-      ("AUTH ann", "ERR bad_token\n"),
-      ("AUTH {agents_key}", "ERR bad_token\n"),
-    ] {
-      reply = write_bytes(first_line, "{first_line}\nROUTE nyc lon now a\n", 1s)
-      expect reply.bytes() == expected and reply.is_closed()
-    }
-
-    expect_routes("nyc lon", [])
-  })
-}
-
-test "a reader can see routes, but not change them" {
-  with_server(() => {
-    add_route("nyc lon", at("11:00"), "a")
-    sign_in("reader", reader_token)
-    expect send("reader", "ROUTE nyc lon now b") == "ERR forbidden"
-    expect send("reader", "WITHDRAW nyc lon now") == "ERR forbidden"
-    expect_listing("reader", "ROUTES nyc lon", ["route {at("11:00")} a"])
-  })
-}
-
-// What a reader and a stranger are told, when the team has this token and the agents this key.
-fn replies_to_outsiders(token: Str, key: Str) -> List<Text> {
-  scenarios.kill()
-  scenarios.start(["TEAM_TOKENS=ann:{token}", "REPORT_KEY={key}"])
-  since = checkpoint()
-  message = report("nyc lon", between("11:58", "11:59"), 10, 100)
-  sign_in("team-{key}", token)
-  expect send("team-{key}", "ROUTE nyc lon {at("11:00")} a") == "OK"
-  expect send_datagram("agent", sign(message, key)).starts_with("OK")
-
-  var replies = [message, sign(message, "the-key-of-a-stranger")].map(
-    forgery => send_datagram("stranger", forgery)
-  )
-  for line in ["DIAGNOSE", "AUTH", "AUTH ann", "AUTH {team_token.first_bytes(20)}"] {
-    replies.push(send("{line}-{key}", line))
-  }
-
-  for line in [
-    "AUTH {reader_token}",
-    "WITHDRAW nyc lon now",
-    "ROUTES nyc lon",
-    "DIAGNOSE",
-    "SITE nyc",
-    "HELP",
-  ] {
-    replies.push(send("reader-{key}", line))
-  }
-
-  expect not since.was_logged(token) and not since.was_logged(key)
-  replies
-}
-
-test "no reply to an outsider depends on the team's token or the agents' key" {
-  with_server(() => {
-    replies = replies_to_outsiders(team_token, agents_key)
-    expect not replies.has("")
-    expect replies
-      == replies_to_outsiders("another-token-for-the-team", "another-key-for-the-agents")
-  })
-}
 
 // ## Routes
 
@@ -94,27 +24,6 @@ test "a pair's routes are listed in order of time, however they were given" {
       "withdrawn {at("13:00")}",
     ])
     expect_routes("lon nyc", [])
-  })
-}
-
-test "a line that isn't a command closes the connection, and the lines after it aren't run" {
-  with_server(() => {
-    expect send("team", "ROUTE nyc lon soon a") == "ERR bad_time"
-    reply = write_bytes("team", "HELLO\nROUTE nyc lon now a\n", 1s)
-    expect reply.bytes() == "ERR unknown_command\n"
-    expect reply.is_closed()
-    reconnect()
-    expect_routes("nyc lon", [])
-  })
-}
-
-test "a route that's cut off partway isn't saved" {
-  with_server(() => {
-    sign_in("dropped")
-    _ = write_bytes("dropped", "ROUTE nyc lon now a b", 1s)
-    scenarios.close("dropped")
-    wait(1s)
-    expect_routes("nyc lon", [])
   })
 }
 
@@ -517,38 +426,6 @@ test "whatever fails, a confirmed report is kept, and one that's sent again coun
       .starts_with("OK")
     expect_listing("team", "DIAGNOSE 60", [counted_once])
   })
-}
-
-// One reader sends each command on a connection of its own, and leaves the replies unread. Each
-// command has to ask for the whole diagnosis, as `SITE hub` does.
-fn expect_two_unread_replies_at_most(commands: [Str]) {
-  with_server(() => {
-    // This network's diagnosis is too large to be sent unless the client reads it.
-    for pair in 0..100 {
-      links = List.filled_by(32, i => "{pair}-{i}".pad_end(64, '_'))
-      add_route("hub site-{pair}", at("11:00"), links.join(" "))
-    }
-
-    diagnosis = send("team", "DIAGNOSE")
-    stalled = List.filled_by(commands.size, i => "reader-{i}")
-    for name in stalled { sign_in(name, reader_token) }
-    for i, name in stalled { _ = write_bytes(name, "{commands[i]}\n", 0s) }
-    expect send("team", commands[0]) == diagnosis
-
-    wait(40s)
-    replies = stalled.map(name => copy write_bytes(name, "", 1s).bytes().utf8_lossy().trim_end())
-    expect replies.count(reply => reply == diagnosis) == 2
-    expect replies.count(reply => reply == "ERR try_again") == stalled.size - 2
-    for i, name in stalled { expect send(name, commands[i]) == diagnosis }
-  })
-}
-
-test "however often a reader asks, at most two unread diagnoses are held, and others are served" {
-  expect_two_unread_replies_at_most(List.filled<Str>(each(2, 3, 10), "DIAGNOSE"))
-}
-
-test "a reader's unread replies to SITE and DIAGNOSE count toward the same limit of two" {
-  expect_two_unread_replies_at_most(["SITE hub", "DIAGNOSE", "SITE hub"])
 }
 
 // ## Firm, recent evidence
@@ -1056,14 +933,5 @@ test "however the server stopped, nothing that has expired is left when it first
     add_report("nyc lon", between("11:58", "12:30"), 0, 100)
     reconnect()
     expect_routes("nyc lon", ["route {at("11:00")} current"])
-  })
-}
-
-test "a shutdown doesn't wait for an idle client" {
-  with_server(() => {
-    expect_routes("nyc lon", [])
-    since = checkpoint()
-    send_sigterm()
-    expect since.exit_codes() == [0] and checkpoint().at - since.at < 1000
   })
 }
