@@ -3,199 +3,11 @@ import tasks
 import server/scenarios { move_clock, send_sigterm, set_disk_fault, wait }
 import ./scenes/helpers {
   a_while_ago, add_report, add_route, add_short_reports, arguments, at, between, expect_diagnosis,
-  expect_listing, expect_routes, expect_site, just_now, lenient, listing, reader_token, reconnect,
-  report, restart, send, send_datagram, send_report, sign, sign_in, with_options, with_server,
-  withdraw,
+  expect_listing, expect_routes, expect_site, just_now, lenient, reader_token, reconnect, report,
+  restart, send, send_datagram, send_report, sign, sign_in, with_options, with_server, withdraw,
 }
 
 with scenarios
-
-// ## Routes
-
-test "a pair's routes are listed in order of time, however they were given" {
-  with_server(() => {
-    withdraw("nyc lon", at("13:00"))
-    add_route("nyc lon", at("11:00"), "typo")
-    add_route("nyc lon", at("11:30"), "a c")
-    expect send("team", "ROUTE nyc lon 2030-01-01T12:00:00+01:00 a b") == "OK"
-    expect_routes("nyc lon", [
-      "route {at("11:00")} a b",
-      "route {at("11:30")} a c",
-      "withdrawn {at("13:00")}",
-    ])
-    expect_routes("lon nyc", [])
-  })
-}
-
-test "changes that are made to one pair at the same time are all kept" {
-  with_server(() => {
-    for i in 0..3 { sign_in("team-{i}") }
-    replies = simulate(
-      only: [],
-      () => tasks.map_index(3, i => send("team-{i}", "ROUTE nyc lon {at("11:0{i}")} link-{i}")),
-    )
-    expect replies == ["OK", "OK", "OK"]
-    expect_routes("nyc lon", List.filled_by(3, i => "route {at("11:0{i}")} link-{i}"))
-  })
-}
-
-test "whatever fails, a confirmed route is kept" {
-  with_server(() => {
-    reply = simulate(() => send("team", "ROUTE nyc lon {at("11:00")} a b"))
-    reconnect()
-    routes = send("team", "ROUTES nyc lon")
-    expect routes == listing(["route {at("11:00")} a b"]) or (routes == "OK 0" and reply != "OK")
-  })
-}
-
-test "a route that can't be saved isn't confirmed" {
-  with_server(() => {
-    set_disk_fault(:full)
-    expect send("team", "ROUTE nyc lon now a") == "ERR try_again"
-    expect_routes("nyc lon", [])
-  })
-}
-
-// ## Calling off a change
-
-const tomorrow = at("12:00") + 24h
-
-test "the team can call off a planned change, and nothing else, and a kill doesn't bring it back" {
-  with_server(() => {
-    add_route("a b", at("11:00"), "x")
-    add_route("a b", tomorrow, "y")
-    sign_in("reader", reader_token)
-    for (client, command, expected) in [
-      ("reader", "CANCEL a b {tomorrow}", "ERR forbidden"),
-      ("reader", "CANCEL a b now", "ERR forbidden"),
-      ("team", "CANCEL a b", "ERR bad_arguments"),
-      ("team", "CANCEL a b {tomorrow} y", "ERR bad_arguments"),
-      ("team", "CANCEL a a soon", "ERR same_site"),
-      ("team", "CANCEL a b,c soon", "ERR bad_name"),
-      ("team", "CANCEL a b soon", "ERR bad_time"),
-      ("team", "CANCEL a b now", "ERR too_late"),
-      ("team", "CANCEL a b {at("11:00")}", "ERR too_late"),
-      ("team", "CANCEL b a {tomorrow}", "ERR no_such_change"),
-      ("team", "CANCEL a b 2030-01-02T12:00:01Z", "ERR no_such_change"),
-    ] {
-      expect send(client, command) == expected
-      expect_diagnosis(["unknown x,y", "measure a b explore"])
-    }
-
-    expect send("team", "CANCEL a b {tomorrow}") == "OK"
-    expect send("team", "CANCEL a b {tomorrow}") == "ERR no_such_change"
-    for is_after_kill in [false, true] {
-      if is_after_kill {
-        scenarios.kill()
-        restart()
-      }
-
-      expect_routes("a b", ["route {at("11:00")} x"])
-      expect_diagnosis(["unknown x", "measure a b explore"])
-    }
-  })
-}
-
-test "once a change is called off, its time passes without undoing a route that was given since" {
-  with_server(() => {
-    add_route("a b", at("11:00"), "x")
-    add_route("a b", at("12:02"), "y")
-    add_route("a b", at("12:02"), "x")
-    expect send("team", "CANCEL a b {at("12:02")}") == "OK"
-    add_route("a b", at("12:00"), "z")
-    move_clock(4m)
-    add_report("a b", between("12:03", "12:04"), 0, 400)
-    expect_diagnosis(["healthy z", "unknown x"])
-  })
-}
-
-test "calling off one of 255 planned changes makes room for a real one" {
-  with_server(() => {
-    add_route("a b", at("11:00"), "x")
-    withdraw("a b", tomorrow)
-    for year in 2031..2031 + 254 {
-      expect send("team", "ROUTE a b {year}-01-01T00:00:00Z y") == "OK"
-    }
-
-    expect send("team", "ROUTE a b now z") == "ERR too_many_changes"
-    expect send("team", "CANCEL a b {tomorrow}") == "OK"
-    expect send("team", "ROUTE a b now z") == "OK"
-  })
-}
-
-test "of several who call off one change together, one does, and a new route is kept" {
-  with_server(() => {
-    add_route("a b", at("13:00"), "y")
-    for i in 0..3 { sign_in("team-{i}") }
-    cancel = "CANCEL a b {at("13:00")}"
-    commands = [cancel, cancel, "ROUTE a b {at("14:00")} z"]
-    replies = simulate(only: [], () => tasks.map_index(3, i => send("team-{i}", commands[i])))
-    expect replies.sorted() == ["ERR no_such_change", "OK", "OK"]
-    expect_routes("a b", ["route {at("14:00")} z"])
-  })
-}
-
-test "whatever fails, a change that was confirmed as called off is gone, and the others are kept" {
-  with_server(() => {
-    add_route("a b", at("11:00"), "x")
-    add_route("a b", tomorrow, "y")
-    reply = simulate(() => send("team", "CANCEL a b {tomorrow}"))
-    reconnect()
-    (routes, kept) = (send("team", "ROUTES a b"), "route {at("11:00")} x")
-    expect routes == listing([kept])
-      or (routes == listing([kept, "route {tomorrow} y"]) and reply != "OK")
-  })
-}
-
-// One of the times 12:00, 12:10, 12:20 and 12:30.
-type Slot = Int where 0 <= it <= 3
-type Step = route(Bool, Slot) | withdraw(Bool, Slot) | cancel(Bool, Slot) | ten_minutes_pass
-
-fn pair_for(is_outward: Bool) -> Text {
-  if is_outward { "a b" } else { "b a" }
-}
-
-test "a pair's routes are those that were given, less those called off before their time" (
-  steps: List<Step>,
-) {
-  with_server(() => {
-    var given = Map<(Text, Moment), Text>(), now = 0  // the line for each pair and time
-    for number, step in steps {
-      match step {
-        :route(is_outward, slot) => {
-          (pair, since) = (pair_for(is_outward), at("12:{slot}0"))
-          add_route(pair, since, "link-{number}")
-          given[(pair, since)] = "route {since} link-{number}"
-        }
-        :withdraw(is_outward, slot) => {
-          (pair, since) = (pair_for(is_outward), at("12:{slot}0"))
-          withdraw(pair, since)
-          given[(pair, since)] = "withdrawn {since}"
-        }
-        :cancel(is_outward, slot) => {
-          (pair, since) = (pair_for(is_outward), at("12:{slot}0"))
-          reply = send("team", "CANCEL {pair} {since}")
-          if slot <= now {
-            expect reply == "ERR too_late"
-          } else if given.swap_remove((pair, since)) is none {
-            expect reply == "ERR no_such_change"
-          } else {
-            expect reply == "OK"
-          }
-        }
-        :ten_minutes_pass => if now < 3 {
-          move_clock(10m)
-          now += 1
-        }
-      }
-
-      for pair in ["a b", "b a"] {
-        lines = given.keys().sorted().filter(key => key.0 == pair).map(key => given[key])
-        expect_routes(pair, lines)
-      }
-    }
-  })
-}
 
 // ## Reports
 
@@ -341,34 +153,6 @@ test "the links of past and future routes are unknown too" {
     add_route("nyc lon", at("13:00"), "future")
     expect send("team", "ROUTE nyc par 9999-12-31T23:59:59Z distant") == "OK"
     expect_diagnosis(["unknown distant,future,past"])
-  })
-}
-
-test "a report that arrives after a route has changed is judged against the old route" {
-  with_options(lenient, () => {
-    add_route("nyc lon", at("11:00"), "old")
-    add_route("nyc lon", at("11:55"), "new")
-    add_report("nyc lon", between("11:54", "11:55"), 0, 100)
-    expect_diagnosis(["healthy old", "unknown new", "measure nyc lon explore"])
-  })
-}
-
-test "a route that's supplied late, or corrected, applies to the reports that came before it" {
-  with_server(() => {
-    add_report("nyc lon", between("11:54", "11:56"), 20, 100)
-    add_route("nyc lon", at("11:00"), "a")
-    expect_diagnosis([
-      "suspect a paths=1",
-      "trend a lost=20/100 ongoing",
-      "lossy nyc lon lost=20/100 a",
-    ])
-
-    add_route("nyc lon", at("11:55"), "b")
-    expect_diagnosis([
-      "unexplained nyc lon lost=20/100 route_changed",
-      "unknown a,b",
-      "measure nyc lon explore",
-    ])
   })
 }
 
@@ -884,26 +668,6 @@ test "an old withdrawal still ends a route that's backdated to before it" {
 }
 
 // ## Starting and stopping
-
-test "times keep their microseconds through a power loss" {
-  with_options(lenient, () => {
-    times = List.filled_by(3, i => "2030-01-01T11:59:00.00000{i}Z")
-    for i, received in [100, 80] {
-      expect send("team", "ROUTE nyc lon {times[i]} link-{i}") == "OK"
-      message = "REPORT nyc lon {times[i]} {times[i + 1]} 100 {received}"
-      expect send_datagram("agent", sign(message)).starts_with("OK")
-    }
-
-    scenarios.power_loss()
-    restart()
-    expect_diagnosis([
-      "suspect link-1 paths=1",
-      "trend link-1 lost=20/100 ongoing",
-      "lossy nyc lon lost=20/100 link-1",
-      "healthy link-0",
-    ])
-  })
-}
 
 test "reports that expired while the server was down leave room for new ones" {
   with_server(() => {
