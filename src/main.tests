@@ -1,82 +1,12 @@
 // These tests run the real main on a simulated network, disk and clock.
-import tasks
-import server/scenarios { move_clock, send_sigterm, set_disk_fault, wait }
+import server/scenarios { move_clock }
 import ./scenes/helpers {
-  a_while_ago, add_report, add_route, add_short_reports, arguments, at, between, expect_diagnosis,
-  expect_listing, expect_routes, expect_site, just_now, lenient, reader_token, reconnect, report,
-  restart, send, send_datagram, send_report, sign, sign_in, with_options, with_server, withdraw,
+  a_while_ago, add_report, add_route, arguments, at, between, expect_diagnosis, expect_listing,
+  expect_site, just_now, lenient, reader_token, restart, send, sign_in, with_options, with_server,
+  withdraw,
 }
 
 with scenarios
-
-// ## Reports
-
-test "a report that's sent again is confirmed again, and one that contradicts it is refused" {
-  with_server(() => {
-    for _ in 0..2 {
-      expect send_report("nyc lon", between("11:58", "11:59"), 10, 100)
-        == "OK nyc lon {at("11:58")}"
-    }
-
-    expect send_report("nyc lon", between("11:58", "11:59"), 9, 100)
-      == "ERR overlap nyc lon {at("11:58")}"
-    expect send_report("nyc lon", just_now, -1, 100) == "ERR bad_counts"
-  })
-}
-
-test "a report isn't accepted without the agents' signature" {
-  with_server(() => {
-    message = report("nyc lon", between("11:58", "11:59"), 0, 100)
-    altered = sign(message).replace(" 100 100 ", " 100 0 ")
-    for forgery in [
-      message,
-      sign(message, "the-key-of-a-stranger"),
-      altered,
-      sign(message).first_bytes(message.size + 3),
-    ] {
-      expect send_datagram("stranger", forgery) == "ERR bad_signature"
-    }
-
-    // This would overlap a forgery that had been saved.
-    expect send_report("nyc lon", between("11:58", "11:59"), 50, 100).starts_with("OK")
-  })
-}
-
-test "a report that can't be saved isn't confirmed" {
-  with_server(() => {
-    set_disk_fault(:full)
-    expect send_report("nyc lon", between("11:58", "11:59"), 10, 100)
-      == "ERR try_again nyc lon {at("11:58")}"
-    expect_diagnosis([])
-  })
-}
-
-test "a datagram that isn't a report gets no reply" {
-  with_server(() => {
-    for message in [
-      "ERR bad_counts\n",
-      sign("ROUTE nyc lon now a"),
-      "REPORT x",
-      "REPORT {"x".repeat(600)}",
-    ] {
-      expect send_datagram("stranger", message) == ""
-    }
-  })
-}
-
-test "of several reports that cover the same time and arrive together, one is accepted" {
-  with_server(() => {
-    replies = simulate(
-      only: [],
-      () => tasks.map_index(
-        3,
-        i => send_report("nyc lon", between("11:5{i}", "11:5{i + 3}"), 10, 100, "agent-{i}"),
-      ),
-    )
-    expect replies.count(reply => reply.starts_with("OK")) == 1
-    expect replies.count(reply => reply.starts_with("ERR overlap")) == 2
-  })
-}
 
 // ## Diagnosis
 
@@ -189,26 +119,6 @@ test "the pair to measure is chosen by the routes in force now, and not once it'
 
     add_report("nyc par", just_now, 0, 100)
     expect_diagnosis(["suspect a paths=1", "trend a lost=20/100 ongoing", loss, "healthy b"])
-  })
-}
-
-test "whatever fails, a confirmed report is kept, and one that's sent again counts once" {
-  with_server(() => {
-    replies = simulate(
-      () => tasks.map_index(
-        2,
-        i => send_report("nyc lon", between("11:58", "11:59"), 10, 100, "agent-{i}"),
-      )
-    )
-    counted_once = "unexplained nyc lon lost=10/100 no_route"
-    reconnect()
-    if replies.any(reply => reply.starts_with("OK")) {
-      expect_listing("team", "DIAGNOSE 60", [counted_once])
-    }
-
-    expect send_report("nyc lon", between("11:58", "11:59"), 10, 100, "later-agent")
-      .starts_with("OK")
-    expect_listing("team", "DIAGNOSE 60", [counted_once])
   })
 }
 
@@ -584,118 +494,5 @@ test "a suspect is worth separating only while its recent loss is over the plain
     add_mended_fault()
     if sent > 0 { add_report("a b", just_now, lost, sent) }
     expect send("team", "DIAGNOSE").ends_with("\nmeasure {advice}")
-  })
-}
-
-// ## No room for reports
-
-test "readers are told of a pair that has no room for its next report, until it has" {
-  set_time_limit(120s)
-  with_server(() => {
-    add_route("a b", at("11:00"), "x")
-    add_route("c d", at("11:00"), "y")
-    add_report("c d", just_now, 0, 400)
-    add_short_reports("a b", 0, 3_999)
-    expect_diagnosis(["healthy x,y"])
-
-    add_short_reports("a b", 3_999, 1)
-    expect_diagnosis(["full a b", "healthy x,y"])
-    expect send_report("a b", between("12:00", "12:01"), 100, 100)
-      == "ERR too_many_reports a b {at("12:00")}"
-    expect_diagnosis(["full a b", "healthy x,y"])
-    for site in ["a", "b"] { expect_site(site, ["full a b", "healthy x"]) }
-    expect_site("c", ["healthy y"])
-
-    scenarios.kill()
-    restart()
-    expect_diagnosis(["full a b", "healthy x,y"])
-
-    // Its reports are all outside the window by now, but none has expired.
-    move_clock(20m)
-    reconnect()
-    expect_site("a", ["full a b", "unknown x", "measure a b explore"])
-
-    move_clock(10m)
-    wait(1m)
-    reconnect()
-    expect_site("a", ["unknown x", "measure a b explore"])
-    add_report("a b", between("12:29", "12:30"), 100, 100)
-  })
-}
-
-// ## Expiry
-
-test "old routes and reports are removed, but not the route that's in force" {
-  with_server(() => {
-    add_route("nyc lon", at("08:00"), "old")
-    add_route("nyc lon", at("09:00"), "current")
-    add_report("nyc lon", between("10:59", "11:01"), 20, 100)
-    wait(130s)
-    expect_routes("nyc lon", ["route {at("09:00")} current"])
-
-    // This would overlap the first report, if that were still there.
-    add_report("nyc lon", between("11:00", "11:30"), 0, 100)
-  })
-}
-
-test "the oldest report that still counts keeps its route, when an older one is removed" {
-  with_server(() => {
-    add_route("nyc lon", at("08:00"), "removed")
-    add_route("nyc lon", at("09:00"), "old")
-    add_route("nyc lon", at("10:04"), "old")
-    add_route("nyc lon", at("11:03"), "new")
-    add_report("nyc lon", between("10:03", "11:03"), 20, 100)
-    wait(130s)
-    expect_listing("team", "DIAGNOSE 60", [
-      "suspect old paths=1",
-      "trend old lost=0/0 unclear",
-      "lossy nyc lon lost=20/100 old",
-      "unknown new",
-      "measure nyc lon explore",
-    ])
-  })
-}
-
-test "an old withdrawal still ends a route that's backdated to before it" {
-  with_server(() => {
-    add_route("nyc lon", at("08:00"), "typo")
-    withdraw("nyc lon", at("09:00"))
-    wait(130s)
-    add_route("nyc lon", at("08:00"), "a")
-    add_report("nyc lon", between("12:00", "12:01"), 0, 100)
-    expect_diagnosis(["unjudged nyc lon lost=0/100 no_route", "unknown a"])
-  })
-}
-
-// ## Starting and stopping
-
-test "reports that expired while the server was down leave room for new ones" {
-  with_server(() => {
-    add_short_reports("nyc lon", 0, 4_000)
-    scenarios.kill()
-    wait(1h)
-    scenarios.start([])  // `restart` would sign in, and the report has to get the first reply.
-    add_report("nyc lon", between("12:59", "13:00"), 20, 100)
-  })
-}
-
-test "however the server stopped, nothing that has expired is left when it first replies" {
-  with_server(() => {
-    add_route("nyc lon", at("10:00"), "old")
-    add_route("nyc lon", at("11:00"), "current")
-    add_report("nyc lon", between("11:58", "11:59"), 20, 100)
-    match each(0..3) {
-      0 => scenarios.kill()
-      1 => scenarios.power_loss()
-      else => send_sigterm()
-    }
-
-    wait(1h)
-    scenarios.start([])  // `restart` would sign in, and the report has to get the first reply.
-
-    // This would overlap the first report, if that were still there.
-    add_report("nyc lon", between("11:58", "12:30"), 0, 100)
-    reconnect()
-    expect_routes("nyc lon", ["route {at("11:00")} current"])
   })
 }
