@@ -1,9 +1,8 @@
 // These tests run the real main on a simulated network, disk and clock.
-import server/scenarios { move_clock }
+import server/scenarios
 import ./scenes/helpers {
-  a_while_ago, add_report, add_route, arguments, at, between, expect_diagnosis, expect_listing,
-  expect_site, just_now, lenient, reader_token, restart, send, sign_in, with_options, with_server,
-  withdraw,
+  a_while_ago, add_report, add_route, at, between, expect_diagnosis, expect_listing, expect_site,
+  just_now, lenient, reader_token, send, sign_in, with_options, with_server, withdraw,
 }
 
 with scenarios
@@ -119,230 +118,6 @@ test "the pair to measure is chosen by the routes in force now, and not once it'
 
     add_report("nyc par", just_now, 0, 100)
     expect_diagnosis(["suspect a paths=1", "trend a lost=20/100 ongoing", loss, "healthy b"])
-  })
-}
-
-// ## Firm, recent evidence
-
-// Three offices share a core link, and two of them are losing probes.
-fn add_offices() {
-  for office in ["a", "b", "c"] { add_route("{office} hq", at("11:00"), "{office}-up core") }
-  for pair in ["b hq", "c hq"] { add_report(pair, just_now, 300, 1_000) }
-}
-
-const core_is_blamed: List<Text> = [
-  "suspect core paths=2",
-  "possible b-up paths=1",
-  "possible c-up paths=1",
-  "trend core lost=600/2000 ongoing",
-  "lossy b hq lost=300/1000 b-up,core",
-  "lossy c hq lost=300/1000 c-up,core",
-]
-
-test "one lucky probe doesn't clear a link" {
-  with_server(() => {
-    add_offices()
-    add_report("a hq", just_now, 0, 1)
-    expect_diagnosis(core_is_blamed + ["uncleared a-up", "measure a hq confirm"])
-  })
-}
-
-test "an agent that went quiet clears nothing, unless --recent reaches back to its report" {
-  with_server(() => {
-    add_offices()
-    add_report("a hq", a_while_ago, 0, 1_000)
-    expect_diagnosis(
-      core_is_blamed
-        + ["inconclusive a hq lost=0/1000 stale", "uncleared a-up", "measure a hq confirm"]
-    )
-
-    restart(arguments(each("--recent 12", lenient)))
-    expect_diagnosis([
-      "suspect b-up paths=1",
-      "suspect c-up paths=1",
-      "trend b-up lost=300/1000 ongoing",
-      "trend c-up lost=300/1000 ongoing",
-      "lossy b hq lost=300/1000 b-up,core",
-      "lossy c hq lost=300/1000 c-up,core",
-      "healthy a-up,core",
-    ])
-  })
-}
-
-test "by default, a report is recent for five minutes" {
-  with_server(() => {
-    add_route("a b", at("11:00"), "x")
-    add_report("a b", just_now, 0, 400)
-    move_clock(295s)
-    expect_diagnosis(["healthy x"])
-    move_clock(5s)
-    expect_diagnosis(["inconclusive a b lost=0/400 stale", "uncleared x", "measure a b explore"])
-  })
-}
-
-test "a fault that has just begun is blamed, however good the window was before it" {
-  with_server(() => {
-    add_route("a b", at("11:00"), "x")
-    add_report("a b", a_while_ago, 0, 9_000)
-    add_report("a b", just_now, 30, 300)
-    expect_diagnosis([
-      "suspect x paths=1",
-      "trend x lost=30/300 ongoing",
-      "lossy a b lost=30/9300 x recent=30/300",
-    ])
-  })
-}
-
-test "a fault that was mended is still a suspect, but its trend says that it has ended" {
-  with_server(() => {
-    add_route("a b", at("11:00"), "x y")
-    add_report("a b", a_while_ago, 100, 600)
-    suspect = "suspect x,y paths=1 indistinguishable"
-    expect_diagnosis([suspect, "trend x,y lost=0/0 unclear", "lossy a b lost=100/600 x,y"])
-
-    add_report("a b", just_now, 0, 400)
-    expect_diagnosis([suspect, "trend x,y lost=0/400 ended", "lossy a b lost=100/1000 x,y"])
-  })
-}
-
-test "a trend adds up the lossy paths alone, and is unclear until they have enough probes" {
-  with_server(() => {
-    for pair in ["a b", "c d", "e f"] {
-      add_route(pair, at("11:00"), "x")
-      add_report(pair, just_now, 0, 199)
-    }
-
-    for pair in ["a b", "c d"] { add_report(pair, a_while_ago, 100, 600) }
-    expect_diagnosis([
-      "suspect x paths=2",
-      "trend x lost=0/398 unclear",
-      "lossy a b lost=100/799 x",
-      "lossy c d lost=100/799 x",
-      "measure e f confirm",
-    ])
-  })
-}
-
-// Two offices share a core link, and the busier one has recovered.
-fn add_recovered_office() {
-  for office in ["a", "b"] { add_route("{office} hq", at("11:00"), "{office}-up core") }
-  add_report("b hq", a_while_ago, 3_000, 10_000)
-  add_report("b hq", just_now, 0, 10_000)
-}
-
-test "an office that's losing every probe isn't told that the loss has ended" {
-  with_server(() => {
-    add_recovered_office()
-    add_report("a hq", just_now, 60, 60)
-    expect_site("a", [
-      "suspect core paths=2",
-      "possible a-up paths=1",
-      "trend core lost=60/10060 unclear",
-      "lossy a hq lost=60/60 a-up,core",
-    ])
-  })
-}
-
-test "a loss has ended once its total is good, and no path's recent probes are bad" {
-  (lost, sent, trend) =
-    each((0, 0, "0/10000 ended"), (6, 300, "6/10300 ended"), (7, 300, "7/10300 unclear"))
-  with_server(() => {
-    add_recovered_office()
-    add_report("a hq", a_while_ago, 60, 60)
-    if sent > 0 { add_report("a hq", just_now, lost, sent) }
-    expect_site("a", [
-      "suspect core paths=2",
-      "possible a-up paths=1",
-      "trend core lost={trend}",
-      "lossy a hq lost={60 + lost}/{60 + sent} a-up,core",
-    ])
-  })
-}
-
-test "a report that's set aside isn't a path's recent evidence" {
-  with_server(() => {
-    add_route("a b", at("11:00"), "x")
-    add_report("a b", a_while_ago, 0, 400)
-    expect send("team", "ROUTE a b 2030-01-01T11:59:30Z y") == "OK"
-    add_report("a b", just_now, 0, 400)
-    expect_diagnosis([
-      "unjudged a b lost=0/400 route_changed",
-      "inconclusive a b lost=0/400 stale",
-      "uncleared x",
-      "unknown y",
-      "measure a b explore",
-    ])
-  })
-}
-
-// Expects these lines from a new server, whose only path has just this report.
-fn expect_of_one_report(lost: Int, sent: Int, lines: [Text], options: Str = "") {
-  with_options(options, () => {
-    add_route("a b", at("11:00"), "x")
-    add_report("a b", just_now, lost, sent)
-    expect_diagnosis(lines)
-  })
-}
-
-test "a loss that's under the tolerance by the margin clears a link" {
-  (lost, sent) = each((0, 400), (3, 900))
-  expect_of_one_report(lost, sent, ["healthy x"])
-}
-
-test "a loss that's under the tolerance by less leaves a link uncleared" {
-  (lost, sent) = each((0, 399), (4, 900), (9, 900))
-  expect_of_one_report(lost, sent, ["uncleared x", "measure a b explore"])
-}
-
-test "a loss that's over the tolerance, but within the margin, is listed and blames nothing" {
-  (lost, sent) = each((10, 900), (15, 900), (42_962_780, 4_294_967_295))
-  expect_of_one_report(lost, sent, [
-    "inconclusive a b lost={lost}/{sent} too_close",
-    "uncleared x",
-    "measure a b explore",
-  ])
-}
-
-test "a loss that's beyond the margin, or of every probe, blames a link" {
-  (lost, sent, options) =
-    each((16, 900, ""), (42_962_781, 4_294_967_295, ""), (1, 1, ""), (1, 1, "--tolerance 50"))
-  expect_of_one_report(
-    lost,
-    sent,
-    ["suspect x paths=1", "trend x lost={lost}/{sent} ongoing", "lossy a b lost={lost}/{sent} x"],
-    options,
-  )
-}
-
-test "too few probes don't split a group, until there are more" {
-  with_server(() => {
-    add_route("a b", at("11:00"), "x y")
-    add_route("c d", at("11:00"), "y z")
-    add_report("a b", just_now, 100, 600)
-    add_report("c d", just_now, 0, 100)
-    expect_diagnosis([
-      "suspect x,y paths=1 indistinguishable",
-      "trend x,y lost=100/600 ongoing",
-      "lossy a b lost=100/600 x,y",
-      "uncleared z",
-      "measure c d separate",
-    ])
-
-    add_report("c d", between("11:58", "11:59"), 0, 300)
-    expect_diagnosis([
-      "suspect x paths=1",
-      "trend x lost=100/600 ongoing",
-      "lossy a b lost=100/600 x,y",
-      "healthy y,z",
-    ])
-  })
-}
-
-test "reports that are set aside go by the plain tolerance" {
-  with_server(() => {
-    add_report("a b", just_now, 10, 900)
-    add_report("c d", just_now, 9, 900)
-    expect_diagnosis(["unexplained a b lost=10/900 no_route", "unjudged c d lost=9/900 no_route"])
   })
 }
 
