@@ -1,7 +1,7 @@
 // How lines are read, and what a client who is slow or silent can hold up.
 import server/scenarios { checkpoint, send_sigterm, wait, write_bytes }
 import ./helpers {
-  add_route, at, expect_routes, reader_token, reconnect, send, sign_in, with_server,
+  add_route, at, expect_listing, expect_routes, reader_token, reconnect, send, sign_in, with_server,
 }
 
 with scenarios
@@ -30,6 +30,19 @@ fn expect_two_unread_replies_at_most(commands: [Str]) {
   })
 }
 
+test "a line may have extra spaces, end in CRLF and take 4,096 bytes, but no more" {
+  with_server(() => {
+    expect send("team", "ROUTE  a   b now x\r") == "OK"
+    listed = send("team", "ROUTES a b".pad_end(4_096))
+    expect listed.words().list()[..] is ["OK", "1", "route", _, "x"]
+
+    reply = write_bytes("team", "ROUTE a b now y".pad_end(4_097) + "\n", 1s)
+    expect reply.bytes() == "ERR line_too_long\n" and reply.is_closed()
+    reconnect()
+    expect send("team", "ROUTES a b") == listed
+  })
+}
+
 test "a line that isn't a command closes the connection, and the lines after it aren't run" {
   with_server(() => {
     expect send("team", "ROUTE nyc lon soon a") == "ERR bad_time"
@@ -48,6 +61,18 @@ test "a route that's cut off partway isn't saved" {
     scenarios.close("dropped")
     wait(1s)
     expect_routes("nyc lon", [])
+  })
+}
+
+test "a client is cut off after five silent minutes, and not before" {
+  with_server(() => {
+    for name in ["early", "late"] { sign_in(name) }
+    wait(290s)
+    expect_listing("early", "ROUTES a b", [])
+
+    wait(20s)
+    reply = write_bytes("late", "ROUTES a b\n", 1s)
+    expect reply.bytes() == "" and reply.is_closed()
   })
 }
 

@@ -21,6 +21,29 @@ test "a report that's sent again is confirmed again, and one that contradicts it
   })
 }
 
+test "a report counts once however its times and signature are spelled, and its reply is in UTC" {
+  with_server(() => {
+    with_offsets = sign("REPORT a b 2030-01-01T12:59:00+01:00 2030-01-01T13:00:00+01:00 100 90")
+    in_utc = "REPORT a b 2030-01-01T11:59:00Z 2030-01-01T12:00:00Z 100 90"
+    with_capitals = in_utc + sign(in_utc).trim_prefix(in_utc).upper_ascii()
+    for datagram in [with_offsets, with_capitals] {
+      expect send_datagram("agent", datagram) == "OK a b 2030-01-01T11:59:00.000Z"
+    }
+
+    expect_diagnosis(["unexplained a b lost=10/100 no_route"])
+  })
+}
+
+test "a key that begins with hex: or base64: stands for the bytes that it encodes" {
+  setting = each("hex:30313233343536373839616263646566", "base64:MDEyMzQ1Njc4OWFiY2RlZg==")
+  with_server(() => {
+    restart(["REPORT_KEY={setting}"])
+    message = report("a b", just_now, 10, 100)
+    expect send_datagram("agent", sign(message, "0123456789abcdef")) == "OK a b {just_now.start}"
+    expect send_datagram("agent", sign(message, setting)) == "ERR bad_signature"
+  })
+}
+
 test "a report isn't accepted without the agents' signature" {
   with_server(() => {
     message = report("nyc lon", between("11:58", "11:59"), 0, 100)
@@ -92,6 +115,16 @@ test "a report that can't be saved isn't confirmed" {
     expect send_report("nyc lon", between("11:58", "11:59"), 10, 100)
       == "ERR try_again nyc lon {at("11:58")}"
     expect_diagnosis([])
+  })
+}
+
+test "a second server can't take the folder that the first saves its reports in" {
+  with_server(() => {
+    add_route("a b", at("11:00"), "x")
+    add_report("a b", just_now, 0, 400)
+    expect_diagnosis(["healthy x"])
+    expect scenarios.run_command("--listen 127.0.0.1:8092 --reports 127.0.0.1:8093").exit_code == 3
+    expect_diagnosis(["healthy x"])
   })
 }
 

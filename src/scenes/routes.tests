@@ -2,8 +2,8 @@
 import tasks
 import server/scenarios { set_disk_fault }
 import ./helpers {
-  add_report, add_route, at, between, expect_diagnosis, expect_routes, lenient, listing, reconnect,
-  restart, send, send_datagram, sign, sign_in, with_options, with_server, withdraw,
+  add_report, add_route, at, between, expect_diagnosis, expect_routes, just_now, lenient, listing,
+  reconnect, restart, send, send_datagram, sign, sign_in, with_options, with_server, withdraw,
 }
 
 with scenarios
@@ -77,6 +77,15 @@ test "a route that's supplied late, or corrected, applies to the reports that ca
       "unknown a,b",
       "measure nyc lon explore",
     ])
+  })
+}
+
+test "correcting a route doesn't reach past a repeat of it" {
+  with_server(() => {
+    for since in [at("11:00"), at("11:30")] { add_route("a b", since, "wrong") }
+    add_route("a b", at("11:00"), "right")
+    add_report("a b", just_now, 0, 1_000)
+    expect_diagnosis(["healthy wrong", "unknown right"])
   })
 }
 

@@ -1,8 +1,8 @@
 // What `SITE` shows of the whole diagnosis.
 import server/scenarios
 import ./helpers {
-  a_while_ago, add_report, add_route, at, expect_listing, expect_site, just_now, reader_token, send,
-  sign_in, with_server,
+  a_while_ago, add_report, add_route, at, expect_diagnosis, expect_listing, expect_site, just_now,
+  reader_token, send, sign_in, with_server,
 }
 
 with scenarios
@@ -99,6 +99,22 @@ test "a site that has part of a group is shown all of it, but only its own healt
       "trend core-1,core-2 lost=500/2000 ongoing",
       "healthy c-1",
       "measure hq d separate",
+    ])
+  })
+}
+
+test "a site isn't shown another site's unexplained loss on its link" {
+  with_server(() => {
+    for pair in ["a b", "c d", "e f"] { add_route(pair, at("11:00"), "x") }
+    add_report("a b", a_while_ago, 0, 1_000)
+    add_report("a b", just_now, 0, 1)  // This lets the older probes clear the link.
+    add_report("c d", a_while_ago, 0, 9_000)
+    add_report("c d", just_now, 30, 300)
+    expect_site("e", ["healthy x"])
+    expect_diagnosis([
+      "lossy c d lost=30/9300 x recent=30/300",
+      "unexplained c d lost=30/9300 links_cleared",
+      "healthy x",
     ])
   })
 }

@@ -71,3 +71,39 @@ test "a loss has ended once its total is good, and no path's recent probes are b
     ])
   })
 }
+
+test "probes that are sent after a loss has ended still clear part of its suspect" {
+  with_server(() => {
+    add_route("a b", at("11:00"), "x y")
+    add_route("c d", at("11:00"), "x")
+    add_report("a b", a_while_ago, 100, 600)
+    for pair in ["a b", "c d"] { add_report(pair, just_now, 0, 400) }
+    expect_diagnosis([
+      "suspect y paths=1",
+      "trend y lost=0/400 ended",
+      "lossy a b lost=100/1000 x,y",
+      "healthy x",
+    ])
+  })
+}
+
+test "a mended suspect stays ongoing if one of its paths crosses another that's still losing" {
+  with_server(() => {
+    for (pair, links) in [("a b", "x"), ("c d", "x y"), ("e f", "y")] {
+      add_route(pair, at("11:00"), links)
+    }
+
+    add_report("a b", a_while_ago, 100, 600)
+    add_report("a b", just_now, 0, 400)
+    for pair in ["c d", "e f"] { add_report(pair, just_now, 100, 400) }
+    expect_diagnosis([
+      "suspect x paths=2",
+      "suspect y paths=2",
+      "trend x lost=100/800 ongoing",
+      "trend y lost=200/800 ongoing",
+      "lossy a b lost=100/1000 x",
+      "lossy c d lost=100/400 x,y",
+      "lossy e f lost=100/400 y",
+    ])
+  })
+}
