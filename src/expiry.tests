@@ -12,21 +12,50 @@ fn longest_name(number: Int) -> network.Name { samples.name("{number}".pad_end(6
 
 fn longest_pair(number: Int) -> Pair { Pair { from: longest_name(-1), to: longest_name(number) } }
 
-fn longest_route() -> Route { List.filled_by(32, longest_name) }
+// Saves a history for each pair, in which just the first change is obsolete at `now`.
+fn add_histories(now: Moment, pairs: Int, changes: Int, links: Int, pairs_per_save: Int = 20) {
+  route: Route = List.filled_by(links, longest_name)
+  for batch in List.filled_by(pairs, number => number).chunks(pairs_per_save) {
+    database.change(rules.no_caller(), (state, _) => {
+      for number in batch {
+        for i in 0..changes {
+          state.change_route(longest_pair(number), Change { since: now - 4h + 2h * i, route })
+        }
+      }
+    })
+  }
+}
+
+// Saves reports of a millisecond each, the first `expired` of which have expired an hour later.
+fn add_reports(pairs: Int, expired: Int, kept: Int) {
+  now = Clock.now()
+  for batch in List.filled_by(pairs, number => number).chunks(20) {
+    database.change(rules.no_caller(), (state, _) => {
+      for number in batch {
+        for i in -expired..kept {
+          span = Span { start: now + 1ms * i, end: now + 1ms * (i + 1) }
+          probes = Probes { sent: 10, received: 10 }
+          state.add_report(Report { pair: longest_pair(number), span, probes }, now)
+        }
+      }
+    })
+  }
+}
+
+// The rows that it writes again are frozen. They don't count, since they take the place of others.
+fn sweep_within(megabytes: Int, now: Moment) {
+  tasks.isolated(
+    limits: tasks.Limits { memory: megabytes << 20 },
+    count_frozen: false,
+    () => sweep(now),
+  )
+}
 
 test "old routes are removed when many pairs have long histories" {
   set_time_limit(120s)
   with saved_state.Store = database.open_in("data") {
-    (now, route) = (Clock.now(), longest_route())
-    for number in 0..1_000 {
-      database.change(rules.no_caller(), (state, _) => {
-        for i in 0..36 {  // The first is obsolete.
-          since = if i < 2 { now - 4h + 1h * i } else { now + 1m * i }
-          state.change_route(longest_pair(number), Change { since, route })
-        }
-      })
-    }
-
+    now = Clock.now()
+    add_histories(now, pairs: 1_000, changes: 36, links: 32)
     sweep(now)
     expect database.state().routes.all().map(row => row.value().changes.size)
       == List.filled(1_000, 35)
@@ -37,15 +66,8 @@ test "each change is a small part of what the store allows, even with the larges
   share = saved_state.Options {}.max_change_bytes / 50
   with saved_state.Store =
       database.open_in("data", saved_state.Options { max_change_bytes: share }) {
-    (now, route) = (Clock.now(), longest_route())
-    for number in 0..5 {
-      database.change(rules.no_caller(), (state, _) => {
-        for i in 0..256 {
-          state.change_route(longest_pair(number), Change { since: now - 4h + 2h * i, route })
-        }
-      })
-    }
-
+    now = Clock.now()
+    add_histories(now, pairs: 5, changes: 256, links: 32, pairs_per_save: 1)
     sweep(now)
     for number in 0..5 {
       expect database.state().history(longest_pair(number)).changes.size == 255
@@ -74,31 +96,6 @@ test "a sweep ends, and removes nothing, if the clock is set back once it has be
 
 // ## Memory
 
-// The rows that it writes again are frozen. They don't count, since they take the place of others.
-fn sweep_within(megabytes: Int, now: Moment) {
-  tasks.isolated(
-    limits: tasks.Limits { memory: megabytes << 20 },
-    count_frozen: false,
-    () => sweep(now),
-  )
-}
-
-// Saves reports of a millisecond each, the first `expired` of which have expired an hour later.
-fn add_reports(pairs: Int, expired: Int, kept: Int) {
-  now = Clock.now()
-  for batch in List.filled_by(pairs, number => number).chunks(20) {
-    database.change(rules.no_caller(), (state, _) => {
-      for number in batch {
-        for i in -expired..kept {
-          span = Span { start: now + 1ms * i, end: now + 1ms * (i + 1) }
-          probes = Probes { sent: 10, received: 10 }
-          state.add_report(Report { pair: longest_pair(number), span, probes }, now)
-        }
-      }
-    })
-  }
-}
-
 test "removing reports takes little memory, however they're spread over the pairs" {
   set_time_limit(120s)
   (pairs, expired, kept) =
@@ -119,17 +116,8 @@ test "removing routes takes little memory, however many and however long the his
   set_time_limit(120s)
   (pairs, changes, links) = each((20, 256, 32), (2_000, 2, 32), (100, 256, 0), (50_000, 2, 0))
   with saved_state.Store = database.open_in("data") {
-    (now, route) = (Clock.now(), Route.of(copy longest_route()[..links]) else panic("it's shorter"))
-    for batch in List.filled_by(pairs, number => number).chunks(20) {
-      database.change(rules.no_caller(), (state, _) => {
-        for number in batch {
-          for i in 0..changes {  // The first is obsolete.
-            state.change_route(longest_pair(number), Change { since: now - 4h + 2h * i, route })
-          }
-        }
-      })
-    }
-
+    now = Clock.now()
+    add_histories(now, pairs, changes, links)
     sweep_within(8, now)
     expect database.state().routes.all().map(row => row.value().changes.size)
       == List.filled(pairs, changes - 1)
