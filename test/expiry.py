@@ -7,10 +7,9 @@ import argparse
 import itertools
 import sys
 import time
-from datetime import datetime, timezone
 
 sys.dont_write_bytecode = True
-import load
+from harness import ask, connect, listing, now, running_server, send_reports, timestamp
 
 parser = argparse.ArgumentParser()
 parser.add_argument("--memory", default="64M")
@@ -28,32 +27,21 @@ ROUTES = {
 PAIRS = list(ROUTES)
 
 
-def timestamp(ms):
-    return datetime.fromtimestamp(ms // 1000, timezone.utc).strftime(f"%FT%T.{ms % 1000:03}Z")
-
-
-def now():
-    return int(time.time() * 1000)
-
-
 def fill():
     """Returns the time by which all but the last report have expired."""
-    stream = load.connect()
+    stream, since = connect(), timestamp(now() - 3_600_000)
     for pair, links in ROUTES.items():
-        assert load.ask(stream, f"ROUTE {pair} {load.timestamp(3600)} {links}") == "OK"
+        assert ask(stream, f"ROUTE {pair} {since} {links}") == "OK"
 
     end = now() - 3_600_000 + 1000 * options.expire_in
-    with load.connect_agent() as agent:
-        for _ in range(options.reports_per_pair):
-            # They follow one another, unless the machine is so slow that they'd arrive too old.
-            end = max(end + 1, now() - 3_600_000 + 20_000)
-            span = timestamp(end - 1), timestamp(end)
-            for first in range(0, len(PAIRS), load.REPORTS_IN_FLIGHT):
-                batch = PAIRS[first : first + load.REPORTS_IN_FLIGHT]
-                load.send_reports(agent, [(pair, *span, 10, 10) for pair in batch])
+    for _ in range(options.reports_per_pair):
+        # They follow one another, unless the machine is so slow that they'd arrive too old.
+        end = max(end + 1, now() - 3_600_000 + 20_000)
+        span = timestamp(end - 1), timestamp(end)
+        send_reports((pair, *span, 10, 10) for pair in PAIRS)
 
-        new = now()
-        load.send_reports(agent, [(PAIRS[0], timestamp(new - 60_000), timestamp(new), 1000, 500)])
+    new = now()
+    send_reports([(PAIRS[0], timestamp(new - 60_000), timestamp(new), 1000, 500)])
     return end + 3_600_000
 
 
@@ -62,11 +50,11 @@ def wait_until(ms):
 
 
 def check_what_still_counts():
-    losses = [line for line in load.listing("DIAGNOSE 60") if line.startswith("lossy ")]
+    losses = [line for line in listing("DIAGNOSE 60") if line.startswith("lossy ")]
     assert losses == [f"lossy {PAIRS[0]} lost=500/1000 up-0,core,up-1"], losses
 
 
-with load.running_server(STET_MEMORY=options.memory):
+with running_server(STET_MEMORY=options.memory):
     expired = fill()
     if options.running:
         wait_until(expired + 120_000)
@@ -74,5 +62,5 @@ with load.running_server(STET_MEMORY=options.memory):
 
 wait_until(expired + 1000)
 for _ in range(2):  # The second start reads back the removals.
-    with load.running_server(STET_MEMORY=options.memory):
+    with running_server(STET_MEMORY=options.memory):
         check_what_still_counts()
