@@ -49,7 +49,7 @@ The diagnosis is:
 | `--listen HOST:PORT` | Where the team and readers connect, over TCP |
 | `--reports HOST:PORT` | Where agents send reports, over UDP |
 | `--data DIR` | The folder for routes and reports, which is `data` by default |
-| `--tolerance PERCENT` | How much a healthy path may lose, which is 1 by default. It can have two decimals |
+| `--tolerance PERCENT` | The rate of loss that probes are [weighed against](#how-a-path-is-judged), which is 1 by default, and can have two decimals. A healthy path has to be under it by the margin |
 | `--margin N` | How firm the evidence has to be, as a whole number from 0 to 5, which is 2 by default |
 | `--recent MINUTES` | For how long a report is recent, in whole minutes from 1 to 60, which is 5 by default |
 | `REPORT_KEY` | The key that all agents sign with, of at least 16 bytes |

@@ -41,7 +41,7 @@ fn Doubts.of(found: Diagnosis) -> Doubts {
 fn assess(candidate: Candidate, found: Diagnosis, trends: [Trend], doubts: Doubts) -> Suggestion? {
   (pair, links) = (candidate.pair, Set.of(candidate.route))
   possible = links.count(link => doubts.possible.has(link))
-  unknown = links.count(link => found.unknown.has(link) or found.uncleared.has(link))
+  unexplored = links.count(link => found.unknown.has(link) or found.uncleared.has(link))
 
   var crossed_by_group = Map<Size, Int>()
   for link in links {
@@ -63,7 +63,7 @@ fn assess(candidate: Candidate, found: Diagnosis, trends: [Trend], doubts: Doubt
     // A loss that's expected anyway says nothing about the route's other links, so the fewer of
     // those are in doubt, the better.
     if avoided == 0 {
-      return Suggestion { pair, purpose: :confirm, score: -(possible + unknown) }
+      return Suggestion { pair, purpose: :confirm, score: -(possible + unexplored) }
     }
 
     separated += crossed * avoided
@@ -77,8 +77,8 @@ fn assess(candidate: Candidate, found: Diagnosis, trends: [Trend], doubts: Doubt
     return Suggestion { pair, purpose: :rule_out, score: possible }
   }
 
-  if unknown > 0 {
-    return Suggestion { pair, purpose: :explore, score: unknown }
+  if unexplored > 0 {
+    return Suggestion { pair, purpose: :explore, score: unexplored }
   }
 
   none

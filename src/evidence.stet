@@ -17,8 +17,8 @@ pub fn Path.is_healthy(self) -> Bool { @verdict is :healthy }
 
 pub fn Path.is_conclusive(self) -> Bool { @verdict is not :inconclusive(_) }
 
-// These go by the plain tolerance, with no margin.
-pub data Unjudged { pair: Pair, obstacle: Obstacle, probes: Probes, is_lossy: Bool }
+// Probes that were set aside. They get no verdict, and go by the plain tolerance, with no margin.
+pub data Unjudged { pair: Pair, obstacle: Obstacle, probes: Probes, is_over_tolerance: Bool }
 
 pub data Evidence { paths: List<Path> = [], unjudged: List<Unjudged> = [] }
 
@@ -163,7 +163,7 @@ pub spec fn Total.is_right(
         history,
         reports,
       ) and path.verdict == criteria.judge(path.probes, path.recent)
-      :nowhere(item) => item.is_lossy == item.probes.exceeds(criteria.tolerance)
+      :nowhere(item) => item.is_over_tolerance == item.probes.exceeds(criteria.tolerance)
     }
     and any report in reports { place(history, report.span) == @placement() }
 }
@@ -223,7 +223,7 @@ pub fn Evidence.add(
         pair,
         obstacle,
         probes,
-        is_lossy: probes.is_over(criteria.tolerance),
+        is_over_tolerance: probes.is_over(criteria.tolerance),
       })
     }
   }

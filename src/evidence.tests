@@ -56,13 +56,13 @@ test "a report is set aside if its route is unknown, or changed while it was mea
       pair,
       obstacle: :no_route,
       probes: Probes { sent: 200, received: 180 },
-      is_lossy: true,
+      is_over_tolerance: true,
     },
     Unjudged {
       pair,
       obstacle: :route_changed,
       probes: Probes { sent: 100, received: 100 },
-      is_lossy: false,
+      is_over_tolerance: false,
     },
   ]
 }

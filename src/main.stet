@@ -31,7 +31,7 @@ data Options is cli.Cli {
   listen: net.Address,       // where the team and readers connect, over TCP
   reports: net.Address,      // where agents send reports, over UDP
   data: cli.File?,           // the folder to save in (data by default)
-  tolerance: Tolerance = 1,  // the percentage of probes that a healthy path may lose
+  tolerance: Tolerance = 1,  // the percentage of loss that probes are weighed against
   margin: Margin = 2,        // how firm the evidence has to be
   recent: Minutes = 5,       // for how many minutes a report is recent
 }

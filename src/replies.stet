@@ -36,32 +36,33 @@ pub fn of_survey(survey: Survey) -> Text {
 }
 
 fn lines_of(survey: Survey) -> List<Text> {
-  spec told = survey.diagnosis
+  spec diagnosis = survey.diagnosis
 
   // **No refusal is hidden.**
   claim not survey.shortage.is_server_full or result.has("full")
   claim every pair in survey.shortage.full_pairs { result.has("full {pair.from} {pair.to}") }
 
   // **Together.** Each group has a line, and no line has part of one.
-  claim every group in told.suspects { result.has("suspect {describe_group(group)}") }
-  claim every group in told.possible { result.has("possible {describe_group(group)}") }
+  claim every group in diagnosis.suspects { result.has("suspect {describe_group(group)}") }
+  claim every group in diagnosis.possible { result.has("possible {describe_group(group)}") }
   claim every line in result {
     if line.starts_with("suspect ") {
-      any group in told.suspects { line == "suspect {describe_group(group)}" }
+      any group in diagnosis.suspects { line == "suspect {describe_group(group)}" }
     }
   }
 
   claim every line in result {
     if line.starts_with("possible ") {
-      any group in told.possible { line == "possible {describe_group(group)}" }
+      any group in diagnosis.possible { line == "possible {describe_group(group)}" }
     }
   }
 
   // **Healthy, uncleared and unknown.**
-  claim told.uncleared.is_empty() or result.has("uncleared {by_name(told.uncleared.keys())}")
-  claim told.unknown.is_empty() or result.has("unknown {by_name(told.unknown.keys())}")
+  claim diagnosis.uncleared.is_empty()
+    or result.has("uncleared {by_name(diagnosis.uncleared.keys())}")
+  claim diagnosis.unknown.is_empty() or result.has("unknown {by_name(diagnosis.unknown.keys())}")
   claim every line in result {
-    if line.starts_with("healthy ") { line == "healthy {by_name(told.healthy.keys())}" }
+    if line.starts_with("healthy ") { line == "healthy {by_name(diagnosis.healthy.keys())}" }
   }
 
   // **No loss is hidden.**
@@ -75,26 +76,26 @@ fn lines_of(survey: Survey) -> List<Text> {
     }
   }
 
-  claim every path in told.unexplained {
+  claim every path in diagnosis.unexplained {
     result.has("unexplained {describe_loss(path.pair, path.probes)} links_cleared")
   }
 
   claim every item in survey.evidence.unjudged {
-    if item.is_lossy {
+    if item.is_over_tolerance {
       result.has("unexplained {describe_loss(item.pair, item.probes)} {item.obstacle.name}")
     }
   }
 
-  found = survey.diagnosis
+  diagnosis = survey.diagnosis
   var lines = List<Text>()
   if survey.shortage.is_server_full { lines.push("full") }
   lines.append(survey.shortage.full_pairs.map(pair => "full {pair.words()}"))
-  lines.append(found.suspects.map(group => "suspect {describe_group(group)}"))
-  lines.append(found.possible.map(group => "possible {describe_group(group)}"))
+  lines.append(diagnosis.suspects.map(group => "suspect {describe_group(group)}"))
+  lines.append(diagnosis.possible.map(group => "possible {describe_group(group)}"))
   lines.append(
     List.filled_by(
-      found.suspects.size,
-      at => "trend {describe_trend(found.suspects[at], survey.trends[at])}",
+      diagnosis.suspects.size,
+      at => "trend {describe_trend(diagnosis.suspects[at], survey.trends[at])}",
     )
   )
 
@@ -105,13 +106,13 @@ fn lines_of(survey: Survey) -> List<Text> {
   }))
 
   lines.append(
-    found.unexplained.map(
+    diagnosis.unexplained.map(
       path => "unexplained {describe_loss(path.pair, path.probes)} links_cleared"
     )
   )
 
   lines.append(survey.evidence.unjudged.map(item => {
-    kind = if item.is_lossy { "unexplained" } else { "unjudged" }
+    kind = if item.is_over_tolerance { "unexplained" } else { "unjudged" }
     "{kind} {describe_loss(item.pair, item.probes)} {item.obstacle.name}"
   }))
 
@@ -125,9 +126,12 @@ fn lines_of(survey: Survey) -> List<Text> {
     )
   )
 
-  if not found.healthy.is_empty() { lines.push("healthy {by_name(found.healthy.keys())}") }
-  if not found.uncleared.is_empty() { lines.push("uncleared {by_name(found.uncleared.keys())}") }
-  if not found.unknown.is_empty() { lines.push("unknown {by_name(found.unknown.keys())}") }
+  if not diagnosis.healthy.is_empty() { lines.push("healthy {by_name(diagnosis.healthy.keys())}") }
+  if not diagnosis.uncleared.is_empty() {
+    lines.push("uncleared {by_name(diagnosis.uncleared.keys())}")
+  }
+
+  if not diagnosis.unknown.is_empty() { lines.push("unknown {by_name(diagnosis.unknown.keys())}") }
   if survey.suggestion is some(next) {
     lines.push("measure {next.pair.words()} {next.purpose.name}")
   }

@@ -12,7 +12,8 @@ pub data Probes { sent: Int, received: Int } where sent >= 1 and 0 <= received <
 
 pub type Percent = Decimal(2)
 
-// The share of its probes that a healthy path may lose.
+// The rate of loss that probes are weighed against. Being within it isn't enough to make a path
+// healthy, since src/weighing.stet also asks for a margin.
 pub type Tolerance = Percent where 0 <= it < 100
 
 pub fn Probes.lost(self) -> Int { @sent - @received }
@@ -34,7 +35,7 @@ pub spec fn Probes.exceeds(self, tolerance: Tolerance) -> Bool {
 pub fn Probes.is_over(self, tolerance: Tolerance) -> Bool {
   claim result == @exceeds(tolerance)
 
-  // Whatever the tolerance, a dead path is never healthy, and a perfect one is never lossy.
+  // Whatever the tolerance, losing every probe is over it, and losing none isn't.
   claim if @received == 0 { result }
   claim if @received == @sent { not result }
 
