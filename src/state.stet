@@ -1,5 +1,7 @@
-// The saved data, and the rules that every change to it keeps. The parts in state/ read and edit
-// it.
+// The saved data, and the rules that every change to it keeps. Its methods are in state/.
+//
+// This module's claims give limits and ages as bare numbers, taken from README.md. If they used the
+// code's constants, a slip in one would change the claim too, and it would still be proved.
 import server/saved_state
 import server/store
 import ./network { Pair }
@@ -12,7 +14,6 @@ part state/routes, state/reports, state/room, state/expiry
 const max_pairs = 20_000
 const max_reports = 1_500_000
 const max_reports_per_pair = 4_000  // This is enough for one a second.
-const end_of_time = Moment.checked_from_micros(1 << 59) else panic("that's the last Moment")
 
 // A report is saved as it came, and only judged when it's read. So a route that's supplied late, or
 // corrected, still applies to it.
@@ -71,14 +72,21 @@ spec fn State.keeps_reports(self, before: State, now: Moment) -> Bool {
   }
 }
 
-// The team may add to a history, correct it, or call off what hasn't taken effect. Any other change
-// leaves the route as it was from two hours ago on, and drops only what had been replaced by then.
+// Each pair's history is left as it was, or is edited in one of three ways.
 spec fn State.keeps_routes(self, before: State, now: Moment) -> Bool {
   every pair: Pair {
     (ours, theirs) = (@history(pair), before.history(pair))
-    ours.has_every_moment_of(theirs)
-      or ours.has_same_past(now, theirs)
-      or (ours.agrees_from(now - 2h, theirs) and ours.keeps_changes_from(now - 2h, theirs))
+
+    // ROUTE and WITHDRAW add a change, or replace the one that has the same `since`.
+    is_addition = ours.has_every_moment_of(theirs)
+
+    // CANCEL removes a change that hasn't taken effect.
+    is_cancellation = ours.has_same_past(now, theirs)
+
+    // Expiry drops only what had been replaced two hours ago, so the route since then is as it was.
+    is_expiry = ours.agrees_from(now - 2h, theirs) and ours.keeps_changes_from(now - 2h, theirs)
+
+    is_addition or is_cancellation or is_expiry
   }
 }
 

@@ -10,7 +10,7 @@ pub fn State.expired_reports(self, now: Moment, limit: Int, last: ReportKey?) ->
     (pair, end) = first.key()
     expired = @reports.all().from((pair, end)).through((pair, now - reports.max_age))
     keys.append(expired.limit(limit - keys.size).keys())
-    cut = (pair, end_of_time)
+    cut = last_possible_key(pair)  // Its other reports haven't expired, or else the batch is full.
   }
 
   keys

@@ -1,6 +1,13 @@
 // Adds reports, and finds them again.
 part of state
 
+const end_of_time = Moment.checked_from_micros(1 << 59) else panic("that's the last Moment")
+
+// Keys are in order of pair, and then of time. So a search that begins after this key goes straight
+// to the next pair, without reading the rest of this one's reports, of which there may be
+// thousands.
+fn last_possible_key(pair: Pair) -> ReportKey { (pair, end_of_time) }
+
 fn report_from(key: ReportKey, row: ReportRow) -> Report {
   Report { pair: key.0, span: Span { start: row.start, end: key.1 }, probes: row.probes }
 }
@@ -121,7 +128,7 @@ pub fn State.pairs_with_reports(self) -> List<Pair> {
     }
 
     pairs.push(pair)
-    (next, _) = @first_row_after((pair, end_of_time)) else return pairs
+    (next, _) = @first_row_after(last_possible_key(pair)) else return pairs
     pair = next.0
   }
 }
