@@ -111,20 +111,7 @@ fn has_any(group: Group, links: Set<Link>) -> Bool { group.links.any(link => lin
 fn links_of(state: State, site: Site) -> Set<Link> {
   claim every link: Link { result.has(link) == is_link_of(state, site, link) }
 
-  var links = Set<Link>()
-  for row in state.routes.all() {
-    invariant every link: Link {
-      links.has(link) == any pair: Pair {
-        not _rest.rows_left().has(pair)
-          and is_pair_of(site, pair)
-          and state.history(pair).has_link(link)
-      }
-    }
-
-    if row.key().has(site) { row.value().add_links_to(edit links) }
-  }
-
-  links
+  state.links_of_pairs(pair => pair.has(site))
 }
 
 // **No loss is hidden** by leaving suspects out, since a site's paths cross only its own links.

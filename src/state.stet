@@ -4,7 +4,7 @@
 // code's constants, a slip in one would change the claim too, and it would still be proved.
 import server/saved_state
 import server/store
-import ./network { Pair }
+import ./network { Link, Pair }
 import ./rejection { Rejection }
 import ./reports { Probes, Report }
 import ./routes { Change, History, Span }

@@ -275,18 +275,7 @@ spec fn is_in_a_route(state: State, link: Link) -> Bool {
 fn known_links(state: State) -> Set<Link> {
   claim every link: Link { result.has(link) == is_in_a_route(state, link) }
 
-  var links = Set<Link>()
-  for row in state.routes.all() {
-    invariant every link: Link {
-      links.has(link) == any pair: Pair {
-        not _rest.rows_left().has(pair) and state.history(pair).has_link(link)
-      }
-    }
-
-    row.value().add_links_to(edit links)
-  }
-
-  links
+  state.links_of_pairs(_ => true)
 }
 
 // The pairs whose present route has no conclusive measurement, even if an earlier one has.

@@ -3,6 +3,26 @@ part of state
 
 pub fn State.history(self, pair: Pair) -> History { @routes.get(pair) else History() }
 
+// The links on any of the wanted pairs' routes, be it a past, present or future one.
+pub fn State.links_of_pairs(self, is_wanted: pure fn(Pair) -> Bool) -> Set<Link> {
+  claim every link: Link {
+    result.has(link) == any pair: Pair { is_wanted(pair) and @history(pair).has_link(link) }
+  }
+
+  var links = Set<Link>()
+  for row in @routes.all() {
+    invariant every link: Link {
+      links.has(link) == any pair: Pair {
+        not _rest.rows_left().has(pair) and is_wanted(pair) and @history(pair).has_link(link)
+      }
+    }
+
+    if is_wanted(row.key()) { row.value().add_links_to(edit links) }
+  }
+
+  links
+}
+
 fn State.count_pairs_with_routes(self) -> Int { @routes.count_by(it => it.has_route, true) }
 
 pub fn State.change_route(edit self, pair: Pair, change: Change) {
