@@ -1,7 +1,6 @@
 // Chooses the pair that would be the most useful to measure next.
 import ./diagnosis { Diagnosis }
 import ./network { Link, Pair, Route }
-import ./trend { Trend }
 
 // What a measurement would be for. One with a higher priority is always preferred.
 pub table Purpose | priority: Int {
@@ -16,12 +15,11 @@ pub data Candidate { pair: Pair, route: Route }
 // `score` compares suggestions that have the same purpose.
 pub data Suggestion { pair: Pair, purpose: Purpose, score: Int }
 
-// `trends` has one for each suspect. The earlier candidate wins a tie. Returns none if none of them
-// would help.
-pub fn suggest(candidates: [Candidate], found: Diagnosis, trends: [Trend]) -> Suggestion? {
+// The earlier candidate wins a tie. Returns none if none of them would help.
+pub fn suggest(candidates: [Candidate], found: Diagnosis) -> Suggestion? {
   doubts = Doubts.of(found)
   candidates
-    .filter_map(candidate => assess(candidate, found, trends, doubts))
+    .filter_map(candidate => assess(candidate, found, doubts))
     .max_by(suggestion => (suggestion.purpose.priority, suggestion.score))
 }
 
@@ -30,15 +28,15 @@ type Doubts { suspects: Map<Link, Size> = Map(), possible: Set<Link> = Set() }
 
 fn Doubts.of(found: Diagnosis) -> Doubts {
   var doubts = Doubts {}
-  for at, group in found.suspects {
-    for link in group.links { doubts.suspects[link] = at }
+  for at, suspect in found.suspects {
+    for link in suspect.group.links { doubts.suspects[link] = at }
   }
 
   for group in found.possible { doubts.possible.extend(group.links) }
   doubts
 }
 
-fn assess(candidate: Candidate, found: Diagnosis, trends: [Trend], doubts: Doubts) -> Suggestion? {
+fn assess(candidate: Candidate, found: Diagnosis, doubts: Doubts) -> Suggestion? {
   (pair, links) = (candidate.pair, Set.of(candidate.route))
   possible = links.count(link => doubts.possible.has(link))
   unexplored = links.count(link => found.unknown.has(link) or found.uncleared.has(link))
@@ -50,15 +48,14 @@ fn assess(candidate: Candidate, found: Diagnosis, trends: [Trend], doubts: Doubt
 
   // A quiet suspect may have been mended. Then the links that were measured would be cleared, even
   // the one that failed, and the others would be left with the blame.
-  if crossed_by_group.any(
-    (at, crossed) => trends[at].is_quiet and crossed < found.suspects[at].links.size
-  ) {
-    return none
+  for at, crossed in crossed_by_group {
+    suspect = found.suspects[at]
+    if suspect.trend.is_quiet and crossed < suspect.group.links.size { return none }
   }
 
   var separated = 0  // How many pairs of suspects it would tell apart.
   for at, crossed in crossed_by_group {
-    avoided = found.suspects[at].links.size - crossed
+    avoided = found.suspects[at].group.links.size - crossed
 
     // A loss that's expected anyway says nothing about the route's other links, so the fewer of
     // those are in doubt, the better.

@@ -1,6 +1,5 @@
 import ./evidence { Path }
-import ./weighing { Criteria }
-import ./samples { healthy, inconclusive, lossy, name, route }
+import ./samples { default_criteria, healthy, inconclusive, lossy, name, route }
 
 // Returns the route that's suggested and why, or "nothing".
 fn advice_for(paths: [Path], routes: [Str]) -> Text {
@@ -9,10 +8,8 @@ fn advice_for(paths: [Path], routes: [Str]) -> Text {
     route: route(links),
   })
 
-  found = diagnosis.diagnose(paths, Set.of(route("abcdefgh")))
-  criteria = Criteria { tolerance: 1, margin: 2, recent: 5 }
-  trends = found.suspects.map(suspect => trend.of(suspect, paths, criteria))
-  suggestion = suggest(candidates, found, trends) else return "nothing"
+  found = diagnosis.diagnose(paths, Set.of(route("abcdefgh")), default_criteria)
+  suggestion = suggest(candidates, found) else return "nothing"
   "{suggestion.pair.to} {suggestion.purpose.name}"
 }
 
@@ -64,5 +61,6 @@ test "following the advice narrows eight suspects down to the bad one in three s
     paths.push(if links.contains(bad) { lossy(links) } else { healthy(links) })
   }
 
-  expect diagnosis.diagnose(paths, Set()).suspects is [only] and only.links == [name(bad)]
+  found = diagnosis.diagnose(paths, Set(), default_criteria)
+  expect found.suspects is [only] and only.group.links == [name(bad)]
 }

@@ -3,10 +3,14 @@ import ./cover { Cover }
 import ./evidence { Path }
 import ./groups { Group }
 import ./network { Link }
+import ./trend { Trend }
+import ./weighing { Criteria }
+
+pub data Suspect { group: Group, trend: Trend }
 
 pub data Diagnosis {
-  suspects: List<Group>,  // Between them, these are on every lossy path that can be explained.
-  possible: List<Group>,  // These aren't cleared, but the suspects are enough without them.
+  suspects: List<Suspect>,  // Between them, these are on every lossy path that can be explained.
+  possible: List<Group>,    // These aren't cleared, but the suspects are enough without them.
   healthy: Set<Link>,
   uncleared: Set<Link>,  // These are only on inconclusive paths.
   unknown: Set<Link>,
@@ -25,28 +29,36 @@ spec fn is_on_lossy_path(paths: [Path], link: Link) -> Bool {
   any path in paths { path.is_lossy() and path.route.has(link) }
 }
 
-pub spec fn is_in(groups: [Group], link: Link) -> Bool {
+spec fn is_in(groups: [Group], link: Link) -> Bool {
   any group in groups { group.links.has(link) }
+}
+
+pub spec fn Diagnosis.is_suspect(self, link: Link) -> Bool {
+  any suspect in @suspects { suspect.group.links.has(link) }
+}
+
+pub spec fn Diagnosis.is_possible(self, link: Link) -> Bool {
+  any group in @possible { group.links.has(link) }
 }
 
 // How many of suspect, possible, healthy, uncleared and unknown the link is said to be.
 pub spec fn Diagnosis.count_answers(self, link: Link) -> Int {
-  Int(is_in(@suspects, link))
-    + Int(is_in(@possible, link))
+  Int(@is_suspect(link))
+    + Int(@is_possible(link))
     + Int(@healthy.has(link))
     + Int(@uncleared.has(link))
     + Int(@unknown.has(link))
 }
 
 // `known_links` are the ones to list as unknown, if no path has them.
-pub fn diagnose(paths: [Path], known_links: Set<Link>) -> Diagnosis {
+pub fn diagnose(paths: [Path], known_links: Set<Link>, criteria: Criteria) -> Diagnosis {
   // **Together.** A link is reported with all of the links that are on the same conclusive
   // paths, and no others.
-  claim every group in result.suspects { group.is_exact(paths) }
+  claim every suspect in result.suspects { suspect.group.is_exact(paths) }
   claim every group in result.possible { group.is_exact(paths) }
 
   // An inconclusive path never splits a group.
-  claim every group in result.suspects + result.possible {
+  claim every group in result.suspects.map(suspect => suspect.group) + result.possible {
     every link in group.links {
       every other: Link {
         group.links.has(other)
@@ -56,6 +68,8 @@ pub fn diagnose(paths: [Path], known_links: Set<Link>) -> Diagnosis {
       }
     }
   }
+
+  claim every suspect in result.suspects { suspect.trend.is_right(suspect.group, paths, criteria) }
 
   // **One answer for each link.**
   claim every link in known_links { result.count_answers(link) == 1 }
@@ -76,14 +90,14 @@ pub fn diagnose(paths: [Path], known_links: Set<Link>) -> Diagnosis {
 
   // **Blame.** The links in doubt are just those that are on a lossy path and weren't cleared.
   claim every link: Link {
-    (is_in(result.suspects, link) or is_in(result.possible, link))
+    (result.is_suspect(link) or result.is_possible(link))
       == (is_on_lossy_path(paths, link) and not is_cleared(paths, link))
   }
 
   // **No loss is hidden.**
   claim every path in paths {
     if path.is_lossy() {
-      result.unexplained.has(path) or any link in path.route { is_in(result.suspects, link) }
+      result.unexplained.has(path) or any link in path.route { result.is_suspect(link) }
     }
   }
 
@@ -104,7 +118,7 @@ pub fn diagnose(paths: [Path], known_links: Set<Link>) -> Diagnosis {
   }
 
   Diagnosis {
-    suspects: choice.chosen,
+    suspects: with_trends(choice.chosen, paths, criteria),
     possible: choice.passed_over,
     healthy,
     uncleared,
@@ -113,6 +127,16 @@ pub fn diagnose(paths: [Path], known_links: Set<Link>) -> Diagnosis {
       path => path.is_lossy() and path.route.all(link => healthy.has(link))
     ),
   }
+}
+
+fn with_trends(take chosen: List<Group>, paths: [Path], criteria: Criteria) -> List<Suspect> {
+  var suspects = List<Suspect>()
+  for group in take chosen {
+    trend = trend.of(group, paths, criteria)
+    suspects.push(Suspect { group, trend })
+  }
+
+  suspects
 }
 
 fn groups_in_doubt(paths: [Path], healthy: Set<Link>) -> List<Group> {

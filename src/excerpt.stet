@@ -1,12 +1,11 @@
 // Cuts the survey of the whole network down to what concerns one site.
 import ./advice
-import ./diagnosis { Diagnosis, is_in }
+import ./diagnosis { Diagnosis, Suspect }
 import ./evidence { Evidence }
 import ./groups { Group }
 import ./network { Link, Pair, Site }
 import ./state { Shortage, State }
 import ./survey { Survey }
-import ./trend { Trend }
 import ./weighing { Criteria }
 
 spec fn is_pair_of(site: Site, pair: Pair) -> Bool { pair.from == site or pair.to == site }
@@ -34,8 +33,8 @@ pub fn of(whole: Survey, state: State, now: Moment, site: Site) -> Survey {
   // **The same verdicts.**
   claim every link: Link {
     if is_link_of(state, site, link) {
-      is_in(ours.suspects, link) == is_in(theirs.suspects, link)
-        and is_in(ours.possible, link) == is_in(theirs.possible, link)
+      ours.is_suspect(link) == theirs.is_suspect(link)
+        and ours.is_possible(link) == theirs.is_possible(link)
         and ours.healthy.has(link) == theirs.healthy.has(link)
         and ours.uncleared.has(link) == theirs.uncleared.has(link)
         and ours.unknown.has(link) == theirs.unknown.has(link)
@@ -49,8 +48,10 @@ pub fn of(whole: Survey, state: State, now: Moment, site: Site) -> Survey {
   claim ours.unexplained == theirs.unexplained.filter(path => is_pair_of(site, path.pair))
 
   // **Together.** Another site's link is shown only in a whole group that has one of this one's.
-  claim every group: Group {
-    ours.suspects.has(group) == (theirs.suspects.has(group) and is_group_of(state, site, group))
+  // A suspect keeps its own trend.
+  claim every suspect: Suspect {
+    ours.suspects.has(suspect)
+      == (theirs.suspects.has(suspect) and is_group_of(state, site, suspect.group))
   }
 
   claim every group: Group {
@@ -63,23 +64,7 @@ pub fn of(whole: Survey, state: State, now: Moment, site: Site) -> Survey {
     }
   }
 
-  // Each suspect keeps its own trend.
-  claim result.trends.size == ours.suspects.size
-  claim every at in 0..ours.suspects.size {
-    any from in 0..theirs.suspects.size {
-      ours.suspects[at] == theirs.suspects[from] and whole.trends.get(from) == result.trends[at]
-    }
-  }
-
   (found, links) = (whole.diagnosis, links_of(state, site))
-  var suspects = List<Group>(), trends = List<Trend>()
-  for at, group in found.suspects {
-    if has_any(group, links) {
-      suspects.push(group)
-      trends.push(whole.trends[at])
-    }
-  }
-
   paths = whole.evidence.paths.filter(path => path.pair.has(site))
   var candidates = survey.unmeasured(state, paths, now)
   candidates.retain(candidate => candidate.pair.has(site))
@@ -93,15 +78,14 @@ pub fn of(whole: Survey, state: State, now: Moment, site: Site) -> Survey {
       unjudged: whole.evidence.unjudged.filter(item => item.pair.has(site)),
     },
     diagnosis: Diagnosis {
-      suspects,
+      suspects: found.suspects.filter(suspect => has_any(suspect.group, links)),
       possible: found.possible.filter(group => has_any(group, links)),
       healthy: links.intersection(found.healthy),
       uncleared: links.intersection(found.uncleared),
       unknown: links.intersection(found.unknown),
       unexplained: found.unexplained.filter(path => path.pair.has(site)),
     },
-    trends,
-    suggestion: advice.suggest(candidates, found, whole.trends),
+    suggestion: advice.suggest(candidates, found),
   }
 }
 
@@ -129,7 +113,7 @@ pub proof fn each_loss_is_accounted_for(
   claim every path in shown.evidence.paths {
     if path.is_lossy() {
       shown.diagnosis.unexplained.has(path)
-        or any link in path.route { is_in(shown.diagnosis.suspects, link) }
+        or any link in path.route { shown.diagnosis.is_suspect(link) }
     }
   }
 

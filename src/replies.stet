@@ -1,11 +1,11 @@
 // Words the replies that have several lines.
+import ./diagnosis { Suspect }
 import ./evidence { Path }
 import ./groups { Group }
 import ./network { Link, Pair }
 import ./reports { Probes }
 import ./routes { History }
 import ./survey { Survey }
-import ./trend { Trend }
 
 fn listing(lines: [Text]) -> Text {
   claim result == (["OK {lines.size}"] + lines).join("\n")
@@ -43,11 +43,14 @@ fn lines_of(survey: Survey) -> List<Text> {
   claim every pair in survey.shortage.full_pairs { result.has("full {pair.from} {pair.to}") }
 
   // **Together.** Each group has a line, and no line has part of one.
-  claim every group in diagnosis.suspects { result.has("suspect {describe_group(group)}") }
+  claim every suspect in diagnosis.suspects {
+    result.has("suspect {describe_group(suspect.group)}")
+  }
+
   claim every group in diagnosis.possible { result.has("possible {describe_group(group)}") }
   claim every line in result {
     if line.starts_with("suspect ") {
-      any group in diagnosis.suspects { line == "suspect {describe_group(group)}" }
+      any suspect in diagnosis.suspects { line == "suspect {describe_group(suspect.group)}" }
     }
   }
 
@@ -90,15 +93,9 @@ fn lines_of(survey: Survey) -> List<Text> {
   var lines = List<Text>()
   if survey.shortage.is_server_full { lines.push("full") }
   lines.append(survey.shortage.full_pairs.map(pair => "full {pair.words()}"))
-  lines.append(diagnosis.suspects.map(group => "suspect {describe_group(group)}"))
+  lines.append(diagnosis.suspects.map(suspect => "suspect {describe_group(suspect.group)}"))
   lines.append(diagnosis.possible.map(group => "possible {describe_group(group)}"))
-  lines.append(
-    List.filled_by(
-      diagnosis.suspects.size,
-      at => "trend {describe_trend(diagnosis.suspects[at], survey.trends[at])}",
-    )
-  )
-
+  lines.append(diagnosis.suspects.map(suspect => "trend {describe_trend(suspect)}"))
   lines.append(survey.evidence.paths.filter_map(path => if path.is_lossy() {
     "lossy {describe_lossy_path(path)}"
   } else {
@@ -154,8 +151,9 @@ fn describe_group(group: Group) -> Text {
   "{by_name(group.links)} paths={group.paths.size}{admission}"
 }
 
-fn describe_trend(suspect: Group, trend: Trend) -> Text {
-  "{by_name(suspect.links)} lost={fraction(trend.recent)} {trend.status.name}"
+fn describe_trend(suspect: Suspect) -> Text {
+  Suspect { group, trend } = suspect
+  "{by_name(group.links)} lost={fraction(trend.recent)} {trend.status.name}"
 }
 
 fn describe_lossy_path(path: Path) -> Text {

@@ -2,7 +2,9 @@
 import ./evidence { Path }
 import ./network { Name, Pair, Route }
 import ./reports { Probes }
-import ./weighing { Verdict }
+import ./weighing { Criteria, Verdict }
+
+pub const default_criteria = Criteria { tolerance: 1, margin: 2, recent: 5 }
 
 pub fn name(word: Str) -> Name { Name.of(word) else panic("that isn't a name") }
 

@@ -1,6 +1,6 @@
 // Works out all that a reader is told, from one snapshot of the saved data.
 import ./advice { Candidate, Suggestion }
-import ./diagnosis { Diagnosis, is_in }
+import ./diagnosis { Diagnosis }
 import ./evidence { Evidence, Path, Placement, Total, counted_total_exists }
 import ./network { Link, Pair }
 import ./reports { Report }
@@ -14,7 +14,6 @@ pub data Survey {
   shortage: Shortage,
   evidence: Evidence,
   diagnosis: Diagnosis,
-  trends: List<Trend>,  // There's one for each suspect, in their order.
   suggestion: Suggestion?,
 }
 
@@ -58,20 +57,22 @@ spec fn is_firm_and_recent(
 pub fn of(state: State, now: Moment, window: Duration, criteria: Criteria) -> Survey {
   claim result.shortage == state.shortage()
   claim result.evidence == gather(state, now - window, now, criteria)
-  claim identical(result.diagnosis, diagnosis.diagnose(result.evidence.paths, known_links(state)))
-  claim result.trends.size == result.diagnosis.suspects.size
-  claim every at in 0..result.diagnosis.suspects.size {
-    result.trends[at].is_right(result.diagnosis.suspects[at], result.evidence.paths, criteria)
+  claim identical(
+    result.diagnosis,
+    diagnosis.diagnose(result.evidence.paths, known_links(state), criteria),
+  )
+  claim every suspect in result.diagnosis.suspects {
+    suspect.trend.is_right(suspect.group, result.evidence.paths, criteria)
   }
 
   // **No false all-clear.** A loss hasn't ended while any path across the suspect has bad recent
   // probes.
-  claim every at in 0..result.diagnosis.suspects.size {
+  claim every suspect in result.diagnosis.suspects {
     every path in result.evidence.paths {
       if path.recent is some(recent)
           and criteria.finds_bad(recent)
-          and result.trends[at].status is :ended {
-        every link in result.diagnosis.suspects[at].links { not path.route.has(link) }
+          and suspect.trend.status is :ended {
+        every link in suspect.group.links { not path.route.has(link) }
       }
     }
   }
@@ -94,7 +95,7 @@ pub fn of(state: State, now: Moment, window: Duration, criteria: Criteria) -> Su
 
   // **No false blame.** A link is in doubt only if a probe that was sent over it was lost.
   claim every link: Link {
-    if is_in(result.diagnosis.suspects, link) or is_in(result.diagnosis.possible, link) {
+    if result.diagnosis.is_suspect(link) or result.diagnosis.is_possible(link) {
       any report: Report {
         counts(state, now - window, report)
           and crossed(state, report, link)
@@ -171,28 +172,21 @@ pub fn of(state: State, now: Moment, window: Duration, criteria: Criteria) -> Su
     prove evidence.has(:on(path))
   }
 
-  diagnosis = diagnosis.diagnose(evidence.paths, known_links(state))
-  trends = diagnosis.suspects.map(suspect => trend.of(suspect, evidence.paths, criteria))
-  prove every at in 0..diagnosis.suspects.size {
+  diagnosis = diagnosis.diagnose(evidence.paths, known_links(state), criteria)
+  prove every suspect in diagnosis.suspects {
     every path in evidence.paths {
       if path.recent is some(recent)
           and criteria.finds_bad(recent)
-          and trends[at].status is :ended {
-        every link in diagnosis.suspects[at].links { not path.route.has(link) }
+          and suspect.trend.status is :ended {
+        every link in suspect.group.links { not path.route.has(link) }
       }
     }
   } by {
-    bad_path_avoids_ended_suspect(
-      evidence.paths,
-      diagnosis.suspects[at],
-      trends[at],
-      criteria,
-      path,
-    )
+    bad_path_avoids_ended_suspect(evidence.paths, suspect.group, suspect.trend, criteria, path)
   }
 
-  suggestion = advice.suggest(unmeasured(state, evidence.paths, now), diagnosis, trends)
-  Survey { shortage: state.shortage(), evidence, diagnosis, trends, suggestion }
+  suggestion = advice.suggest(unmeasured(state, evidence.paths, now), diagnosis)
+  Survey { shortage: state.shortage(), evidence, diagnosis, suggestion }
 }
 
 fn gather(state: State, since: Moment, now: Moment, criteria: Criteria) -> Evidence {

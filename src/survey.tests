@@ -82,8 +82,9 @@ fn expect_reply(found: Survey, expected: [Text]) {
 
 // What would be suggested if no suspect were quiet.
 fn best_of(candidates: [Candidate], whole: Survey) -> Suggestion? {
-  trends = whole.trends.map(each_trend => Trend { ..each_trend, is_quiet: false })
-  advice.suggest(candidates, whole.diagnosis, trends)
+  var found = copy whole.diagnosis
+  for edit suspect in found.suspects { suspect.trend.is_quiet = false }
+  advice.suggest(candidates, found)
 }
 
 fn Trial.compare(self, window: Int, criteria: Criteria, site: Site) {
@@ -177,7 +178,7 @@ test "readers are warned of just the pairs whose next report would be refused, b
     refused = pairs.filter(pair => is_refused(state, pair)).map(pair => "full {pair.words()}")
     expect refused.size == u8(subset).count_ones()
     for window in [1m, 60m] {
-      whole = of(state, noon, window, Criteria { tolerance: 1, margin: 2, recent: 5 })
+      whole = of(state, noon, window, samples.default_criteria)
       expect_warnings(whole, refused.sorted())
       for site in ["x", "x-2", "y", "y-2", "X"] {
         shown = excerpt.of(whole, state, noon, samples.name(site))
