@@ -1,16 +1,16 @@
 // Clears the links on healthy paths, and chooses suspects among the rest.
 import ./cover { Cover }
 import ./evidence { Path }
-import ./groups { Group }
+import ./groups { Group, GroupSummary }
 import ./network { Link }
 import ./trend { Trend }
 import ./weighing { Criteria }
 
-pub data Suspect { group: Group, trend: Trend }
+pub data Suspect { group: GroupSummary, trend: Trend }
 
 pub data Diagnosis {
   suspects: List<Suspect>,  // Between them, these are on every lossy path that can be explained.
-  possible: List<Group>,    // These aren't cleared, but the suspects are enough without them.
+  possible: List<GroupSummary>,  // These aren't cleared, but the suspects are enough without them.
   healthy: Set<Link>,
   uncleared: Set<Link>,  // These are only on inconclusive paths.
   unknown: Set<Link>,
@@ -31,6 +31,10 @@ spec fn is_on_lossy_path(paths: [Path], link: Link) -> Bool {
 
 spec fn is_in(groups: [Group], link: Link) -> Bool {
   any group in groups { group.links.has(link) }
+}
+
+spec fn Suspect.is_right(self, paths: [Path], criteria: Criteria) -> Bool {
+  @group.is_exact(paths) and every link in @group.links { @trend.is_right(link, paths, criteria) }
 }
 
 pub spec fn Diagnosis.is_suspect(self, link: Link) -> Bool {
@@ -69,7 +73,9 @@ pub fn diagnose(paths: [Path], known_links: Set<Link>, criteria: Criteria) -> Di
     }
   }
 
-  claim every suspect in result.suspects { suspect.trend.is_right(suspect.group, paths, criteria) }
+  claim every suspect in result.suspects {
+    every link in suspect.group.links { suspect.trend.is_right(link, paths, criteria) }
+  }
 
   // **One answer for each link.**
   claim every link in known_links { result.count_answers(link) == 1 }
@@ -117,9 +123,12 @@ pub fn diagnose(paths: [Path], known_links: Set<Link>, criteria: Criteria) -> Di
     split_keeps_groups_apart(candidates, choice, link)
   }
 
+  // The proof passes without this step, but takes several times as long.
+  prove every group in choice.passed_over { group.is_exact(paths) }
+
   Diagnosis {
     suspects: with_trends(choice.chosen, paths, criteria),
-    possible: choice.passed_over,
+    possible: summaries(choice.passed_over),
     healthy,
     uncleared,
     unknown: known_links.difference(tested).difference(uncleared),
@@ -130,13 +139,32 @@ pub fn diagnose(paths: [Path], known_links: Set<Link>, criteria: Criteria) -> Di
 }
 
 fn with_trends(take chosen: List<Group>, paths: [Path], criteria: Criteria) -> List<Suspect> {
+  proved require every group in chosen { group.is_exact(paths) }
+  claim every suspect in result { suspect.is_right(paths, criteria) }
+  claim every link: Link {
+    is_in(old chosen, link) == any suspect in result { suspect.group.links.has(link) }
+  }
+
   var suspects = List<Suspect>()
-  for group in take chosen {
+  for at, group in take chosen {
+    invariant every suspect in suspects { suspect.is_right(paths, criteria) }
+    invariant every link: Link {
+      is_in((old chosen)[..at], link) == any suspect in suspects { suspect.group.links.has(link) }
+    }
+
     trend = trend.of(group, paths, criteria)
-    suspects.push(Suspect { group, trend })
+    suspects.push(Suspect { group: group.into_summary(), trend })
   }
 
   suspects
+}
+
+fn summaries(take groups: List<Group>) -> List<GroupSummary> {
+  claim result == (old groups).map(group => group.into_summary())
+
+  var found = List<GroupSummary>()
+  for group in take groups { found.push(group.into_summary()) }
+  found
 }
 
 fn groups_in_doubt(paths: [Path], healthy: Set<Link>) -> List<Group> {

@@ -2,7 +2,7 @@
 import ./advice
 import ./diagnosis { Diagnosis, Suspect }
 import ./evidence { Evidence }
-import ./groups { Group }
+import ./groups { GroupSummary }
 import ./network { Link, Pair, Site }
 import ./state { Shortage, State }
 import ./survey { Survey }
@@ -16,11 +16,11 @@ spec fn is_link_of(state: State, site: Site, link: Link) -> Bool {
   }
 }
 
-spec fn is_group_of(state: State, site: Site, group: Group) -> Bool {
+spec fn is_group_of(state: State, site: Site, group: GroupSummary) -> Bool {
   any link in group.links { is_link_of(state, site, link) }
 }
 
-// Nothing is judged again, so a group's `paths` are still positions in the whole survey's evidence.
+// Nothing is judged again, so the verdicts still rest on the whole network's evidence.
 pub fn of(whole: Survey, state: State, now: Moment, site: Site) -> Survey {
   spec ours = result.diagnosis
   spec theirs = whole.diagnosis
@@ -54,7 +54,7 @@ pub fn of(whole: Survey, state: State, now: Moment, site: Site) -> Survey {
       == (theirs.suspects.has(suspect) and is_group_of(state, site, suspect.group))
   }
 
-  claim every group: Group {
+  claim every group: GroupSummary {
     ours.possible.has(group) == (theirs.possible.has(group) and is_group_of(state, site, group))
   }
 
@@ -90,7 +90,9 @@ pub fn of(whole: Survey, state: State, now: Moment, site: Site) -> Survey {
 }
 
 // A group is kept whole or not at all, since any of its links could be the one at fault.
-fn has_any(group: Group, links: Set<Link>) -> Bool { group.links.any(link => links.has(link)) }
+fn has_any(group: GroupSummary, links: Set<Link>) -> Bool {
+  group.links.any(link => links.has(link))
+}
 
 fn links_of(state: State, site: Site) -> Set<Link> {
   claim every link: Link { result.has(link) == is_link_of(state, site, link) }

@@ -7,6 +7,15 @@ import ./network { Link }
 // order.
 pub data Group { links: List<Link>, paths: List<Size> }
 
+// What a diagnosis keeps of a group. It has no positions, so it means the same when some of the
+// paths are left out, as they are for one site.
+pub data GroupSummary { links: List<Link>, path_count: Size }
+
+pub fn Group.into_summary(take self) -> GroupSummary {
+  Group { links, paths } = take self
+  GroupSummary { links, path_count: paths.size }
+}
+
 pub spec fn is_tested_by(path: Path, link: Link) -> Bool {
   path.is_conclusive() and path.route.has(link)
 }
@@ -15,14 +24,36 @@ pub spec fn are_on_same_paths(paths: [Path], a: Link, b: Link) -> Bool {
   every path in paths { is_tested_by(path, a) == is_tested_by(path, b) }
 }
 
+// The positions of the conclusive paths that cross the link, in order.
+pub spec fn paths_through(paths: [Path], link: Link) -> [Int] {
+  claim every at in result { 0 <= at < paths.size }
+  claim every at in 0..paths.size { result.has(at) == is_tested_by(paths[at], link) }
+  claim result.size == paths.count(path => is_tested_by(path, link))
+
+  last = paths.last() else return []
+  before = paths_through(paths[..paths.size - 1], link)
+  if is_tested_by(last, link) { before + [paths.size - 1] } else { before }
+}
+
 // The group lists just the paths that its links are on, and has every link that's on just those.
 pub spec fn Group.is_exact(self, paths: [Path]) -> Bool {
   not @links.is_empty()
     and not @paths.is_empty()
     and every at in @paths { at < paths.size }
+    and every link in @links { @paths == paths_through(paths, link) }
     and every link in @links {
       every at in 0..paths.size { @paths.has(at) == is_tested_by(paths[at], link) }
     }
+    and every link in @links {
+      every other: Link { @links.has(other) == are_on_same_paths(paths, link, other) }
+    }
+}
+
+// It counts just the paths that its links are on, and has every link that's on just those.
+pub spec fn GroupSummary.is_exact(self, paths: [Path]) -> Bool {
+  not @links.is_empty()
+    and @path_count > 0
+    and every link in @links { @path_count == paths.count(path => is_tested_by(path, link)) }
     and every link in @links {
       every other: Link { @links.has(other) == are_on_same_paths(paths, link, other) }
     }
@@ -111,15 +142,6 @@ spec fn is_listed(by_link: Map<Link, List<Size>>, link: Link, expected: [Int]) -
   } else {
     expected.size == 0
   }
-}
-
-spec fn paths_through(paths: [Path], link: Link) -> [Int] {
-  claim every at in result { 0 <= at < paths.size }
-  claim every at in 0..paths.size { result.has(at) == is_tested_by(paths[at], link) }
-
-  last = paths.last() else return []
-  before = paths_through(paths[..paths.size - 1], link)
-  if is_tested_by(last, link) { before + [paths.size - 1] } else { before }
 }
 
 proof fn same_paths_give_same_list(paths: [Path], a: Link, b: Link) {

@@ -1,7 +1,7 @@
 // Words the replies that have several lines.
 import ./diagnosis { Suspect }
 import ./evidence { Path }
-import ./groups { Group }
+import ./groups { GroupSummary }
 import ./network { Link, Pair }
 import ./reports { Probes }
 import ./routes { History }
@@ -143,12 +143,12 @@ fn by_name(links: [Link]) -> Text {
   links.sorted().join(",")
 }
 
-fn describe_group(group: Group) -> Text {
+fn describe_group(group: GroupSummary) -> Text {
   claim result.starts_with("{by_name(group.links)} ")
   claim if group.links.size > 1 { result.ends_with(" indistinguishable") }
 
   admission = if group.links.size > 1 { " indistinguishable" } else { "" }
-  "{by_name(group.links)} paths={group.paths.size}{admission}"
+  "{by_name(group.links)} paths={group.path_count}{admission}"
 }
 
 fn describe_trend(suspect: Suspect) -> Text {

@@ -5,7 +5,6 @@ import ./evidence { Evidence, Path, Placement, Total, counted_total_exists }
 import ./network { Link, Pair }
 import ./reports { Report }
 import ./state { Shortage, State }
-import ./trend { Trend }
 import ./weighing { Criteria }
 
 part proofs/survey
@@ -62,7 +61,9 @@ pub fn of(state: State, now: Moment, window: Duration, criteria: Criteria) -> Su
     diagnosis.diagnose(result.evidence.paths, known_links(state), criteria),
   )
   claim every suspect in result.diagnosis.suspects {
-    suspect.trend.is_right(suspect.group, result.evidence.paths, criteria)
+    every link in suspect.group.links {
+      suspect.trend.is_right(link, result.evidence.paths, criteria)
+    }
   }
 
   // **No false all-clear.** A loss hasn't ended while any path across the suspect has bad recent
@@ -182,7 +183,7 @@ pub fn of(state: State, now: Moment, window: Duration, criteria: Criteria) -> Su
       }
     }
   } by {
-    bad_path_avoids_ended_suspect(evidence.paths, suspect.group, suspect.trend, criteria, path)
+    bad_path_avoids_ended_suspect(evidence.paths, suspect, criteria, path)
   }
 
   suggestion = advice.suggest(unmeasured(state, evidence.paths, now), diagnosis)

@@ -1,8 +1,6 @@
 // Leads from the totals in a survey's evidence back to single saved reports.
 part of survey
 
-import ../groups
-
 spec fn is_part_of(state: State, since: Moment, report: Report, total: Total) -> Bool {
   counts(state, since, report)
     and report.pair == total.pair()
@@ -111,14 +109,15 @@ pub proof fn path_is_on_a_saved_route(
 // A path with bad recent probes is lossy, so it's one of the paths of each group that it crosses.
 proof fn bad_path_avoids_ended_suspect(
   paths: [Path],
-  suspect: groups.Group,
-  trend: Trend,
+  suspect: diagnosis.Suspect,
   criteria: Criteria,
   path: Path,
 ) {
-  require suspect.is_exact(paths) and trend.is_right(suspect, paths, criteria)
+  require every link in suspect.group.links { suspect.trend.is_right(link, paths, criteria) }
   require paths.has(path) and path.verdict == criteria.judge(path.probes, path.recent)
-  claim if path.recent is some(recent) and criteria.finds_bad(recent) and trend.status is :ended {
-    every link in suspect.links { not path.route.has(link) }
+  claim if path.recent is some(recent)
+      and criteria.finds_bad(recent)
+      and suspect.trend.status is :ended {
+    every link in suspect.group.links { not path.route.has(link) }
   }
 }
