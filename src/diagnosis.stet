@@ -33,7 +33,7 @@ spec fn is_in(groups: [Group], link: Link) -> Bool {
   any group in groups { group.links.has(link) }
 }
 
-spec fn Suspect.is_right(self, paths: [Path], criteria: Criteria) -> Bool {
+pub spec fn Suspect.is_right(self, paths: [Path], criteria: Criteria) -> Bool {
   @group.is_exact(paths) and every link in @group.links { @trend.is_right(link, paths, criteria) }
 }
 

@@ -54,16 +54,15 @@ spec fn is_firm_and_recent(
 
 // Uses the reports whose spans ended within the last `window`.
 pub fn of(state: State, now: Moment, window: Duration, criteria: Criteria) -> Survey {
+  spec since = now - window
   claim result.shortage == state.shortage()
-  claim result.evidence == gather(state, now - window, now, criteria)
+  claim result.evidence == gather(state, since, now, criteria)
   claim identical(
     result.diagnosis,
     diagnosis.diagnose(result.evidence.paths, known_links(state), criteria),
   )
   claim every suspect in result.diagnosis.suspects {
-    every link in suspect.group.links {
-      suspect.trend.is_right(link, result.evidence.paths, criteria)
-    }
+    suspect.is_right(result.evidence.paths, criteria)
   }
 
   // **No false all-clear.** A loss hasn't ended while any path across the suspect has bad recent
@@ -81,16 +80,14 @@ pub fn of(state: State, now: Moment, window: Duration, criteria: Criteria) -> Su
   // **No false comfort.** A link is healthy only if a probe crossed it and arrived.
   claim every link in result.diagnosis.healthy {
     any report: Report {
-      counts(state, now - window, report)
-        and crossed(state, report, link)
-        and report.probes.received > 0
+      counts(state, since, report) and crossed(state, report, link) and report.probes.received > 0
     }
   }
 
   // **Firm and recent.** Nothing less clears a link.
   claim every link in result.diagnosis.healthy {
     any path in result.evidence.paths {
-      path.route.has(link) and is_firm_and_recent(state, now - window, now, criteria, path)
+      path.route.has(link) and is_firm_and_recent(state, since, now, criteria, path)
     }
   }
 
@@ -98,9 +95,7 @@ pub fn of(state: State, now: Moment, window: Duration, criteria: Criteria) -> Su
   claim every link: Link {
     if result.diagnosis.is_suspect(link) or result.diagnosis.is_possible(link) {
       any report: Report {
-        counts(state, now - window, report)
-          and crossed(state, report, link)
-          and report.probes.lost() > 0
+        counts(state, since, report) and crossed(state, report, link) and report.probes.lost() > 0
       }
     }
   }
@@ -109,7 +104,7 @@ pub fn of(state: State, now: Moment, window: Duration, criteria: Criteria) -> Su
   claim every link: Link {
     if is_in_a_route(state, link) {
       result.diagnosis.unknown.has(link) or any report: Report {
-        counts(state, now - window, report) and crossed(state, report, link)
+        counts(state, since, report) and crossed(state, report, link)
       }
     }
   }
@@ -128,7 +123,7 @@ pub fn of(state: State, now: Moment, window: Duration, criteria: Criteria) -> Su
 
   // **No loss is left out.** Each report's lost probes are in a total for its pair.
   claim every report: Report {
-    if counts(state, now - window, report) {
+    if counts(state, since, report) {
       any total: Total {
         result.evidence.has(total)
           and total.pair() == report.pair
@@ -138,55 +133,14 @@ pub fn of(state: State, now: Moment, window: Duration, criteria: Criteria) -> Su
   }
 
   evidence = gather(state, now - window, now, criteria)
-  prove every path in evidence.paths { was_crossed(state, now - window, path) } by {
-    path_was_crossed(state, now - window, evidence, path)
-  }
-
-  prove every path in evidence.paths {
-    (not path.is_healthy() or is_firm_and_recent(state, now - window, now, criteria, path))
-      and (not path.probes.exceeds(criteria.tolerance)
-        or path.verdict is :lossy(_) | :inconclusive(:stale | :too_close))
-  } by {
-    verdict_is_borne_out(
-      state,
-      now - window,
-      now,
-      criteria,
-      path,
-      state.reports_ending_after(path.pair, now - window),
-    )
-  }
-
-  prove every report: Report {
-    if counts(state, now - window, report) {
-      any total: Total {
-        evidence.has(total) and is_part_of(state, now - window, report, total)
-      }
-    }
-  } by {
-    counted_total_exists(evidence, report.pair, placement_of(state, report))
-  }
-
-  prove every path in evidence.paths {
-    path.verdict == criteria.judge(path.probes, path.recent)
-  } by {
-    prove evidence.has(:on(path))
-  }
-
   diagnosis = diagnosis.diagnose(evidence.paths, known_links(state), criteria)
-  prove every suspect in diagnosis.suspects {
-    every path in evidence.paths {
-      if path.recent is some(recent)
-          and criteria.finds_bad(recent)
-          and suspect.trend.status is :ended {
-        every link in suspect.group.links { not path.route.has(link) }
-      }
-    }
-  } by {
-    bad_path_avoids_ended_suspect(evidence.paths, suspect, criteria, path)
+  suggestion = advice.suggest(unmeasured(state, evidence.paths, now), diagnosis)
+  proof {
+    paths_are_borne_out(state, since, now, criteria, evidence)
+    each_report_has_a_total(state, since, now, criteria, evidence)
+    bad_paths_avoid_ended_suspects(evidence.paths, diagnosis.suspects, criteria)
   }
 
-  suggestion = advice.suggest(unmeasured(state, evidence.paths, now), diagnosis)
   Survey { shortage: state.shortage(), evidence, diagnosis, suggestion }
 }
 

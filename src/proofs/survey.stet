@@ -88,6 +88,73 @@ proof fn verdict_is_borne_out(
   }
 }
 
+// ## The steps of `of`
+
+proof fn paths_are_borne_out(
+  state: State,
+  since: Moment,
+  now: Moment,
+  criteria: Criteria,
+  found: Evidence,
+) {
+  require found == gather(state, since, now, criteria)
+  claim every path in found.paths { path.verdict == criteria.judge(path.probes, path.recent) } by {
+    prove found.has(:on(path))
+  }
+
+  claim every path in found.paths { was_crossed(state, since, path) } by {
+    path_was_crossed(state, since, found, path)
+  }
+
+  claim every path in found.paths {
+    (not path.is_healthy() or is_firm_and_recent(state, since, now, criteria, path))
+      and (not path.probes.exceeds(criteria.tolerance)
+        or path.verdict is :lossy(_) | :inconclusive(:stale | :too_close))
+  } by {
+    reports = state.reports_ending_after(path.pair, since)
+    verdict_is_borne_out(state, since, now, criteria, path, reports)
+  }
+}
+
+proof fn each_report_has_a_total(
+  state: State,
+  since: Moment,
+  now: Moment,
+  criteria: Criteria,
+  found: Evidence,
+) {
+  require found == gather(state, since, now, criteria)
+  claim every report: Report {
+    if counts(state, since, report) {
+      any total: Total { found.has(total) and is_part_of(state, since, report, total) }
+    }
+  } by {
+    counted_total_exists(found, report.pair, placement_of(state, report))
+  }
+}
+
+// A path with bad recent probes is lossy, so it counts in the trend of each suspect that it
+// crosses.
+proof fn bad_paths_avoid_ended_suspects(
+  paths: [Path],
+  suspects: [diagnosis.Suspect],
+  criteria: Criteria,
+) {
+  require every path in paths { path.verdict == criteria.judge(path.probes, path.recent) }
+  require every suspect in suspects { suspect.is_right(paths, criteria) }
+  claim every suspect in suspects {
+    every path in paths {
+      if path.recent is some(recent)
+          and criteria.finds_bad(recent)
+          and suspect.trend.status is :ended {
+        every link in suspect.group.links { not path.route.has(link) }
+      }
+    }
+  }
+}
+
+// ## For src/excerpt.stet
+
 pub proof fn path_is_on_a_saved_route(
   state: State,
   now: Moment,
@@ -104,20 +171,4 @@ pub proof fn path_is_on_a_saved_route(
     now,
     criteria,
   )
-}
-
-// A path with bad recent probes is lossy, so it's one of the paths of each group that it crosses.
-proof fn bad_path_avoids_ended_suspect(
-  paths: [Path],
-  suspect: diagnosis.Suspect,
-  criteria: Criteria,
-  path: Path,
-) {
-  require every link in suspect.group.links { suspect.trend.is_right(link, paths, criteria) }
-  require paths.has(path) and path.verdict == criteria.judge(path.probes, path.recent)
-  claim if path.recent is some(recent)
-      and criteria.finds_bad(recent)
-      and suspect.trend.status is :ended {
-    every link in suspect.group.links { not path.route.has(link) }
-  }
 }
