@@ -56,26 +56,24 @@ spec fn is_sum(total: Probes?, placement: Placement, history: History, reports: 
       == total_at(placement, history, reports, report => report.probes.received)
 }
 
-// The same, for just those that end after `since`.
-spec fn is_sum_after(
-  since: Moment,
+// The same, for just the recent ones.
+spec fn is_recent_sum(
   total: Probes?,
   placement: Placement,
   history: History,
   reports: [Report],
+  now: Moment,
+  criteria: Criteria,
 ) -> Bool {
-  (total?.sent else 0)
-      == total_at(placement, history, reports, report => if report.span.end > since {
-        report.probes.sent
-      } else {
-        0
-      })
-    and (total?.received else 0)
-      == total_at(placement, history, reports, report => if report.span.end > since {
-        report.probes.received
-      } else {
-        0
-      })
+  sent = total_at(placement, history, reports, report => {
+    if criteria.finds_recent(report, now) { report.probes.sent } else { 0 }
+  })
+
+  received = total_at(placement, history, reports, report => {
+    if criteria.finds_recent(report, now) { report.probes.received } else { 0 }
+  })
+
+  (total?.sent else 0) == sent and (total?.received else 0) == received
 }
 
 data Tally { probes: Probes, recent: Probes? }
@@ -84,31 +82,38 @@ spec fn is_tally(
   totals: Map<Placement, Tally>,
   history: History,
   reports: [Report],
-  recent_since: Moment,
+  now: Moment,
+  criteria: Criteria,
 ) -> Bool {
   every placement: Placement {
     is_sum(totals.get(placement)?.probes, placement, history, reports)
-      and is_sum_after(recent_since, totals.get(placement)?.recent, placement, history, reports)
+      and is_recent_sum(totals.get(placement)?.recent, placement, history, reports, now, criteria)
   }
 }
 
-fn tally(history: History, reports: [Report], recent_since: Moment) -> Map<Placement, Tally> {
+fn tally(
+  history: History,
+  reports: [Report],
+  now: Moment,
+  criteria: Criteria,
+) -> Map<Placement, Tally> {
   // Each report is counted once, where it belongs, and nothing else is counted.
-  claim is_tally(result, history, reports, recent_since)
+  claim is_tally(result, history, reports, now, criteria)
   claim every placement: Placement {
     result.has(placement) == any report in reports { place(history, report.span) == placement }
   }
 
+  cutoff = criteria.recent_cutoff(now)
   var totals = Map<Placement, Tally>()
   for at, report in reports {
-    invariant is_tally(totals, history, reports[..at], recent_since)
+    invariant is_tally(totals, history, reports[..at], now, criteria)
 
     placement = place(history, report.span)
     before = totals.get(placement)
     (probes, recent) = (before?.probes, before?.recent)
     totals[placement] = Tally {
       probes: report.probes.added_to(probes),
-      recent: if report.span.end > recent_since { report.probes.added_to(recent) } else { recent },
+      recent: if report.span.end > cutoff { report.probes.added_to(recent) } else { recent },
     }
   }
 
@@ -156,13 +161,8 @@ pub spec fn Total.is_right(
 ) -> Bool {
   is_sum(@probes(), @placement(), history, reports)
     and match self {
-      :on(path) => is_sum_after(
-        now - 1m * criteria.recent,
-        path.recent,
-        @placement(),
-        history,
-        reports,
-      ) and path.verdict == criteria.judge(path.probes, path.recent)
+      :on(path) => is_recent_sum(path.recent, @placement(), history, reports, now, criteria)
+        and path.verdict == criteria.judge(path.probes, path.recent)
       :nowhere(item) => item.is_over_tolerance == item.probes.exceeds(criteria.tolerance)
     }
     and any report in reports { place(history, report.span) == @placement() }
@@ -199,7 +199,7 @@ pub fn Evidence.add(
     }
   }
 
-  totals = tally(history, reports, now - 1m * criteria.recent)
+  totals = tally(history, reports, now, criteria)
   for placement, sums in totals {
     invariant every total: Total {
       if @has(total) {

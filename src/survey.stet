@@ -46,7 +46,7 @@ spec fn is_firm_and_recent(
     and not (path.recent is some(recent) and criteria.finds_bad(recent))
     and any report: Report {
       counts(state, since, report)
-        and now - report.span.end < 1m * criteria.recent
+        and criteria.finds_recent(report, now)
         and report.pair == path.pair
         and placement_of(state, report) == :on(path.route)
     }

@@ -1,6 +1,6 @@
 // Decides whether probes are firm evidence, or could have come out as they did by chance, and
 // what that makes of a path.
-import ./reports { Probes, Tolerance }
+import ./reports { Probes, Report, Tolerance }
 
 // How far a loss has to be from the tolerated one, in square roots of that.
 pub type Margin = Int where 0 <= it <= 5
@@ -9,6 +9,17 @@ pub type Minutes = Int where 1 <= it <= 60
 
 // A report is recent if its span ended less than `recent` minutes ago.
 pub data Criteria { tolerance: Tolerance, margin: Margin, recent: Minutes }
+
+pub spec fn Criteria.finds_recent(self, report: Report, now: Moment) -> Bool {
+  now - report.span.end < 1m * @recent
+}
+
+// The reports that end after this time are recent.
+pub fn Criteria.recent_cutoff(self, now: Moment) -> Moment {
+  claim every report: Report { (report.span.end > result) == @finds_recent(report, now) }
+
+  now - 1m * @recent
+}
 
 pub type Weight = good | bad | neither
 

@@ -82,7 +82,7 @@ proof fn verdict_is_borne_out(
 
   prove if path.recent is not none {
     any report in reports {
-      report.span.end > now - 1m * criteria.recent
+      criteria.finds_recent(report, now)
         and evidence.place(state.history(path.pair), report.span) == :on(path.route)
     }
   }
