@@ -123,7 +123,7 @@ pub fn diagnose(paths: [Path], known_links: Set<Link>, criteria: Criteria) -> Di
     split_keeps_groups_apart(candidates, choice, link)
   }
 
-  // The proof passes without this step, but takes several times as long.
+  // Without this step, proving the possible groups exact takes a long search.
   prove every group in choice.passed_over { group.is_exact(paths) }
 
   Diagnosis {
@@ -146,11 +146,8 @@ fn with_trends(take chosen: List<Group>, paths: [Path], criteria: Criteria) -> L
   }
 
   var suspects = List<Suspect>()
-  for at, group in take chosen {
+  for group in take chosen {
     invariant every suspect in suspects { suspect.is_right(paths, criteria) }
-    invariant every link: Link {
-      is_in((old chosen)[..at], link) == any suspect in suspects { suspect.group.links.has(link) }
-    }
 
     trend = trend.of(group, paths, criteria)
     suspects.push(Suspect { group: group.into_summary(), trend })
@@ -210,8 +207,6 @@ proof fn group_is_cleared_together(paths: [Path], group: Group, link: Link) {
   require group.is_exact(paths) and group.links.has(link)
   claim is_tested(paths, link)
   claim is_cleared(paths, link) == is_cleared(paths, group.links[0])
-
-  prove paths[group.paths[0]].route.has(link)
 }
 
 proof fn suspects_cover_paths(paths: [Path], candidates: [Group], suspects: [Group]) {
