@@ -17,14 +17,14 @@
 These are the ones that neither SPEC.md nor README.md gives.
 
 ### Routes
-- A route has a direction: A to B says nothing about B to A. A link is just a name, so a team that wants to tell a cable's two directions apart gives it two names. If probes are echoed, the route should list the links of both legs.
+- A link is just a name, so a team that wants to tell a cable's two directions apart gives it two names. If probes are echoed, the route should list the links of both legs.
 - Giving a pair the route that it already has sets no report aside, but with a new `since` it counts toward the pair's 256 changes for two hours. So sending routes more often than every 30 s ends in `ERR too_many_changes`, even for a real change.
 - The same links in another order are a different route. If a route changes and later changes back, the probes from both periods are added up as one path.
+- Canceling a change doesn't bring back one that it had replaced, with the same `since`.
 - A pair's last withdrawal is kept for ever, since it ends any route that's later backdated to before it. There's no limit on the number of such pairs.
 
 ### Reports
 - Any agent can report for any pair.
-- A report counts whole if its span ends inside the window, even if it began before. The same goes for being recent.
 - A report that's set aside, for `no_route` or `route_changed`, is never a path's recent evidence.
 
 ### Diagnoses
@@ -34,7 +34,7 @@ These are the ones that neither SPEC.md nor README.md gives.
 - A diagnosis isn't capped, however many lines it has.
 
 ### Clients
-- Two diagnoses are worked out at a time, and each name in the tokens can have two that are being worked out or read. `SITE` counts as a diagnosis. Another waits up to 30 s for each of those, and then gets `ERR try_again`. A client that reads nothing of a reply for a minute is cut off.
+- Each name in the tokens can have two diagnoses, from `DIAGNOSE` or `SITE`, that are being worked out or read. Another waits up to 30 s for one of those to end, and up to 30 s for its turn to be worked out, and then gets `ERR try_again`. A client that reads nothing of a reply for a minute is cut off.
 - A public address may give 30 wrong tokens, and then one every 2 seconds. Beyond that its `AUTH` gets `ERR try_again`. Tokens of 16 bytes or more aren't limited.
 
 ### Time

@@ -1,8 +1,14 @@
 # Find the Lossy Link
-A server that collects end-to-end probe results, and works out which network links could explain the losses. Agents report over UDP, and the network team supplies the routes over TCP. The server clears the links on healthy paths, and greedily chooses suspects that cover the lossy ones. It says when the evidence is too thin or too old, when suspects can't be told apart, whether their loss has ended, and which pair of sites to measure next.
+This server is for a network team that knows that some office connections drop packets, but can't measure the links in the middle. It works out which links could explain the losses, from probes that are sent from end to end.
+
+- *Agents* send probes between sites, and report over UDP how many arrived. You supply the agents, since the server sends no probes itself.
+- The *team* tells the server each pair's route, over TCP. A *pair* is two sites in order, so A to B says nothing about B to A. A *route* is the list of links that its probes cross.
+- *Readers*, and the team, ask for a diagnosis over TCP.
+
+The server clears the links on healthy paths. Among the rest, it keeps choosing the suspect that explains the most lossy paths that are left. It says when the evidence is too thin or too old, when suspects can't be told apart, whether their loss has ended, and which pair of sites to measure next.
 
 ## Try it
-Build it with `stet build`. Then, in bash on Linux:
+Build it with `stet build`. Then run this in bash on Linux. It starts the server, gives it three routes and two reports, and asks for a diagnosis.
 
 ```bash
 export REPORT_KEY=$(openssl rand -hex 16) TOKEN=$(openssl rand -hex 16)
@@ -43,6 +49,14 @@ The diagnosis is:
     unknown par-up
     measure par lon separate
 
+`OK 6` says that six lines follow, and this is how to read them:
+- All 500 probes from nyc to bos arrived, so both links of that route are `healthy`.
+- The path from nyc to lon lost 60 of 500, so it's `lossy`.
+- That path's `nyc-up` has been cleared, which leaves `atlantic` and `lon-up` as the `suspect`. They're `indistinguishable`, since no probe crossed one without the other.
+- The `trend` is `ongoing`, since those probes were lost in the last five minutes.
+- No probe crossed `par-up`, so it's `unknown`.
+- The pair to `measure` next is par to lon. Its route has `lon-up` but not `atlantic`, so it would `separate` the two.
+
 ## Settings
 | Setting | Meaning |
 |-|-|
@@ -56,20 +70,26 @@ The diagnosis is:
 | `TEAM_TOKENS` | `name:token,…` for those who may change routes. A token can't have spaces, and should have at least 16 random bytes |
 | `READER_TOKENS` | The same for those who may only read. It's optional |
 
-Nothing is encrypted, so keep `--listen` on a trusted network or behind a tunnel.
+The last three are environment variables. Nothing is encrypted, so keep `--listen` on a trusted network or behind a tunnel.
+
+The server exits with 2 for a bad setting, 3 if another server is using its data folder, 4 if the data is damaged, and 1 for any other failure that it reports.
 
 ## The protocol
-Times are in RFC 3339. The name of a site or a link has up to 64 letters, digits and `-_.:/`. A reply begins with `OK` or `ERR reason`, and src/rejection.stet lists the reasons. A write is confirmed only once it's on disk. After `ERR try_again` or no reply, send it again.
+Times are in RFC 3339. The name of a site or a link has up to 64 letters, digits and `-_.:/`. A reply begins with `OK`, or with `ERR` and [a reason](#errors). A write is confirmed only once it's on disk. After `ERR try_again` or no reply, send it again.
 
 ### Reports, over UDP
     REPORT from to start end sent received signature
 
 The probes, of which there has to be at least one, were sent from `start` up to but not including `end`. The signature is the HMAC-SHA-256 of all that comes before its space, in hex. The reply is `OK from to start`, or `ERR reason`, which also ends with `from to start` if the report could be read.
 
+If you're writing an agent, take care over two things:
+- **The reply rewrites `start`.** It's given in UTC, with three decimals, or six if it has microseconds. So `2030-01-01T12:59:00+01:00` comes back as `2030-01-01T11:59:00.000Z`. Match a reply to its report by the time, to the microsecond, and not by the text.
+- **A `REPORT_KEY` that begins with `hex:` or `base64:` is decoded.** Sign with the bytes that the rest encodes, of which there have to be at least 16. So `base64:MDEyMzQ1Njc4OWFiY2RlZg==` is the key `0123456789abcdef`. A key with no such prefix is used as it's written, as in the example above.
+
 Sending a report again is harmless, but a different one that overlaps it for the same pair is refused. A span may last up to an hour. It has to end within the last hour, or at most a minute ahead of the server's clock.
 
 ### Commands, over TCP
-Each is one line. A failed `AUTH`, an unknown command or five idle minutes close the connection.
+Each is one line of up to 4,096 bytes, which ends with LF or CRLF. Extra spaces are ignored. A failed `AUTH`, an unknown command, a line that's too long or five idle minutes close the connection.
 
 | Command | Meaning |
 |-|-|
@@ -81,10 +101,44 @@ Each is one line. A failed `AUTH`, an unknown command or five idle minutes close
 | `DIAGNOSE [minutes]` | Replies `OK n`, and n of the lines below. Its *window* is the last 15 minutes' reports, or 1 to 60 if you say so |
 | `SITE name [minutes]` | The same, cut down to [what concerns one site](#one-site). Anyone who may use `DIAGNOSE` may use it, on the same terms |
 
+Correcting a route doesn't reach past a repeat of it. If you gave a wrong route from 11:00, and again from 11:30, you have to replace both.
+
+### Errors
+| Reason | What it means |
+|-|-|
+| `sign_in_first` | The connection's first line wasn't `AUTH token` |
+| `bad_token` | The token is neither the team's nor a reader's |
+| `forbidden` | A reader sent `ROUTE`, `WITHDRAW` or `CANCEL` |
+| `unknown_command` | The line isn't a command. Commands are in capitals |
+| `line_too_long` | The line has more than 4,096 bytes |
+| `bad_arguments` | A command or a report has too many words or too few, or a report isn't UTF-8 |
+| `bad_name` | A name is too long, or has a character that isn't allowed |
+| `same_site` | The two sites of a pair are the same |
+| `bad_time` | A time isn't in RFC 3339 |
+| `bad_window` | The window isn't a whole number of minutes from 1 to 60 |
+| `route_too_long` | The route has more than 32 links |
+| `too_many_pairs` | 20,000 other pairs already have routes |
+| `too_many_changes` | The pair already has 256 changes |
+| `too_late` | The `since` of a `CANCEL` isn't ahead of the server's clock |
+| `no_such_change` | The pair has no change with the `since` of a `CANCEL` |
+| `bad_signature` | The report's signature is missing or wrong |
+| `bad_span` | The report's `end` isn't after its `start` |
+| `bad_counts` | `sent` isn't a whole number from 1 to 4,294,967,295, or `received` isn't one from 0 to `sent` |
+| `span_too_long` | The report spans more than an hour |
+| `in_future` | The report ends more than a minute ahead of the server's clock |
+| `too_old` | The report ended an hour ago or more |
+| `overlap` | A different report for the pair already covers some of that time |
+| `too_many_reports` | The server already has 1,500,000 reports, or the pair has 4,000 |
+| `try_again` | The server is too busy, couldn't finish a write, or has had too many wrong tokens from your address. A write may or may not have been saved |
+
+A datagram gets no reply at all unless it begins with `REPORT` and a space, and has 64 to 512 bytes.
+
+## Reading a diagnosis
+
 ### How a path is judged
 Let A be the tolerance's share of the probes sent, and D the margin times the square root of A. Probes are *bad* if more than A + D were lost, or all were. They're *good* if at most A − D were lost, and otherwise they're neither. So by default, 900 probes are good if up to 3 were lost, and bad if 16 or more were.
 
-A report is *recent* if it's in the window, and ends less than `--recent` minutes ago. A *path* is a pair of sites on one route, and it's one of these:
+A report counts whole if it ends inside the window, even if it began before. It's *recent* if it's in the window, and ends less than `--recent` minutes ago. A *path* is a pair of sites on one route, and it's one of these:
 - *Lossy,* if its probes in the window are bad, or its recent ones alone are.
 - *Healthy,* if it isn't lossy, its probes in the window are good, and it has a recent report.
 - *Inconclusive* otherwise. It clears nothing, blames nothing and never splits a group.
@@ -95,6 +149,8 @@ This has its limits:
 - Clearing a link takes 400 probes on one path by default, and more with a lower tolerance or a higher margin.
 - A tolerance of 0 has no margin, so one lost probe is bad, and one that arrived is good.
 - Agents must report more often than `--recent`, or their paths go stale between reports.
+- Any recent report, even one of a single probe or one that's an hour long, lets the window's older probes clear a link.
+- A pair with no route goes by the window's totals alone. So if it has just gone down after many good probes, it can be `unjudged`, and not listed as a loss.
 - A brand-new fault can still be missed, until it has lost enough probes to outweigh the recent ones from before it.
 - Probes sent after a loss has stopped still clear a link, even the one that failed. `measure` doesn't ask for them across part of a quiet suspect, but an agent may send them anyway.
 - A mended suspect can stay `ongoing` if its paths cross another that's still losing.
@@ -135,23 +191,29 @@ The evidence is still the whole network's, so `paths=N` and a trend's totals sho
     unknown par-up
     measure par lon separate
 
+`SITE` doesn't show other sites' unexplained losses on the site's links. So it can call a link healthy with no sign that another pair is losing probes across it, which `DIAGNOSE` would list.
+
 A site with no routes, and no reports in the window, gets `OK 0`, unless there's a `full` line for it. Too few or too many words get `ERR bad_arguments`, or else a bad name gets `ERR bad_name`, or else a bad window gets `ERR bad_window`.
 
-### Limits
+## Size and speed
 There's room for 20,000 pairs with routes, 32 links in a route and 256 changes for each pair. A withdrawn pair gives up its room once its routes are forgotten, and so does one whose only routes are canceled. There's room for 1,500,000 reports, of which one pair may have 4,000. Beyond that a new report gets `ERR too_many_reports`, and readers get a `full` line, until an old one has expired and been removed. That line goes by those two limits alone, so readers aren't told of a full disk or short memory.
 
-With all those pairs, links and reports, the longest names and one route for each pair, a diagnosis took 1.4 s. The server peaked at 1.3 GB with four readers at once, and took in about 50,000 reports a second. slow/full.sh runs that case.
+slow/full.sh fills the server with all those pairs, links and reports, with the longest names and one route for each pair. Its runs have taken in about 15,000 to 50,000 reports a second, with a diagnosis in 1.4 to 4 s. The server peaked at 1.3 GB with four readers at once.
 
-It isn't the worst, since a diagnosis grows with each route that was measured. When every pair had lost probes on ten different routes, one took about 20 s and 7 GB, and its reply had 1.3 GB. If there isn't the memory for a diagnosis, the reader's connection is reset.
+That isn't the worst case, since a diagnosis grows with each route that was measured. When every pair had lost probes on ten different routes, one took about 20 s and 7 GB, and its reply had 1.3 GB. If there isn't the memory for a diagnosis, the reader's connection is reset.
 
-`SITE` works out the whole diagnosis first, so it takes about as long, however short its reply is. In that worst case, a site that was in every pair took 25 s and 8 GB.
+`SITE` works out the whole diagnosis first, so it takes about as long, however short its reply is. In that worst case, a site that was in every pair took about 25 s and 8 GB. Only two diagnoses are worked out at a time, so many `SITE` commands at once on the largest network can get `ERR try_again`.
 
 Old data is removed a batch at a time, which takes a few megabytes however much has expired. So a server that had ample memory for its data survives that data's expiry, running or stopped. slow/expiry.sh lets 1,274,400 reports expire together.
 
 ## What's proved
-The proofs trust Stet's store, and its checks of signatures and tokens. They don't rule out a panic.
+A test tries some cases. A proof covers every possible set of routes and reports, and `stet prove` checks it against the code. In short, the proofs say that a link is never called healthy unless probes crossed it and arrived, and never blamed unless a probe that was sent over it was lost. Suspects that the measurements can't tell apart are always named together. A report counts only toward the route that was in force when its probes were sent, and a path that lost more than the tolerance is never left out of the diagnosis.
 
-**Of every change to the saved data,** including any that's added later (src/state.stet):
+They don't say that a suspect is the link that's really at fault, or that the routes and counts that you gave are true. Reading messages, choosing among suspects, picking the pair to measure and surviving a crash are [only tested](#whats-only-tested). The proofs also trust Stet's store, and its checks of signatures and tokens. They don't rule out a *panic*, which is an internal error that ends a request with no answer, or stops the server.
+
+The rest of this part lists exactly what's proved.
+
+**Of every change to the saved data,** including any that's added later (src/state.stet and src/state/):
 - A pair's reports never come to overlap, so one that's sent again isn't saved twice.
 - A report isn't altered or removed until an hour after its span ends, by the server's clock.
 - A route or a withdrawal that has taken effect isn't forgotten until two hours after a later one did, by the same clock. So forgetting it never changes the route of a report that still counts. The code that removes what's old never drops a planned one.
@@ -196,6 +258,7 @@ The proofs trust Stet's store, and its checks of signatures and tokens. They don
 The proofs about finding a pair's reports need the store to begin a search at the right row. That's checked on every search, which panics if it's wrong. Nothing checks the data for overlaps as it's loaded, so that proof only covers data that had none before.
 
 ## What's only tested
+`stet test --scripts` runs the tests. No proof covers the following:
 - Parsing, and passing the right report, route, client, key, time, site, window and options to the proved code.
 - That a report is refused if it's too old, too long or too far ahead, and that the limits on room are kept. That includes counting the pairs that have routes, and the room that `CANCEL` frees.
 - The details of a line: its numbers and its pair, and the route and `recent=` in a `lossy` line.

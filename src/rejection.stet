@@ -1,4 +1,5 @@
-// Why a request was rejected. The sender gets "ERR" and the case's name.
+// Why a request was rejected. The sender gets "ERR" and the case's name. README.md lists these,
+// along with `line_too_long`, which talk.send_goodbye sends as the connection ends.
 pub type Rejection =
   | unknown_command
   | bad_arguments  // There are too many, or too few.
