@@ -32,9 +32,8 @@ spec fn recently_received(paths: [Path], link: Link) -> Int {
 }
 
 pub fn of(suspect: Group, paths: [Path], criteria: Criteria) -> Trend {
-  claim every link in suspect.links {
-    if suspect.is_exact(paths) { result.is_right(link, paths, criteria) }
-  } by {
+  proved require suspect.is_exact(paths)
+  claim every link in suspect.links { result.is_right(link, paths, criteria) } by {
     sums_by_position_agree(paths, paths.size, link)
   }
 
